@@ -1,0 +1,49 @@
+import ./chemistry { Material }
+
+fn small_wall() -> Wall {
+  materials = [Material { name: "brick" }, Material { name: "steel" }]
+  Wall(Chemistry(["iron", "soot"], materials, []), 3, 2, "brick")
+}
+
+test "an edit changes just its area" {
+  var wall = small_wall()
+  wall.set_relief(Area { x: 1, y: 0, width: 2 }, -5)
+  wall.set_material(Area { x: 0, y: 0, height: 2 }, "steel")
+  wall.shelter(Area { x: 2, y: 1 })
+  expect wall.cells.map(cell => Int(cell.relief)) == [0, -5, -5, 0, 0, 0]
+  expect wall.cells.map(cell => cell.material) == [1, 0, 0, 1, 0, 0]
+  expect wall.cells.map(cell => cell.is_sheltered) == [false, false, false, false, false, true]
+}
+
+test "an area is accepted exactly when it's inside the wall" (area: Area) {
+  var wall = small_wall()
+  is_inside = min(min(area.x, area.y), min(area.width, area.height)) >= 0
+    and i128(area.x) + area.width <= 3
+    and i128(area.y) + area.height <= 2
+
+  if is_inside {
+    wall.shelter(area)
+    expect wall.cells.count(cell => cell.is_sheltered) == area.width * area.height
+  } else {
+    expect wall.shelter(area) fails WallError.outside_wall(area)
+    expect wall.set_relief(area, 1) fails WallError.outside_wall(area)
+    expect wall.set_material(area, "steel") fails WallError.outside_wall(area)
+    expect wall.add_source("bolt", area, "iron", 1) fails WallError.outside_wall(area)
+  }
+}
+
+test "calls with the same name add to one source" {
+  var wall = small_wall()
+  for name in ["bolt", "nail", "bolt"] { wall.add_source(name, Area { x: 0, y: 0 }, "iron", 5) }
+  expect wall.source_names == ["bolt", "nail"]
+  expect wall.supplies.map(supply => supply.source) == [0, 1, 0]
+}
+
+test "a source that's refused leaves nothing behind" {
+  var wall = small_wall()
+  pair = Area { x: 0, y: 0, width: 2 }
+  wall.add_source("bolt", pair, "iron", 1 << 55)
+  expect wall.add_source("nail", pair, "iron", 1) fails WallError.too_many_units
+  expect wall.add_source("nail", pair, "tin", 0) fails TableError.unknown_substance("tin")
+  expect wall.source_names == ["bolt"] and wall.supplies.size == 1
+}
