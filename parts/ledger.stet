@@ -1,0 +1,112 @@
+// Keeps track of where every unit is. Other modules decide how much should move, and only this one
+// can move it, so no slip in the physics can make or lose a unit.
+import ./wall { Wall }
+
+// Units of one substance that came from one source. They keep that label wherever they go.
+pub data Pile { source: Size, substance: Size, units: Size, is_at_source: Bool = false }
+
+pub type Ledger {
+  pub readonly cells: List<List<Pile>>,
+  pub readonly load: List<Pile>,         // What the drop that's running now is carrying.
+  pub readonly supplied: List<Size>,     // By substance.
+  pub readonly carried_off: List<Size>,  // By substance.
+}
+  claim @carried_off.size == @supplied.size
+  claim every substance in 0..@supplied.size {
+    @supplied[substance]
+      == on_wall(@cells, substance) + units_in(@load, substance) + @carried_off[substance]
+  }
+  claim every method { @supplied == old @supplied }
+
+pub spec fn units_in(piles: [Pile], substance: Int) -> Int {
+  piles.sum(pile => if pile.substance == substance { pile.units } else { 0 })
+}
+
+pub spec fn on_wall(cells: [List<Pile>], substance: Int) -> Int {
+  cells.sum(piles => units_in(piles, substance))
+}
+
+// Starts with every unit at its source.
+pub fn Ledger.new(wall: Wall) -> Ledger {
+  claim result.load.is_empty()
+
+  substance_count = wall.chemistry.substances.size
+  var cells = List.filled(wall.cells.size, List<Pile>())
+  var supplied = List.filled(substance_count, Size(0))
+  for supply in wall.supplies {
+    invariant supplied.size == substance_count
+    invariant every substance in 0..substance_count {
+      supplied[substance] == on_wall(cells, substance)
+    }
+
+    pile = Pile {
+      source: supply.source,
+      substance: supply.substance,
+      units: supply.units,
+      is_at_source: true,
+    }
+
+    for cell in wall.cells_in(supply.area) {
+      invariant supplied.size == substance_count
+      invariant every substance in 0..substance_count {
+        supplied[substance] == on_wall(cells, substance)
+      }
+
+      add(edit cells[cell], pile)
+      supplied[pile.substance] += pile.units
+    }
+  }
+
+  Ledger { cells, load: [], supplied, carried_off: List.filled(substance_count, Size(0)) }
+}
+
+// Moves units from one of a cell's piles into the drop.
+pub fn Ledger.dissolve(edit self, cell: Size, pile: Size, units: Size) {
+  add(edit @load, split_off(edit @cells[cell], pile, units))
+}
+
+// Moves units from one of the drop's piles onto a cell.
+pub fn Ledger.deposit(edit self, cell: Size, pile: Size, units: Size) {
+  add(edit @cells[cell], split_off(edit @load, pile, units))
+}
+
+// Leaves all of the drop's load on the cell where it dried.
+pub fn Ledger.deposit_all(edit self, cell: Size) {
+  claim @load.is_empty() and @carried_off == old @carried_off
+
+  while @load.pop() is some(pile) { add(edit @cells[cell], pile) }
+}
+
+// Records that the drop has left the wall with its load.
+pub fn Ledger.carry_off(edit self) {
+  claim @load.is_empty() and @cells == old @cells
+
+  while @load.pop() is some(pile) { @carried_off[pile.substance] += pile.units }
+}
+
+fn split_off(edit piles: List<Pile>, at: Size, units: Size) -> Pile {
+  claim every substance: Int {
+    units_in(piles, substance) + units_in([result], substance) == units_in(old piles, substance)
+  }
+
+  piles[at].units -= units
+  Pile { ..piles[at], units, is_at_source: false }
+}
+
+// Merges a pile into the one with the same label. Piles never change places, so a caller can loop
+// over them by position as it moves units.
+fn add(edit piles: List<Pile>, pile: Pile) {
+  claim every substance: Int {
+    units_in(piles, substance) == units_in(old piles, substance) + units_in([pile], substance)
+  }
+
+  if pile.units == 0 { return }
+  match piles.find_where(other => other.has_label_of(pile)) {
+    some(at) => piles[at].units += pile.units
+    none => piles.push(pile)
+  }
+}
+
+fn Pile.has_label_of(self, other: Pile) -> Bool {
+  @source == other.source and @substance == other.substance and @is_at_source == other.is_at_source
+}

@@ -1,0 +1,40 @@
+import ./chemistry { Chemistry, Material }
+import ./wall { Area }
+
+// Two cells. The first has 10 units of rust from each of two sources.
+fn two_bolts() -> Ledger {
+  var wall = Wall(Chemistry(["soot", "rust"], [Material { name: "brick" }], []), 1, 2, "brick")
+  for name in ["bolt", "nail"] { wall.add_source(name, Area { x: 0, y: 0 }, "rust", 10) }
+  Ledger(wall)
+}
+
+fn rust(source: Size, units: Size) -> Pile { Pile { source, substance: 1, units } }
+
+test "units keep their source as they move" {
+  var ledger = two_bolts()
+  ledger.dissolve(0, 0, 4)
+  ledger.dissolve(0, 1, 5)
+  ledger.deposit(1, 1, 2)
+  expect ledger.cells[1] == [rust(1, 2)]
+
+  ledger.deposit_all(1)
+  expect ledger.cells[0].map(pile => pile.units) == [6, 5]
+  expect ledger.cells[1] == [rust(1, 5), rust(0, 4)]
+  expect ledger.supplied == [0, 20] and ledger.carried_off == [0, 0]
+}
+
+test "a unit that's put back where it began counts as deposited" {
+  var ledger = two_bolts()
+  ledger.dissolve(0, 0, 4)
+  ledger.deposit_all(0)
+  expect ledger.cells[0][0] == Pile { ..rust(0, 6), is_at_source: true }
+  expect ledger.cells[0][2] == rust(0, 4)
+}
+
+test "what a drop carries off is counted" {
+  var ledger = two_bolts()
+  ledger.dissolve(0, 0, 4)
+  ledger.dissolve(0, 1, 5)
+  ledger.carry_off()
+  expect ledger.carried_off == [0, 9] and ledger.load.is_empty()
+}
