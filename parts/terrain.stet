@@ -1,0 +1,121 @@
+// Decides where a drop goes next: down the face, along a ledge, or through the air.
+import random { Rng }
+import ./chemistry { Fraction }
+import ./wall { Length, Wall }
+import ./weather { Depth, Weather }
+
+// Drops mostly follow the wall's grain and not their own luck. That gathers them into streaks.
+const follows_grain = 0.7
+
+// The chance that a drop on top of a ledge goes over its front, at each cell.
+const spills = 0.12
+
+// The share of an overhang's cells that drops collect at, and the chance that one lets go
+// elsewhere.
+const drip_points = 0.12
+const lets_go = 0.08
+
+// `heading` is -1 or 1 while the drop slides left or right along a ledge, and otherwise 0.
+pub data Spot { x: Int, y: Int, heading: Int = 0 }
+
+type Patch { relief: i16, lean: i8, is_drip_point: Bool, roughness: F32 }
+
+pub type Terrain {
+  width: Length,
+  height: Length,
+  patches: List<Patch>,
+  ledge_depth: Depth,
+  cling: Fraction,
+}
+
+pub fn Terrain.new(wall: Wall, weather: Weather, edit rng: Rng) -> Terrain {
+  var patches = List<Patch>()
+  for cell in wall.cells {
+    roughness = F32(wall.chemistry.surfaces[cell.material].material.roughness)
+    lean = i8(stray(roughness, edit rng))
+    patches.push(Patch {
+      relief: cell.relief,
+      lean,
+      is_drip_point: rng.chance(drip_points),
+      roughness,
+    })
+  }
+
+  Terrain {
+    width: wall.width,
+    height: wall.height,
+    patches,
+    ledge_depth: weather.ledge_depth,
+    cling: weather.cling,
+  }
+}
+
+pub fn Terrain.index_of(self, spot: Spot) -> Size { spot.y * @width + spot.x }
+
+// Returns the next cell that a drop touches, or none if it leaves the wall.
+pub fn Terrain.next(self, spot: Spot, edit rng: Rng) -> Spot? {
+  require 0 <= spot.x < @width, 0 <= spot.y < @height
+
+  // A drop never climbs, and never steps off the side.
+  claim if result is some(next) { 0 <= next.x < @width and spot.y <= next.y < @height }
+
+  below = Spot { x: spot.x, y: spot.y + 1 }
+  if below.y == @height { return none }
+
+  rise = @relief(below) - @relief(spot)
+  if rise >= @ledge_depth {
+    if rng.chance(spills) { below } else { @slide(spot, edit rng) else below }
+  } else if rise <= -@ledge_depth {
+    @leave_overhang(spot, edit rng)
+  } else {
+    @run_down(spot, edit rng)
+  }
+}
+
+fn Terrain.run_down(self, spot: Spot, edit rng: Rng) -> Spot {
+  patch = @patches[@index_of(spot)]
+  below = Spot { x: spot.x, y: spot.y + 1 }
+  lean = if rng.chance(follows_grain) { Int(patch.lean) } else { stray(patch.roughness, edit rng) }
+  aside = Spot { ..below, x: spot.x + lean }
+
+  // It strays into a groove, but not out of one.
+  if @is_level_with(spot, aside) and @relief(aside) <= @relief(below) { aside } else { below }
+}
+
+// A drop creeps along the lip, and then either curls back to the wall or drips.
+fn Terrain.leave_overhang(self, spot: Spot, edit rng: Rng) -> Spot? {
+  holds_on = not @patches[@index_of(spot)].is_drip_point and not rng.chance(lets_go)
+  if holds_on and @slide(spot, edit rng) is some(side) { return side }
+  if rng.chance(@cling) { Spot { x: spot.x, y: spot.y + 1 } } else { @landing(spot) }
+}
+
+// Returns the first cell under a drip that sticks out far enough to catch it.
+fn Terrain.landing(self, spot: Spot) -> Spot? {
+  for y in spot.y + 1..@height {
+    under = Spot { x: spot.x, y }
+    if @relief(spot) - @relief(under) < @ledge_depth { return under }
+  }
+
+  none
+}
+
+// Returns the next cell along a ledge, or none at a corner.
+fn Terrain.slide(self, spot: Spot, edit rng: Rng) -> Spot? {
+  heading = if spot.heading == 0 { either_side(edit rng) } else { spot.heading }
+  side = Spot { x: spot.x + heading, y: spot.y, heading }
+  if @is_level_with(spot, side) { side } else { none }
+}
+
+fn Terrain.is_level_with(self, spot: Spot, other: Spot) -> Bool {
+  0 <= other.x < @width and (@relief(other) - @relief(spot)).abs() < @ledge_depth
+}
+
+fn Terrain.relief(self, spot: Spot) -> Int { @patches[@index_of(spot)].relief }
+
+fn stray(roughness: F32, edit rng: Rng) -> Int {
+  if rng.chance(roughness) { either_side(edit rng) } else { 0 }
+}
+
+fn either_side(edit rng: Rng) -> Int {
+  if rng.chance(0.5) { -1 } else { 1 }
+}
