@@ -1,0 +1,101 @@
+// Keeps track of the water in each cell, and of how it got there.
+import ./wall { Wall }
+
+// A ledge keeps the air off the cells that are up to this many cells from it.
+const lee_reach = 6
+
+pub type Arrival = rain | runoff
+
+// What water has done to one cell.
+pub data Wetting {
+  raindrops: Size = 0,  // The drops that have fallen straight onto it.
+  runoff: Size = 0,     // The drops that have run or dripped onto it.
+  dampness: u16 = 0,    // The water that it holds now.
+}
+
+pub fn Wetting.has_stayed_dry(self) -> Bool { @raindrops == 0 and @runoff == 0 }
+
+// How one cell takes up water and loses it.
+pub data Pores { is_sheltered: Bool, soaks: u16, holds: u16, dries: F32 }
+
+pub type Water { pub readonly cells: List<Wetting>, pub readonly pores: List<Pores> }
+  claim @cells.size == @pores.size
+  claim every at, cell in @cells {
+    if @pores[at].is_sheltered { cell.raindrops == 0 }
+  }
+  claim every cell in @cells {
+    if cell.has_stayed_dry() { cell.dampness == 0 }
+  }
+  claim every method { identical(@pores, old @pores) }
+
+pub fn Water.new(wall: Wall, ledge_depth: Int) -> Water {
+  claim result.shelters_like(wall)
+
+  pores = List.filled_by(wall.cells.size, at => pores_of(wall, at, ledge_depth))
+  Water { cells: List.filled(wall.cells.size, Wetting {}), pores }
+}
+
+pub spec fn Water.shelters_like(self, wall: Wall) -> Bool {
+  @pores.size == wall.cells.size
+    and every at, cell in wall.cells { @pores[at].is_sheltered == cell.is_sheltered }
+}
+
+// Records that a drop has reached a cell, and returns how much of its water soaks in.
+pub fn Water.wet(edit self, at: Size, arrival: Arrival, water: u16) -> u16 {
+  proved require if arrival is :rain { at < @pores.size and not @pores[at].is_sheltered }
+
+  pores = @pores[at]
+  edit cell = @cells[at]
+  match arrival {
+    :rain => cell.raindrops += 1
+    :runoff => cell.runoff += 1
+  }
+
+  soaked = min(water, min(pores.soaks, pores.holds - cell.dampness))
+  cell.dampness += soaked
+  soaked
+}
+
+// The loss is rounded up, or the last few units would never go.
+pub fn Water.dry_for_a_day(edit self) {
+  for at in 0..@cells.size {
+    dampness = @cells[at].dampness
+    @cells[at].dampness -= u16(
+      (F32(dampness) * @pores[at].dries).ceil().to_int_clamped(0, dampness)
+    )
+  }
+}
+
+fn pores_of(wall: Wall, at: Size, ledge_depth: Int) -> Pores {
+  cell = wall.cells[at]
+  material = wall.chemistry.surfaces[cell.material].material
+
+  // Each side that's closed in slows drying further, so corners stay damp the longest.
+  var dries = material.dries
+  for direction in [(-1, 0), (1, 0), (0, -1), (0, 1)] {
+    dries *= 1.0 - 0.6 * lee(wall, at, direction, ledge_depth)
+  }
+
+  Pores {
+    is_sheltered: cell.is_sheltered,
+    soaks: material.soaks,
+    holds: material.holds,
+    dries: F32(dries),
+  }
+}
+
+// Returns 1 if a ledge stands right beside the cell in this direction, and less if it's further
+// off.
+fn lee(wall: Wall, at: Size, direction: (Int, Int), ledge_depth: Int) -> F64 {
+  var x = at % wall.width, y = at / wall.width
+  for gap in 0..lee_reach {
+    x += direction.0
+    y += direction.1
+    if not (0 <= x < wall.width and 0 <= y < wall.height) { break }
+    if Int(wall.cells[y * wall.width + x].relief) - wall.cells[at].relief >= ledge_depth {
+      return 1.0 - F64(gap) / F64(lee_reach)
+    }
+  }
+
+  0.0
+}

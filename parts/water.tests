@@ -1,0 +1,38 @@
+import ./chemistry { Chemistry, Material }
+import ./wall { Area }
+
+fn stone_wall() -> Wall {
+  stone = Material { name: "stone", soaks: 60, holds: 100, dries: 0.5 }
+  Wall(Chemistry([], [stone], []), 20, 20, "stone")
+}
+
+test "a cell soaks up water until it's full" {
+  var water = Water(stone_wall(), 8)
+  expect water.wet(0, :rain, 5) == 5
+  expect water.wet(0, :runoff, 300) == 60
+  expect water.wet(0, :runoff, 300) == 35
+  expect water.wet(0, :runoff, 300) == 0
+  expect water.cells[0] == Wetting { raindrops: 1, runoff: 3, dampness: 100 }
+}
+
+test "a cell dries out completely, and remembers that it was wet" {
+  var water = Water(stone_wall(), 8)
+  _ = water.wet(0, :rain, 300)
+  for left in [30, 15, 7, 3, 1, 0, 0] {
+    water.dry_for_a_day()
+    expect Int(water.cells[0].dampness) == left
+  }
+
+  expect not water.cells[0].has_stayed_dry() and water.cells[1].has_stayed_dry()
+}
+
+test "a corner dries more slowly than an edge, and an edge than the open wall" {
+  var wall = stone_wall()
+  wall.set_relief(Area { x: 0, y: 0, height: 20 }, 8)
+  wall.set_relief(Area { x: 0, y: 19, width: 20 }, 8)
+  var water = Water(wall, 8)
+  cells = [wall.index_of(1, 18), wall.index_of(1, 5), wall.index_of(12, 5)]
+  for at in cells { _ = water.wet(at, :rain, 300) }
+  water.dry_for_a_day()
+  expect cells.map(at => Int(water.cells[at].dampness)) == [55, 48, 30]
+}
