@@ -1,0 +1,39 @@
+// Applies the table's rates: decides how many units move, and has the ledger move them.
+import random { Rng }
+import ./chemistry { Contact }
+import ./ledger { Ledger }
+
+// Leaves some of the drop's load on a cell. `dried` is the share of its water that it lost there.
+pub fn settle(edit ledger: Ledger, cell: Size, contacts: [Contact], dried: F64, edit rng: Rng) {
+  for at in 0..ledger.load.size {
+    pile = ledger.load[at]
+    kept = (1.0 - dried) * (1.0 - contacts[pile.substance].settles)
+    units = share(pile.units, 1.0 - kept, edit rng)
+    if units > 0 { ledger.deposit(cell, at, units) }
+  }
+}
+
+// Has the drop pick up what it can from a cell.
+pub fn dissolve(edit ledger: Ledger, cell: Size, contacts: [Contact], edit rng: Rng) {
+  for at in 0..ledger.cells[cell].size {
+    pile = ledger.cells[cell][at]
+    contact = contacts[pile.substance]
+    loosened = share(pile.units, contact.dissolves, edit rng)
+    if loosened == 0 { continue }
+
+    carried = ledger.load.sum(each => if each.substance == pile.substance { each.units } else { 0 })
+    if carried < contact.up_to {
+      ledger.dissolve(cell, at, min(loosened, contact.up_to - carried))
+    }
+  }
+}
+
+// Returns a whole number of units that's right on average. Always rounding down would freeze small
+// piles and slow rules.
+fn share(units: Size, rate: F64, edit rng: Rng) -> Size {
+  if units == 0 or rate == 0.0 { return 0 }
+  if rate == 1.0 { return units }
+
+  // Past 2^53, a float can round up to more than there is.
+  (F64(units) * rate + rng.float()).to_int_clamped(0, units)
+}

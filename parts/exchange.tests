@@ -1,0 +1,40 @@
+import ./chemistry { Chemistry, Material }
+import ./wall { Area, Wall }
+
+// Two cells, with 1000 units of soot on the first.
+fn sooty() -> Ledger {
+  var wall = Wall(Chemistry(["soot"], [Material { name: "brick" }], []), 1, 2, "brick")
+  wall.add_source("coat", Area { x: 0, y: 0 }, "soot", 1000)
+  Ledger(wall)
+}
+
+test "a drop picks up its share, and leaves what dries and settles" (seed: Int) {
+  var ledger = sooty(), rng = random.new(seed)
+  contacts = [Contact { dissolves: 0.5, up_to: 1000, settles: 0.5 }]
+  dissolve(edit ledger, 0, contacts, edit rng)
+  expect ledger.load[0].units == 500
+
+  // Half is left by drying, and half of the rest settles.
+  settle(edit ledger, 1, contacts, 0.5, edit rng)
+  expect ledger.cells[1][0].units == 375 and ledger.load[0].units == 125
+}
+
+test "a full drop picks up no more" {
+  var ledger = sooty(), rng = random.new(1)
+  for _ in 0..3 {
+    dissolve(edit ledger, 0, [Contact { dissolves: 0.5, up_to: 600 }], edit rng)
+  }
+
+  expect ledger.load[0].units == 600
+}
+
+test "a share of less than a unit is right on average" {
+  var rng = random.new(1), total = 0
+  for _ in 0..10_000 { total += share(3, 0.1, edit rng) }
+  expect 2850 < total < 3150
+}
+
+test "a rate of 0 moves nothing and a rate of 1 moves everything" (units: Size, seed: Int) {
+  var rng = random.new(seed)
+  expect share(units, 0.0, edit rng) == 0 and share(units, 1.0, edit rng) == units
+}
