@@ -3,7 +3,13 @@
 pub module
 
 import ./parts/chemistry
+import ./parts/ledger
 import ./parts/wall
+import ./parts/water
+import ./parts/weather
+import ./parts/weathering
+
+pub type Depth = weather.Depth
 
 pub type Chemistry = chemistry.Chemistry
 pub type Fraction = chemistry.Fraction
@@ -15,3 +21,9 @@ pub type Area = wall.Area
 pub type Length = wall.Length
 pub type Wall = wall.Wall
 pub type WallError = wall.WallError
+
+pub type Budget = ledger.Budget
+pub type Layer = ledger.Layer
+pub type Weather = weather.Weather
+pub type Weathering = weathering.Weathering
+pub type Wetting = water.Wetting

@@ -30,7 +30,7 @@ pub fn dissolve(edit ledger: Ledger, cell: Size, contacts: [Contact], edit rng: 
 
 // Returns a whole number of units that's right on average. Always rounding down would freeze small
 // piles and slow rules.
-fn share(units: Size, rate: F64, edit rng: Rng) -> Size {
+pub fn share(units: Size, rate: F64, edit rng: Rng) -> Size {
   if units == 0 or rate == 0.0 { return 0 }
   if rate == 1.0 { return units }
 

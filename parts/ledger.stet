@@ -5,6 +5,17 @@ import ./wall { Wall }
 // Units of one substance that came from one source. They keep that label wherever they go.
 pub data Pile { source: Size, substance: Size, units: Size, is_at_source: Bool = false }
 
+// One substance's maps. Each has a number of units for every cell, row by row from the top.
+pub data Layer {
+  at_source: List<Int>,  // What hasn't been touched yet.
+  deposited: List<Int>,
+}
+
+// Where all the units of one substance are.
+pub data Budget { supplied: Int, at_source: Int, deposited: Int, carried_off: Int }
+
+pub spec fn Budget.is_balanced(self) -> Bool { @supplied == @at_source + @deposited + @carried_off }
+
 pub type Ledger {
   pub readonly cells: List<List<Pile>>,
   pub readonly load: List<Pile>,         // What the drop that's running now is carrying.
@@ -82,6 +93,41 @@ pub fn Ledger.carry_off(edit self) {
   claim @load.is_empty() and @cells == old @cells
 
   while @load.pop() is some(pile) { @carried_off[pile.substance] += pile.units }
+}
+
+pub fn Ledger.layer(self, substance: Size) -> Layer {
+  claim result.at_source.sum() + result.deposited.sum() == on_wall(@cells, substance)
+
+  var layer = Layer { at_source: [], deposited: [] }
+  for cell, piles in @cells {
+    invariant layer.at_source.sum() + layer.deposited.sum() == on_wall(@cells[..cell], substance)
+
+    var at_source = 0, deposited = 0
+    for at, pile in piles {
+      invariant at_source + deposited == units_in(piles[..at], substance)
+
+      if pile.substance != substance { continue }
+      if pile.is_at_source { at_source += pile.units } else { deposited += pile.units }
+    }
+
+    layer.at_source.push(at_source)
+    layer.deposited.push(deposited)
+  }
+
+  layer
+}
+
+// What's on the wall is counted from the maps, so the balance is about what the user sees.
+pub fn Ledger.budget(self, substance: Size) -> Budget {
+  claim if @load.is_empty() { result.is_balanced() }
+
+  layer = @layer(substance)
+  Budget {
+    supplied: @supplied[substance],
+    at_source: layer.at_source.sum(),
+    deposited: layer.deposited.sum(),
+    carried_off: @carried_off[substance],
+  }
 }
 
 fn split_off(edit piles: List<Pile>, at: Size, units: Size) -> Pile {

@@ -1,0 +1,121 @@
+// Ages a wall, a day at a time.
+import random { Rng }
+import ./chemistry { TableError }
+import ./exchange
+import ./ledger { Budget, Layer, Ledger }
+import ./terrain { Spot, Terrain }
+import ./wall { Wall }
+import ./water { Arrival, Water, Wetting }
+import ./weather { Weather }
+
+// A wall at some age. It has its own copy of the Wall, so later edits to that don't affect it.
+pub type Weathering {
+  pub readonly age: Size,  // In days.
+  pub readonly wall: Wall,
+  weather: Weather,
+  terrain: Terrain,
+  water: Water,
+  ledger: Ledger,
+  rng: Rng,
+}
+  // No drop is ever left part of the way down, with units that no map shows.
+  claim @ledger.load.is_empty()
+  claim @water.shelters_like(@wall)
+
+// Starts at age 0, with the wall dry and every unit at its source.
+pub fn Weathering.new(take wall: Wall, weather: Weather = Weather {}) -> Weathering {
+  var rng = random.new(weather.seed)
+  terrain = Terrain(wall, weather, edit rng)
+  water = Water(wall, weather.ledge_depth)
+  ledger = Ledger(wall)
+  Weathering { age: 0, wall, weather, terrain, water, ledger, rng }
+}
+
+// Makes the wall this many days old. Going back costs as much as starting again.
+pub fn Weathering.age_to(edit self, days: Size) {
+  claim @age == days
+
+  if days < @age { self = Weathering(@wall, @weather) }
+  while @age < days { @pass_a_day() }
+}
+
+// Returns each substance's layer under its name, in the table's order.
+pub fn Weathering.layers(self) -> Map<Text, Layer> {
+  var layers = Map<Text, Layer>()
+  for substance, name in @wall.chemistry.substances { layers[name] = @ledger.layer(substance) }
+  layers
+}
+
+pub fn Weathering.layer(self, substance: Str) -> Layer fails TableError {
+  @ledger.layer(@wall.chemistry.find_substance(substance))
+}
+
+// Says where all the units of a substance are.
+pub fn Weathering.budget(self, substance: Str) -> Budget fails TableError {
+  claim if succeeds { result.is_balanced() }
+
+  @ledger.budget(@wall.chemistry.find_substance(substance))
+}
+
+// Returns a map of what water has done to each cell, row by row from the top.
+pub fn Weathering.wetting(self) -> [Wetting] {
+  claim result.size == @wall.cells.size
+  claim every at, cell in @wall.cells {
+    if cell.is_sheltered { result[at].raindrops == 0 }
+  }
+
+  claim every cell in result {
+    if cell.dampness > 0 { cell.raindrops > 0 or cell.runoff > 0 }
+  }
+
+  @water.cells
+}
+
+fn Weathering.pass_a_day(edit self) {
+  claim @age == old @age + 1
+
+  @water.dry_for_a_day()
+  if @rng.chance(@weather.rainy_days) { @rain() }
+  @age += 1
+}
+
+// Drops are aimed at the whole wall, and shelter stops those that it's in the way of.
+fn Weathering.rain(edit self) {
+  drops = exchange.share(@wall.cells.size, @weather.rainfall, edit @rng)
+  for _ in 0..drops {
+    at = @rng.below(@wall.cells.size)
+    if not @wall.cells[at].is_sheltered { @run_drop(at, :rain) }
+  }
+}
+
+// Follows one drop until it dries or leaves the wall.
+fn Weathering.run_drop(edit self, start: Size, first_arrival: Arrival) {
+  proved require if first_arrival is :rain {
+    start < @wall.cells.size and not @wall.cells[start].is_sheltered
+  }
+
+  var spot = Spot { x: start % @wall.width, y: start / @wall.width }
+  var at = start, arrival = first_arrival, water = @weather.drop_size
+  while water > 0 {
+    decreases water
+
+    // Besides what soaks in, one unit is lost to the air.
+    lost = @water.wet(at, arrival, water - 1) + 1
+    if lost == water { break }
+
+    contacts = @wall.chemistry.surfaces[@wall.cells[at].material].contacts
+    exchange.settle(edit @ledger, at, contacts, F64(lost) / F64(water), edit @rng)
+    exchange.dissolve(edit @ledger, at, contacts, edit @rng)
+    water -= lost
+
+    spot = @terrain.next(spot, edit @rng) else {
+      @ledger.carry_off()
+      return
+    }
+
+    at = @terrain.index_of(spot)
+    arrival = :runoff
+  }
+
+  @ledger.deposit_all(at)
+}
