@@ -2,6 +2,7 @@
 import random { Rng }
 import ./chemistry { Contact }
 import ./ledger { Ledger }
+import ./water { Water }
 
 // Leaves some of the drop's load on a cell. `dried` is the share of its water that it lost there.
 pub fn settle(edit ledger: Ledger, cell: Size, contacts: [Contact], dried: F64, edit rng: Rng) {
@@ -24,6 +25,22 @@ pub fn dissolve(edit ledger: Ledger, cell: Size, contacts: [Contact], edit rng: 
     carried = ledger.load.sum(each => if each.substance == pile.substance { each.units } else { 0 })
     if carried < contact.up_to {
       ledger.dissolve(cell, at, min(loosened, contact.up_to - carried))
+    }
+  }
+}
+
+// Gives a cell a day of the changes that `rules` lists, in order.
+pub fn react(edit ledger: Ledger, cell: Size, rules: [Size], water: Water, edit rng: Rng) {
+  claim ledger.load == old ledger.load
+
+  for rule in rules {
+    change = ledger.conversions[rule].change
+    if water.cells[cell].dampness < change.dampness { continue }
+    for at in 0..ledger.cells[cell].size {
+      pile = ledger.cells[cell][at]
+      if pile.substance != change.from { continue }
+      units = share(pile.units, change.rate, edit rng)
+      if units > 0 { ledger.convert(cell, at, rule, units, water) }
     }
   }
 }

@@ -1,6 +1,8 @@
 // Keeps track of where every unit is. Other modules decide how much should move, and only this one
 // can move it, so no slip in the physics can make or lose a unit.
+import ./chemistry { Change }
 import ./wall { Wall }
+import ./water { Water }
 
 // Units of one substance that came from one source. They keep that label wherever they go.
 pub data Pile { source: Size, substance: Size, units: Size, is_at_source: Bool = false }
@@ -11,23 +13,52 @@ pub data Layer {
   deposited: List<Int>,
 }
 
-// Where all the units of one substance are.
-pub data Budget { supplied: Int, at_source: Int, deposited: Int, carried_off: Int }
+// Where all the units of one substance are. Rules that undo each other can convert a unit any
+// number of times, so `made` and `converted` are wider than the rest.
+pub data Budget {
+  supplied: Int,  // What the sources started with.
+  made: i128,     // What rules have made from other substances.
+  at_source: Int,
+  deposited: Int,
+  converted: i128,  // What rules have turned into other substances.
+  carried_off: Int,
+}
 
-pub spec fn Budget.is_balanced(self) -> Bool { @supplied == @at_source + @deposited + @carried_off }
+pub spec fn Budget.is_balanced(self) -> Bool {
+  @supplied + @made == @at_source + @deposited + @converted + @carried_off
+}
+
+// A listed rule, and the units that it has converted.
+pub data Conversion { change: Change, units: i128 = 0 }
 
 pub type Ledger {
   pub readonly cells: List<List<Pile>>,
   pub readonly load: List<Pile>,         // What the drop that's running now is carrying.
   pub readonly supplied: List<Size>,     // By substance.
   pub readonly carried_off: List<Size>,  // By substance.
+  pub readonly conversions: List<Conversion>,
 }
   claim @carried_off.size == @supplied.size
   claim every substance in 0..@supplied.size {
-    @supplied[substance]
-      == on_wall(@cells, substance) + units_in(@load, substance) + @carried_off[substance]
+    @supplied[substance] + made(@conversions, substance)
+      == on_wall(@cells, substance)
+        + units_in(@load, substance)
+        + converted(@conversions, substance)
+        + @carried_off[substance]
   }
   claim every method { @supplied == old @supplied }
+  claim every method {
+    @conversions.size == old @conversions.size
+      and every at, each in @conversions { identical(each.change, (old @conversions)[at].change) }
+  }
+
+spec fn made(conversions: [Conversion], substance: Int) -> Int {
+  conversions.sum(each => if each.change.into == substance { each.units } else { 0 })
+}
+
+spec fn converted(conversions: [Conversion], substance: Int) -> Int {
+  conversions.sum(each => if each.change.from == substance { each.units } else { 0 })
+}
 
 pub spec fn units_in(piles: [Pile], substance: Int) -> Int {
   piles.sum(pile => if pile.substance == substance { pile.units } else { 0 })
@@ -40,6 +71,10 @@ pub spec fn on_wall(cells: [List<Pile>], substance: Int) -> Int {
 // Starts with every unit at its source.
 pub fn Ledger.new(wall: Wall) -> Ledger {
   claim result.load.is_empty()
+  claim result.conversions.size == wall.chemistry.changes.size
+  claim every at, change in wall.chemistry.changes {
+    identical(result.conversions[at].change, change)
+  }
 
   substance_count = wall.chemistry.substances.size
   var cells = List.filled(wall.cells.size, List<Pile>())
@@ -68,7 +103,9 @@ pub fn Ledger.new(wall: Wall) -> Ledger {
     }
   }
 
-  Ledger { cells, load: [], supplied, carried_off: List.filled(substance_count, Size(0)) }
+  carried_off = List.filled(substance_count, Size(0))
+  conversions = wall.chemistry.changes.map(change => Conversion { change })
+  Ledger { cells, load: [], supplied, carried_off, conversions }
 }
 
 // Moves units from one of a cell's piles into the drop.
@@ -93,6 +130,21 @@ pub fn Ledger.carry_off(edit self) {
   claim @load.is_empty() and @cells == old @cells
 
   while @load.pop() is some(pile) { @carried_off[pile.substance] += pile.units }
+}
+
+// Converts units of one of a cell's piles by a listed rule. Nothing else changes a unit's
+// substance, so this is where every caller has to show that the cell is damp enough.
+pub fn Ledger.convert(edit self, cell: Size, pile: Size, rule: Size, units: Size, water: Water) {
+  proved require rule < @conversions.size and cell < water.cells.size
+  proved require water.cells[cell].dampness >= @conversions[rule].change.dampness
+  proved require if water.cells[cell].has_stayed_dry() { @conversions[rule].change.dampness == 0 }
+  require @cells[cell][pile].substance == @conversions[rule].change.from
+
+  claim @load == old @load
+
+  taken = split_off(edit @cells[cell], pile, units)
+  add(edit @cells[cell], Pile { ..taken, substance: @conversions[rule].change.into })
+  @conversions[rule].units += units
 }
 
 pub fn Ledger.layer(self, substance: Size) -> Layer {
@@ -124,8 +176,10 @@ pub fn Ledger.budget(self, substance: Size) -> Budget {
   layer = @layer(substance)
   Budget {
     supplied: @supplied[substance],
+    made: @conversions.sum(each => if each.change.into == substance { each.units } else { 0 }),
     at_source: layer.at_source.sum(),
     deposited: layer.deposited.sum(),
+    converted: @conversions.sum(each => if each.change.from == substance { each.units } else { 0 }),
     carried_off: @carried_off[substance],
   }
 }

@@ -76,6 +76,11 @@ fn Weathering.pass_a_day(edit self) {
 
   @water.dry_for_a_day()
   if @rng.chance(@weather.rainy_days) { @rain() }
+  for at in 0..@wall.cells.size {
+    rules = @wall.chemistry.surfaces[@wall.cells[at].material].changes
+    exchange.react(edit @ledger, at, rules, @water, edit @rng)
+  }
+
   @age += 1
 }
 

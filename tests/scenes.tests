@@ -56,8 +56,14 @@ test "rain washes the open wall, and leaves the soot under shelter" {
     expect units == if at % 2 == 0 { 100 } else { 0 }
   }
 
-  expect weathering.budget("soot")
-    == stains.Budget { supplied: 2000, at_source: 1000, deposited: 0, carried_off: 1000 }
+  expect weathering.budget("soot") == stains.Budget {
+    supplied: 2000,
+    made: 0,
+    converted: 0,
+    at_source: 1000,
+    deposited: 0,
+    carried_off: 1000,
+  }
 }
 
 test "runoff wets the shelter below open wall, and not the shelter above it" {
@@ -68,4 +74,71 @@ test "runoff wets the shelter below open wall, and not the shelter above it" {
   expect above == stains.Wetting {}
   expect open.raindrops > 0 and open.runoff == 0
   expect below.raindrops == 0 and below.runoff == open.raindrops and below.dampness > 0
+}
+
+test "iron rusts where it gets wet, and the rust runs" {
+  var wall = stone_wall(2, 10, [Rule.changes("iron", "rust", 0.1), Rule.dissolves("rust", 0.5)])
+  wall.add_source("bar", Area { x: 0, y: 4, width: 2 }, "iron", 100)
+  wall.shelter(Area { x: 0, y: 0, height: 10 })
+  weathering = aged(wall, 1000)
+  expect weathering.layer("iron").at_source[8..10] == [100, 0]
+  expect weathering.budget("iron") == stains.Budget {
+    supplied: 200,
+    made: 0,
+    at_source: 100,
+    deposited: 0,
+    converted: 100,
+    carried_off: 0,
+  }
+
+  expect weathering.budget("rust") == stains.Budget {
+    supplied: 0,
+    made: 100,
+    at_source: 0,
+    deposited: 0,
+    converted: 0,
+    carried_off: 100,
+  }
+}
+
+test "a change needs its dampness, and no more" {
+  // The one cell gets one drop a day, and then holds 6 units of water.
+  dampness = each(0, 6, 7)
+  rules = [Rule.changes("iron", "rust", 1.0, dampness: u16(dampness))]
+  var wall =
+    Wall(Chemistry(["iron", "rust"], [Material { ..smooth, dries: 1.0 }], rules), 1, 1, "stone")
+  wall.add_source("bolt", Area { x: 0, y: 0 }, "iron", 5)
+  wet = aged(wall, 9, Weather { rainy_days: 1.0, rainfall: 1.0 })
+  dry = aged(wall, 9, Weather { rainy_days: 0.0 })
+  expect wet.layer("rust").deposited == [if dampness <= 6 { 5 } else { 0 }]
+  expect dry.layer("rust").deposited == [if dampness == 0 { 5 } else { 0 }]
+}
+
+test "a change that's listed for one material happens only there" {
+  materials = [smooth, Material { ..smooth, name: "glass" }]
+  rules = [Rule.changes("soot", "moss", 1.0, on: "stone")]
+  var wall = Wall(Chemistry(["soot", "moss"], materials, rules), 2, 1, "stone")
+  wall.set_material(Area { x: 1, y: 0 }, "glass")
+  wall.add_source("coat", Area { x: 0, y: 0, width: 2 }, "soot", 5)
+  expect aged(wall, 200).layer("moss").deposited == [5, 0]
+}
+
+test "moss grows in a damp corner, and not on the open wall" {
+  var wall = stone_wall(30, 20, [Rule.changes("soot", "moss", 0.01, dampness: 170)])
+  wall.set_relief(Area { x: 0, y: 0, height: 20 }, 50)
+  wall.set_relief(Area { x: 0, y: 19, width: 30 }, 50)
+  wall.add_source("coat", Area { x: 0, y: 0, width: 30, height: 20 }, "soot", 1000)
+  moss = aged(wall, 300, Weather { rainfall: 0.1 }).layer("moss").deposited
+  expect moss[wall.index_of(1, 18)] > 300 and moss[wall.index_of(15, 8)] == 0
+}
+
+test "rules that undo each other can convert more units than an Int holds" {
+  rules = [
+    Rule.changes("iron", "rust", 1.0, dampness: 0),
+    Rule.changes("rust", "iron", 1.0, dampness: 0),
+  ]
+  var wall = stone_wall(1, 1, rules)
+  wall.add_source("bolt", Area { x: 0, y: 0 }, "iron", 1 << 56)
+  budget = aged(wall, 1024).budget("iron")
+  expect budget.converted == i128(1) << 66 and budget.deposited == 1 << 56
 }
