@@ -24,6 +24,7 @@ pub type WallError = wall.WallError
 
 pub type Budget = ledger.Budget
 pub type Layer = ledger.Layer
+pub type Origin = weathering.Origin
 pub type Weather = weather.Weather
 pub type Weathering = weathering.Weathering
 pub type Wetting = water.Wetting

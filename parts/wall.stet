@@ -90,7 +90,7 @@ internal fn Wall.cells_in(self, area: Area) -> List<Size> {
   found
 }
 
-fn Wall.check_inside(self, area: Area) {
+internal fn Wall.check_inside(self, area: Area) {
   if not fits(area.x, area.width, @width) or not fits(area.y, area.height, @height) {
     fail WallError.outside_wall(area)
   }

@@ -4,9 +4,12 @@ import ./chemistry { TableError }
 import ./exchange
 import ./ledger { Budget, Layer, Ledger }
 import ./terrain { Spot, Terrain }
-import ./wall { Wall }
+import ./wall { Area, Wall, WallError }
 import ./water { Arrival, Water, Wetting }
 import ./weather { Weather }
+
+// How much one source has contributed to an area.
+pub data Origin { source: Text, amount: Int }
 
 // A wall at some age. It has its own copy of the Wall, so later edits to that don't affect it.
 pub type Weathering {
@@ -69,6 +72,41 @@ pub fn Weathering.wetting(self) -> [Wetting] {
   }
 
   @water.cells
+}
+
+// Names the source of most of a substance that's deposited in an area, or none if there isn't any.
+pub fn Weathering.source_of(self, area: Area, substance: Str) -> Text?
+    fails WallError | TableError {
+  @origins(area, substance).first()?.source
+}
+
+// Lists the sources of a substance that's deposited in an area, with their units, largest first.
+// Rust is traced to the bolt whose iron it was made from.
+pub fn Weathering.origins(self, area: Area, substance: Str) -> List<Origin>
+    fails WallError | TableError {
+  @wall.check_inside(area)
+  wanted = @wall.chemistry.find_substance(substance)
+  var amounts = List.filled(@wall.source_names.size, 0)
+  for at in @wall.cells_in(area) {
+    for pile in @ledger.cells[at] {
+      if pile.substance == wanted and not pile.is_at_source { amounts[pile.source] += pile.units }
+    }
+  }
+
+  @ranked(amounts)
+}
+
+// The sort is stable, so a tie goes to the source that was added first.
+fn Weathering.ranked(self, amounts: [Int]) -> List<Origin> {
+  var origins = List<Origin>()
+  for at, amount in amounts {
+    if amount > 0 {
+      origins.push(Origin { source: @wall.source_names[at], amount })
+    }
+  }
+
+  origins.sort_by(origin => -origin.amount)
+  origins
 }
 
 fn Weathering.pass_a_day(edit self) {

@@ -1,5 +1,5 @@
 // Small walls whose stains are known. These tests see only what a user of the package does.
-import stains { Area, Chemistry, Material, Rule, Wall, Weather, Weathering }
+import stains { Area, Chemistry, Material, Origin, Rule, Wall, Weather, Weathering }
 
 const downpour = Weather { rainy_days: 1.0, rainfall: 0.1 }
 const smooth = Material { name: "stone", roughness: 0.0 }
@@ -141,4 +141,33 @@ test "rules that undo each other can convert more units than an Int holds" {
   wall.add_source("bolt", Area { x: 0, y: 0 }, "iron", 1 << 56)
   budget = aged(wall, 1024).budget("iron")
   expect budget.converted == i128(1) << 66 and budget.deposited == 1 << 56
+}
+
+test "each rust streak is traced to the bolt whose iron it was" {
+  rules = [
+    Rule.changes("iron", "rust", 0.01),
+    Rule.dissolves("rust", 0.1),
+    Rule.settles("rust", 0.1),
+  ]
+  var wall = stone_wall(3, 20, rules)
+  wall.add_source("left", Area { x: 0, y: 2 }, "iron", 10_000)
+  wall.add_source("right", Area { x: 2, y: 2 }, "iron", 10_000)
+  wall.add_source("big", Area { x: 2, y: 10 }, "iron", 1_000_000)
+  weathering = aged(wall, 50)
+  expect weathering.source_of(Area { x: 0, y: 12 }, "rust") == "left"
+  expect weathering.source_of(Area { x: 2, y: 5 }, "rust") == "right"
+  expect weathering.origins(Area { x: 2, y: 12 }, "rust").map(each => each.source)
+    == ["big", "right"]
+  expect weathering.source_of(Area { x: 1, y: 12 }, "rust") is none
+  expect weathering.source_of(Area { x: 0, y: 2 }, "iron") is none
+  expect weathering.origins(Area { x: 3, y: 0 }, "rust") fails stains.WallError.outside_wall(_)
+  expect weathering.origins(Area { x: 0, y: 0 }, "tin") fails stains.TableError.unknown_substance(_)
+}
+
+test "a tie goes to the source that was added first" {
+  var wall = stone_wall(2, 1, [Rule.changes("iron", "rust", 1.0, dampness: 0)])
+  wall.add_source("b", Area { x: 1, y: 0 }, "iron", 4)
+  wall.add_source("a", Area { x: 0, y: 0 }, "iron", 4)
+  origins = aged(wall, 1).origins(Area { x: 0, y: 0, width: 2 }, "rust")
+  expect origins == [Origin { source: "b", amount: 4 }, Origin { source: "a", amount: 4 }]
 }
