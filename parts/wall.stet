@@ -7,7 +7,7 @@ pub type Length = Int where 1 <= it <= 1 << 24
 // A rectangle of cells. `x` counts from the left and `y` from the top, so water runs to higher `y`.
 pub data Area { x: Int, y: Int, width: Int = 1, height: Int = 1 }
 
-pub type WallError = outside_wall(Area) | too_many_units
+pub type WallError = outside_wall(Area) | too_many_units | empty_gutter
 
 WallError is Shown {
   fn text(self) -> Text {
@@ -16,6 +16,7 @@ WallError is Shown {
         "the {area.width} by {area.height} area at ({area.x}, {area.y}) isn't inside the wall"
       }
       :too_many_units => "the wall's sources would hold more than 2^56 units in all"
+      :empty_gutter => "a gutter needs at least one cell to spill from"
     }
   }
 }
@@ -25,6 +26,8 @@ pub data Cell { relief: i16 = 0, material: Size, is_sheltered: Bool = false }
 // The units that a source starts with on each cell of an area.
 pub data Supply { source: Size, substance: Size, area: Area, units: Size }
 
+pub data Gutter { source: Size, area: Area, drops: Size }
+
 pub type Wall {
   pub readonly width: Length,
   pub readonly height: Length,
@@ -32,6 +35,7 @@ pub type Wall {
   internal cells: List<Cell>,  // Row by row, from the top.
   internal source_names: List<Text> = [],
   internal supplies: List<Supply> = [],
+  internal gutters: List<Gutter> = [],
   total_units: Size = 0,
 }
 
@@ -73,6 +77,16 @@ pub fn Wall.add_source(edit self, name: Str, area: Area, substance: Str, units: 
   @total_units = Size(total)
   source = @source_named(name)
   @supplies.push(Supply { source, substance: found, area, units })
+}
+
+// Spills this many drops of runoff from an area on each rainy day, even under shelter. To have the
+// gutter shed silt too, add a source with the same name.
+pub fn Wall.add_gutter(edit self, name: Str, area: Area, drops: Size) fails WallError {
+  @check_inside(area)
+  if area.width == 0 or area.height == 0 { fail WallError.empty_gutter }
+
+  source = @source_named(name)
+  @gutters.push(Gutter { source, area, drops })
 }
 
 // Returns where a cell is in a map.

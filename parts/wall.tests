@@ -47,3 +47,10 @@ test "a source that's refused leaves nothing behind" {
   expect wall.add_source("nail", pair, "tin", 0) fails TableError.unknown_substance("tin")
   expect wall.source_names == ["bolt"] and wall.supplies.size == 1
 }
+
+test "a gutter needs a place on the wall" {
+  var wall = small_wall()
+  expect wall.add_gutter("leak", Area { x: 0, y: 0, width: 0 }, 1) fails WallError.empty_gutter
+  expect wall.add_gutter("leak", Area { x: 0, y: 2 }, 1) fails WallError.outside_wall(_)
+  expect wall.gutters.is_empty() and wall.source_names.is_empty()
+}

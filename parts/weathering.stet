@@ -19,6 +19,8 @@ pub type Weathering {
   terrain: Terrain,
   water: Water,
   ledger: Ledger,
+  // By cell and source, the drops from a gutter that have crossed it.
+  spills: Map<(Size, Size), Int>,
   rng: Rng,
 }
   // No drop is ever left part of the way down, with units that no map shows.
@@ -31,7 +33,7 @@ pub fn Weathering.new(take wall: Wall, weather: Weather = Weather {}) -> Weather
   terrain = Terrain(wall, weather, edit rng)
   water = Water(wall, weather.ledge_depth)
   ledger = Ledger(wall)
-  Weathering { age: 0, wall, weather, terrain, water, ledger, rng }
+  Weathering { age: 0, wall, weather, terrain, water, ledger, spills: Map(), rng }
 }
 
 // Makes the wall this many days old. Going back costs as much as starting again.
@@ -96,6 +98,19 @@ pub fn Weathering.origins(self, area: Area, substance: Str) -> List<Origin>
   @ranked(amounts)
 }
 
+// Lists the gutters whose water has crossed an area, wettest first. A drop counts once for each
+// cell that it touched. This traces a streak that was washed clean, or moss that a leak keeps damp.
+pub fn Weathering.gutters_over(self, area: Area) -> List<Origin> fails WallError {
+  @wall.check_inside(area)
+  sources = Set.of(@wall.gutters.map(gutter => gutter.source))
+  var amounts = List.filled(@wall.source_names.size, 0)
+  for at in @wall.cells_in(area) {
+    for source in sources { amounts[source] += @spills.get((at, source)) else 0 }
+  }
+
+  @ranked(amounts)
+}
+
 // The sort is stable, so a tie goes to the source that was added first.
 fn Weathering.ranked(self, amounts: [Int]) -> List<Origin> {
   var origins = List<Origin>()
@@ -113,7 +128,11 @@ fn Weathering.pass_a_day(edit self) {
   claim @age == old @age + 1
 
   @water.dry_for_a_day()
-  if @rng.chance(@weather.rainy_days) { @rain() }
+  if @rng.chance(@weather.rainy_days) {
+    @rain()
+    @spill_gutters()
+  }
+
   for at in 0..@wall.cells.size {
     rules = @wall.chemistry.surfaces[@wall.cells[at].material].changes
     exchange.react(edit @ledger, at, rules, @water, edit @rng)
@@ -127,23 +146,35 @@ fn Weathering.rain(edit self) {
   drops = exchange.share(@wall.cells.size, @weather.rainfall, edit @rng)
   for _ in 0..drops {
     at = @rng.below(@wall.cells.size)
-    if not @wall.cells[at].is_sheltered { @run_drop(at, :rain) }
+    if not @wall.cells[at].is_sheltered { @run_drop(at, none) }
   }
 }
 
-// Follows one drop until it dries or leaves the wall.
-fn Weathering.run_drop(edit self, start: Size, first_arrival: Arrival) {
-  proved require if first_arrival is :rain {
+fn Weathering.spill_gutters(edit self) {
+  for gutter in copy @wall.gutters {
+    for _ in 0..gutter.drops {
+      x = gutter.area.x + @rng.below(gutter.area.width)
+      y = gutter.area.y + @rng.below(gutter.area.height)
+      @run_drop(y * @wall.width + x, gutter.source)
+    }
+  }
+}
+
+// Follows one drop until it dries or leaves the wall. If no gutter spilled it, it's a raindrop.
+fn Weathering.run_drop(edit self, start: Size, gutter: Size?) {
+  proved require if gutter is none {
     start < @wall.cells.size and not @wall.cells[start].is_sheltered
   }
 
   var spot = Spot { x: start % @wall.width, y: start / @wall.width }
-  var at = start, arrival = first_arrival, water = @weather.drop_size
+  var arrival: Arrival = if gutter is none { :rain } else { :runoff }
+  var at = start, water = @weather.drop_size
   while water > 0 {
     decreases water
 
     // Besides what soaks in, one unit is lost to the air.
     lost = @water.wet(at, arrival, water - 1) + 1
+    if gutter is some(source) { @spills.increment((at, source)) }
     if lost == water { break }
 
     contacts = @wall.chemistry.surfaces[@wall.cells[at].material].contacts

@@ -171,3 +171,26 @@ test "a tie goes to the source that was added first" {
   origins = aged(wall, 1).origins(Area { x: 0, y: 0, width: 2 }, "rust")
   expect origins == [Origin { source: "b", amount: 4 }, Origin { source: "a", amount: 4 }]
 }
+
+test "a gutter washes one streak and silts another, and both are traced to it" {
+  rules = [Rule.dissolves("soot", 0.5), Rule.dissolves("rust", 0.001), Rule.settles("rust", 0.2)]
+  var wall = stone_wall(3, 10, rules)
+  whole = Area { x: 0, y: 0, width: 3, height: 10 }
+  wall.shelter(whole)
+  wall.add_source("coat", whole, "soot", 100)
+  wall.add_gutter("left", Area { x: 0, y: 0 }, 3)
+  wall.add_gutter("right", Area { x: 2, y: 0 }, 5)
+  wall.add_source("right", Area { x: 2, y: 0 }, "rust", 100_000)
+  weathering = aged(wall, 20)
+  expect weathering.layer("soot").at_source[15..18] == [0, 100, 0]
+  expect weathering.source_of(Area { x: 2, y: 5 }, "rust") == "right"
+  expect weathering.gutters_over(Area { x: 1, y: 5 }) == []
+  expect weathering.gutters_over(Area { x: 0, y: 5, width: 3 })
+    == [Origin { source: "right", amount: 100 }, Origin { source: "left", amount: 60 }]
+}
+
+test "a gutter spills only on rainy days" {
+  var wall = stone_wall(1, 1, [])
+  wall.add_gutter("leak", Area { x: 0, y: 0 }, 3)
+  expect aged(wall, 20, Weather { rainy_days: 0.0 }).wetting()[0].has_stayed_dry()
+}
