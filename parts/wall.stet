@@ -89,6 +89,14 @@ pub fn Wall.add_gutter(edit self, name: Str, area: Area, drops: Size) fails Wall
   @gutters.push(Gutter { source, area, drops })
 }
 
+pub fn Wall.relief_at(self, x: Int, y: Int) -> i16 fails WallError {
+  @cells[@index_of(x, y)].relief
+}
+
+pub fn Wall.material_at(self, x: Int, y: Int) -> Str fails WallError {
+  @chemistry.surfaces[@cells[@index_of(x, y)].material].material.name
+}
+
 // Returns where a cell is in a map.
 pub fn Wall.index_of(self, x: Int, y: Int) -> Size fails WallError {
   @check_inside(Area { x, y })

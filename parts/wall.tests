@@ -13,6 +13,7 @@ test "an edit changes just its area" {
   expect wall.cells.map(cell => Int(cell.relief)) == [0, -5, -5, 0, 0, 0]
   expect wall.cells.map(cell => cell.material) == [1, 0, 0, 1, 0, 0]
   expect wall.cells.map(cell => cell.is_sheltered) == [false, false, false, false, false, true]
+  expect wall.relief_at(2, 0) == -5 and wall.material_at(0, 1) == "steel"
 }
 
 test "an area is accepted exactly when it's inside the wall" (area: Area) {

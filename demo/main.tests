@@ -1,0 +1,10 @@
+test "after a month, each of the facade's rust streaks is traced to its own bolt" {
+  set_time_limit(120s)
+  var weathering = Weathering(facade.build(), weather)
+  weathering.age_to(30)
+  for at, bolt in facade.bolts {
+    expect weathering.source_of(Area { ..bolt, y: bolt.y + 20 }, "rust") == "bolt {at + 1}"
+  }
+
+  expect picture.paint(weathering).size == 3 * facade.whole.width * facade.whole.height
+}
