@@ -141,12 +141,15 @@ fn Weathering.pass_a_day(edit self) {
   @age += 1
 }
 
-// Drops are aimed at the whole wall, and shelter stops those that it's in the way of.
+// Drops are aimed at the whole wall, and shelter stops those that it's in the way of. Going a
+// column at a time keeps the cells that they cross in the processor's cache.
 fn Weathering.rain(edit self) {
-  drops = exchange.share(@wall.cells.size, @weather.rainfall, edit @rng)
-  for _ in 0..drops {
-    at = @rng.below(@wall.cells.size)
-    if not @wall.cells[at].is_sheltered { @run_drop(at, none) }
+  for x in 0..@wall.width {
+    drops = exchange.share(@wall.height, @weather.rainfall, edit @rng)
+    for _ in 0..drops {
+      at = @rng.below(@wall.height) * @wall.width + x
+      if not @wall.cells[at].is_sheltered { @run_drop(at, none) }
+    }
   }
 }
 
