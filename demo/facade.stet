@@ -14,8 +14,8 @@ fn bolt(x: Int, y: Int) -> Area { Area { x, y, width: 7, height: 7 } }
 
 fn chemistry() -> Chemistry {
   materials = [
-    Material { name: "plaster", soaks: 3, dries: 0.4, roughness: 0.2 },
-    Material { name: "stone", soaks: 4, dries: 0.3 },
+    Material { name: "plaster", soaks: 3, dries: 0.5, roughness: 0.2 },
+    Material { name: "stone", soaks: 3, dries: 0.5 },
     Material { name: "metal", soaks: 1, holds: 10, roughness: 0.1 },
     Material { name: "glass", soaks: 0, holds: 0, roughness: 0.1 },
   ]
@@ -30,9 +30,9 @@ fn chemistry() -> Chemistry {
     Rule.settles("verdigris", 0.025),
     Rule.dissolves("soot", 0.004),
     Rule.settles("soot", 0.002),
-    Rule.dissolves("silt", 0.0005, up_to: 300, on: "stone"),
-    Rule.settles("silt", 0.01),
-    Rule.changes("spores", "moss", 0.01, dampness: 90),
+    Rule.dissolves("silt", 0.0005, up_to: 600, on: "stone"),
+    Rule.settles("silt", 0.005),
+    Rule.changes("spores", "moss", 0.004, dampness: 70),
   ])
 }
 
@@ -56,9 +56,9 @@ pub fn build() -> Wall {
     wall.add_source("bolt {at + 1}", area, "iron", 150_000)
   }
 
-  leak = Area { x: 370, y: 10, width: 22, height: 2 }
-  wall.add_gutter("gutter", leak, 40)
-  wall.add_source("gutter", leak, "silt", 500_000)
+  leak = Area { x: 378, y: 10, width: 14, height: 2 }
+  wall.add_gutter("gutter", leak, 70)
+  wall.add_source("gutter", leak, "silt", 900_000)
   wall
 }
 

@@ -5,7 +5,7 @@ import ./facade
 import ./picture
 import ./png_file
 
-const weather = Weather { seed: 7, drop_size: 700 }
+const weather = Weather { seed: 7, drop_size: 900, lee_reach: 40 }
 
 fn main() -> u8 {
   [age, file] = Env.args() else return usage()
@@ -44,7 +44,7 @@ fn print_origins(weathering: Weathering) {
     }
   }
 
-  foot = Area { x: 370, y: 150, width: 20 }
+  foot = Area { x: 376, y: 200, width: 20 }
   if weathering.gutters_over(foot).first() is some(origin) {
     Console.print("The water at ({foot.x}, {foot.y}) came from {origin.source}.")
   }

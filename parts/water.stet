@@ -1,8 +1,9 @@
 // Keeps track of the water in each cell, and of how it got there.
 import ./wall { Wall }
+import ./weather { Weather }
 
-// A ledge keeps the air off the cells that are up to this many cells from it.
-const lee_reach = 6
+// The share of the air that a ledge keeps off the cell right beside it.
+const lee_strength = 0.75
 
 pub type Arrival = rain | runoff
 
@@ -28,10 +29,10 @@ pub type Water { pub readonly cells: List<Wetting>, pub readonly pores: List<Por
   }
   claim every method { identical(@pores, old @pores) }
 
-pub fn Water.new(wall: Wall, ledge_depth: Int) -> Water {
+pub fn Water.new(wall: Wall, weather: Weather) -> Water {
   claim result.shelters_like(wall)
 
-  pores = List.filled_by(wall.cells.size, at => pores_of(wall, at, ledge_depth))
+  pores = List.filled_by(wall.cells.size, at => pores_of(wall, at, weather))
   Water { cells: List.filled(wall.cells.size, Wetting {}), pores }
 }
 
@@ -66,14 +67,14 @@ pub fn Water.dry_for_a_day(edit self) {
   }
 }
 
-fn pores_of(wall: Wall, at: Size, ledge_depth: Int) -> Pores {
+fn pores_of(wall: Wall, at: Size, weather: Weather) -> Pores {
   cell = wall.cells[at]
   material = wall.chemistry.surfaces[cell.material].material
 
   // Each side that's closed in slows drying further, so corners stay damp the longest.
   var dries = material.dries
   for direction in [(-1, 0), (1, 0), (0, -1), (0, 1)] {
-    dries *= 1.0 - 0.6 * lee(wall, at, direction, ledge_depth)
+    dries *= 1.0 - lee_strength * lee(wall, at, direction, weather)
   }
 
   Pores {
@@ -86,14 +87,14 @@ fn pores_of(wall: Wall, at: Size, ledge_depth: Int) -> Pores {
 
 // Returns 1 if a ledge stands right beside the cell in this direction, and less if it's further
 // off.
-fn lee(wall: Wall, at: Size, direction: (Int, Int), ledge_depth: Int) -> F64 {
+fn lee(wall: Wall, at: Size, direction: (Int, Int), weather: Weather) -> F64 {
   var x = at % wall.width, y = at / wall.width
-  for gap in 0..lee_reach {
+  for gap in 0..weather.lee_reach {
     x += direction.0
     y += direction.1
     if not (0 <= x < wall.width and 0 <= y < wall.height) { break }
-    if Int(wall.cells[y * wall.width + x].relief) - wall.cells[at].relief >= ledge_depth {
-      return 1.0 - F64(gap) / F64(lee_reach)
+    if Int(wall.cells[y * wall.width + x].relief) - wall.cells[at].relief >= weather.ledge_depth {
+      return 1.0 - F64(gap) / F64(weather.lee_reach)
     }
   }
 

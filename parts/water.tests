@@ -7,7 +7,7 @@ fn stone_wall() -> Wall {
 }
 
 test "a cell soaks up water until it's full" {
-  var water = Water(stone_wall(), 8)
+  var water = Water(stone_wall(), Weather {})
   expect water.wet(0, :rain, 5) == 5
   expect water.wet(0, :runoff, 300) == 60
   expect water.wet(0, :runoff, 300) == 35
@@ -16,7 +16,7 @@ test "a cell soaks up water until it's full" {
 }
 
 test "a cell dries out completely, and remembers that it was wet" {
-  var water = Water(stone_wall(), 8)
+  var water = Water(stone_wall(), Weather {})
   _ = water.wet(0, :rain, 300)
   for left in [30, 15, 7, 3, 1, 0, 0] {
     water.dry_for_a_day()
@@ -30,9 +30,9 @@ test "a corner dries more slowly than an edge, and an edge than the open wall" {
   var wall = stone_wall()
   wall.set_relief(Area { x: 0, y: 0, height: 20 }, 8)
   wall.set_relief(Area { x: 0, y: 19, width: 20 }, 8)
-  var water = Water(wall, 8)
+  var water = Water(wall, Weather { lee_reach: 6 })
   cells = [wall.index_of(1, 18), wall.index_of(1, 5), wall.index_of(12, 5)]
   for at in cells { _ = water.wet(at, :rain, 300) }
   water.dry_for_a_day()
-  expect cells.map(at => Int(water.cells[at].dampness)) == [55, 48, 30]
+  expect cells.map(at => Int(water.cells[at].dampness)) == [58, 52, 30]
 }

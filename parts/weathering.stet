@@ -31,7 +31,7 @@ pub type Weathering {
 pub fn Weathering.new(take wall: Wall, weather: Weather = Weather {}) -> Weathering {
   var rng = random.new(weather.seed)
   terrain = Terrain(wall, weather, edit rng)
-  water = Water(wall, weather.ledge_depth)
+  water = Water(wall, weather)
   ledger = Ledger(wall)
   Weathering { age: 0, wall, weather, terrain, water, ledger, spills: Map(), rng }
 }
@@ -171,7 +171,7 @@ fn Weathering.run_drop(edit self, start: Size, gutter: Size?) {
 
   var spot = Spot { x: start % @wall.width, y: start / @wall.width }
   var arrival: Arrival = if gutter is none { :rain } else { :runoff }
-  var at = start, water = @weather.drop_size
+  var at = start, water = @weather.pick_drop_size(edit @rng)
   while water > 0 {
     decreases water
 

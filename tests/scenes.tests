@@ -33,7 +33,7 @@ test "a drop leaves its load as it dries" {
   wall.set_material(Area { x: 0, y: 0 }, "steel")
   wall.add_source("bolt", Area { x: 0, y: 0 }, "rust", 1200)
   wall.shelter(Area { x: 0, y: 1, height: 6 })
-  rust = aged(wall, 200, Weather { ..downpour, drop_size: 35 }).layer("rust")
+  rust = aged(wall, 200, Weather { ..downpour, drop_size: 35, size_spread: 0.0 }).layer("rust")
   expect rust.at_source.sum() == 0
   expect rust.deposited == [0, 300, 300, 300, 300, 0, 0]
 }
