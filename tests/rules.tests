@@ -1,0 +1,195 @@
+// Tries the rules in NOTES.md on generated walls, tables and weather. The expected values are
+// worked out from the plan of the wall, with none of the package's code.
+import stains { Area, Chemistry, Fraction, Material, Rule, Wall, Weather, Weathering }
+
+const width = 5
+const height = 6
+const whole = Area { x: 0, y: 0, width, height }
+
+type Substance = iron | rust | moss
+type Surface = brick | steel
+type Column = Int where 0 <= it < width
+type Row = Int where 0 <= it < height
+type Days = Int where 0 <= it <= 12
+type Drops = Int where 0 <= it <= 4
+type Units = Int where 0 <= it <= 1 << 44
+
+// Two opposite corners, in any order.
+data Patch { a: (Column, Row), b: (Column, Row) }
+
+data Behavior {
+  dissolves: Fraction,
+  up_to: Size,
+  settles: Fraction,
+  changes: Fraction,
+  dampness: u8,
+}
+
+type Step =
+  | relief(Patch, i16)
+  | material(Patch, Surface)
+  | shelter(Patch)
+  | source(Patch, Substance, Units)
+  | gutter(Patch, Drops)
+
+data Plan {
+  iron: Behavior,
+  rust: Behavior,
+  materials: [Material; 2],
+  steps: List<Step>,
+  weather: Weather,
+}
+
+fn Patch.area(self) -> Area {
+  Area {
+    x: min(@a.0, @b.0),
+    y: min(@a.1, @b.1),
+    width: (@a.0 - @b.0).abs() + 1,
+    height: (@a.1 - @b.1).abs() + 1,
+  }
+}
+
+fn Patch.covers(self, at: Int) -> Bool {
+  area = @area()
+  area.x <= at % width < area.x + area.width and area.y <= at / width < area.y + area.height
+}
+
+// Iron turns into rust, and rust into moss, which stays where it's made. Each step's position is
+// its source's name.
+fn Plan.wall(self) -> Wall {
+  var rules = List<Rule>()
+  for (from, into, behavior) in [("iron", "rust", @iron), ("rust", "moss", @rust)] {
+    rules.push(Rule.dissolves(from, behavior.dissolves, behavior.up_to))
+    rules.push(Rule.settles(from, behavior.settles))
+    rules.push(Rule.changes(from, into, behavior.changes, behavior.dampness))
+  }
+
+  materials = [
+    Material { ..@materials[0], name: "brick" },
+    Material { ..@materials[1], name: "steel" },
+  ]
+  var wall = Wall(Chemistry(["iron", "rust", "moss"], materials, rules), width, height, "brick")
+  for at, step in @steps {
+    match step {
+      :relief(patch, relief) => wall.set_relief(patch.area(), relief)
+      :material(patch, surface) => wall.set_material(patch.area(), surface.name)
+      :shelter(patch) => wall.shelter(patch.area())
+      :source(patch, substance, units) =>
+        wall.add_source("{at}", patch.area(), substance.name, units)
+      :gutter(patch, drops) => wall.add_gutter("{at}", patch.area(), drops)
+    }
+  }
+
+  wall
+}
+
+fn Plan.aged(self, days: Days) -> Weathering {
+  var weathering = Weathering(@wall(), @weather)
+  weathering.age_to(days)
+  weathering
+}
+
+fn Plan.is_sheltered(self, at: Int) -> Bool {
+  @steps.any(step => step is :shelter(patch) and patch.covers(at))
+}
+
+fn Plan.units_on(self, at: Int, wanted: Substance) -> Int {
+  @steps.sum(step => match step {
+    :source(patch, substance, units) if substance == wanted and patch.covers(at) => Int(units)
+    else => 0
+  })
+}
+
+fn Plan.supplied(self, substance: Substance) -> Int {
+  List.filled_by(width * height, at => @units_on(at, substance)).sum()
+}
+
+test "no unit appears or vanishes" (plan: Plan, days: Days) {
+  weathering = plan.aged(days)
+  var made: i128 = 0
+  for substance in Substance.all {
+    budget = weathering.budget(substance.name)
+    layer = weathering.layer(substance.name)
+    expect budget.supplied == plan.supplied(substance) and budget.made == made
+    expect budget.at_source == layer.at_source.sum() and budget.deposited == layer.deposited.sum()
+    expect budget.supplied + made
+      == budget.at_source + budget.deposited + budget.converted + budget.carried_off
+    expect weathering.origins(whole, substance.name).sum(each => each.amount) == budget.deposited
+    for at, units in layer.at_source { expect 0 <= units <= plan.units_on(at, substance) }
+    made = budget.converted
+  }
+
+  expect made == 0 and weathering.budget("moss").carried_off == 0
+}
+
+test "a sheltered cell stays dry unless water can come from above or beside it" (
+  plan: Plan,
+  days: Days,
+) {
+  var is_fed = false
+  wetting = plan.aged(days).wetting().map(cell => cell)
+  for y in 0..height {
+    for at in y * width..(y + 1) * width {
+      has_gutter = plan.steps.any(step => step is :gutter(patch, _) and patch.covers(at))
+      if has_gutter or not plan.is_sheltered(at) { is_fed = true }
+      if plan.is_sheltered(at) { expect wetting[at].raindrops == 0 }
+    }
+
+    if not is_fed {
+      expect wetting[y * width..(y + 1) * width].all(cell => cell == stains.Wetting {})
+    }
+  }
+}
+
+test "a cell that stayed dry is as it began, if every change needs dampness" (
+  drawn: Plan,
+  days: Days,
+) {
+  var plan = drawn
+  plan.iron.dampness = max(plan.iron.dampness, 1)
+  plan.rust.dampness = max(plan.rust.dampness, 1)
+  weathering = plan.aged(days)
+  for substance in Substance.all {
+    layer = weathering.layer(substance.name)
+    for at, cell in weathering.wetting() {
+      if not cell.has_stayed_dry() { continue }
+      expect layer.at_source[at] == plan.units_on(at, substance) and layer.deposited[at] == 0
+    }
+  }
+}
+
+test "no source is blamed for a stain above it, or for more than it had" (plan: Plan, days: Days) {
+  weathering = plan.aged(days)
+  var blamed = Map<Text, Int>()
+  for y in 0..height {
+    row = Area { x: 0, y, width }
+    for substance in Substance.all {
+      for origin in weathering.origins(row, substance.name) {
+        expect plan.step_of(origin) is :source(patch, _, _) and patch.area().y <= y
+        blamed.get_or_insert(origin.source, 0) += origin.amount
+      }
+    }
+
+    for origin in weathering.gutters_over(row) {
+      expect plan.step_of(origin) is :gutter(patch, _) and patch.area().y <= y
+    }
+  }
+
+  for at, step in plan.steps {
+    :source(patch, _, units) = step else continue
+    expect (blamed.get("{at}") else 0) <= units * patch.area().width * patch.area().height
+  }
+}
+
+fn Plan.step_of(self, origin: stains.Origin) -> Step {
+  @steps[origin.source.to_int() else panic("a source is named by its position")]
+}
+
+test "an age looks the same however it was reached" (plan: Plan, first: Days, second: Days) {
+  var roundabout = plan.aged(first)
+  roundabout.age_to(second)
+  direct = plan.aged(second)
+  expect roundabout.age == second
+  expect roundabout.layers() == direct.layers() and roundabout.wetting() == direct.wetting()
+  expect roundabout.gutters_over(whole) == direct.gutters_over(whole)
+}
