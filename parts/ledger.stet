@@ -52,6 +52,11 @@ pub type Ledger {
       and every at, each in @conversions { identical(each.change, (old @conversions)[at].change) }
   }
 
+pub spec fn Ledger.converts_by(self, changes: [Change]) -> Bool {
+  @conversions.size == changes.size
+    and every at, change in changes { identical(@conversions[at].change, change) }
+}
+
 spec fn made(conversions: [Conversion], substance: Int) -> Int {
   conversions.sum(each => if each.change.into == substance { each.units } else { 0 })
 }
@@ -71,10 +76,7 @@ pub spec fn on_wall(cells: [List<Pile>], substance: Int) -> Int {
 // Starts with every unit at its source.
 pub fn Ledger.new(wall: Wall) -> Ledger {
   claim result.load.is_empty()
-  claim result.conversions.size == wall.chemistry.changes.size
-  claim every at, change in wall.chemistry.changes {
-    identical(result.conversions[at].change, change)
-  }
+  claim result.converts_by(wall.chemistry.changes)
 
   substance_count = wall.chemistry.substances.size
   var cells = List.filled(wall.cells.size, List<Pile>())
@@ -140,7 +142,7 @@ pub fn Ledger.convert(edit self, cell: Size, pile: Size, rule: Size, units: Size
   proved require if water.cells[cell].has_stayed_dry() { @conversions[rule].change.dampness == 0 }
   require @cells[cell][pile].substance == @conversions[rule].change.from
 
-  claim @load == old @load
+  claim @load == old @load and @conversions[rule].units == old @conversions[rule].units + units
 
   taken = split_off(edit @cells[cell], pile, units)
   add(edit @cells[cell], Pile { ..taken, substance: @conversions[rule].change.into })

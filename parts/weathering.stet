@@ -26,6 +26,7 @@ pub type Weathering {
   // No drop is ever left part of the way down, with units that no map shows.
   claim @ledger.load.is_empty()
   claim @water.shelters_like(@wall)
+  claim @ledger.converts_by(@wall.chemistry.changes)
 
 // Starts at age 0, with the wall dry and every unit at its source.
 pub fn Weathering.new(take wall: Wall, weather: Weather = Weather {}) -> Weathering {
@@ -57,7 +58,12 @@ pub fn Weathering.layer(self, substance: Str) -> Layer fails TableError {
 
 // Says where all the units of a substance are.
 pub fn Weathering.budget(self, substance: Str) -> Budget fails TableError {
+  claim succeeds == @wall.chemistry.substances.any(name => name == substance)
   claim if succeeds { result.is_balanced() }
+  claim if succeeds {
+    result.at_source == @layer(substance).at_source.sum()
+      and result.deposited == @layer(substance).deposited.sum()
+  }
 
   @ledger.budget(@wall.chemistry.find_substance(substance))
 }
