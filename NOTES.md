@@ -10,3 +10,15 @@
 3. A change that needs dampness never happens on a cell that stayed dry.
 4. Water never runs uphill, so a streak is never blamed on a bolt or gutter that's below it.
 5. The same wall, weather and seed give the same maps at the same age, however I got to that age.
+
+## Other rules
+- A day goes in this order: the wall dries, rain may fall, the gutters spill if it did, and then the changes happen.
+- Changes happen in the table's order, each on what the earlier ones left. So a unit can go through two in a day.
+- What a change makes counts as deposited, even on its source's own cell. So does a unit that's carried and put back.
+- Sources are finite, and nothing is added as the wall ages. Together they may hold up to 2^56 units.
+- A drop leaves the same share of its load as it loses of its water, and all of it where it dries, even with no `settles` rule.
+- A drop leaves the wall at the bottom, or by a drip that nothing catches. It never leaves by a side.
+- Shelter is only where the user puts it. An overhang doesn't keep the rain off by itself.
+- A material that soaks up or holds no water is never damp, however many drops cross it.
+- Of two sources with equal amounts, the one that was added first is named.
+- A table is refused if it repeats a name, has two rules with the same job on the same material, or changes a substance into itself.

@@ -1,3 +1,74 @@
 # stains
 
-Ages a wall with drips that dissolve, carry and deposit your substances.
+Ages a wall with drips that dissolve, carry and deposit your substances, leaving rust streaks, washed patches and moss in damp corners. You supply the relief, the materials, the sheltered areas and a table of rules. You get a map of each substance at any age, and can ask which bolt or gutter a streak came from.
+
+Add it to a Stet project with `stet add PATH/TO/THIS/FOLDER local/stains`, and then:
+
+```stet
+import local/stains { Area, Chemistry, Material, Rule, Wall, Weather, Weathering }
+
+fn main() {
+  chemistry = Chemistry(["iron", "rust"], [Material { name: "concrete" }], [
+    Rule.changes("iron", "rust", 0.01),  // 1% on each damp day.
+    Rule.dissolves("rust", 0.05),  // 5% into each drop that passes.
+    Rule.settles("rust", 0.1),  // 10% of a drop's load onto each cell.
+  ])
+
+  var wall = Wall(chemistry, 60, 80, "concrete")
+  wall.shelter(Area { x: 0, y: 0, width: 60, height: 5 })
+  bolt = Area { x: 29, y: 20, width: 3, height: 3 }
+  wall.set_relief(bolt, 10)
+  wall.add_source("the old bolt", bolt, "iron", 50_000)
+
+  var weathering = Weathering(wall, Weather { seed: 1 })
+  weathering.age_to(365)
+
+  rust = weathering.layer("rust").deposited[wall.index_of(30, 28)]
+  source = weathering.source_of(Area { x: 30, y: 28 }, "rust") else "nowhere"
+  Console.print("{rust} units of rust, from {source}")
+}
+```
+
+The demo draws a facade with bolts, a window, a copper plaque and a leaking gutter. Two years take about ten seconds. To start your own wall, copy demo/facade.stet.
+
+    stet build demo/main.stet -o tmp/demo
+    tmp/demo 730 tmp/facade.png
+
+## Calls
+A wall is a grid of cells, with `y` counting down from the top. Maps run row by row. An `Area` is a rectangle, and is one cell unless you give it a size. A name that isn't in the table fails with a `TableError`, and an area that isn't inside the wall with a `WallError`.
+
+| To describe a wall | |
+|-|-|
+| `Chemistry(substances, materials, rules)` | The table. A `Material` says how much water it soaks up and holds, how fast it dries and how rough it is. |
+| `Rule.dissolves`, `.settles`, `.changes` | Each has a rate from 0 to 1, and may be limited to one material with `on:`. `up_to:` limits what a drop can carry, and `dampness:` is the water that a change needs. |
+| `set_relief`, `set_material`, `shelter` | Shape an area. For a height map, call `set_relief` on each cell. |
+| `add_source(name, area, substance, units)` | Puts units on each cell, as a bolt or as a coat of soot. |
+| `add_gutter(name, area, drops)` | Spills runoff on each rainy day. |
+| `Weather { … }` | The seed, the amount of rain, the drops' size and how they treat ledges. See parts/weather.stet. |
+
+| To read a `Weathering` | |
+|-|-|
+| `age_to(days)` | Moves to any age. Going back replays from the start. |
+| `layers()`, `layer(substance)` | The units on each cell: those still at their source, and those deposited. |
+| `source_of(area, substance)`, `origins(…)` | The main source of a deposit, or all its sources. Rust is traced to the iron that it was made from. |
+| `gutters_over(area)` | The gutters whose water has run there, for a washed or mossy streak. |
+| `budget(substance)` | Where all the units are. |
+| `wetting()` | Each cell's raindrops, runoff and present dampness. |
+
+Time grows with the cells and the days. With the default weather, a year took about a second on a 256 by 256 wall, and half a minute and 220 MB at 1024 by 1024. A thousand bolts doubled both.
+
+## What's proved
+These hold for every wall, table, weather and age, in calls that return.
+- **No unit appears or vanishes.** For each substance, what was supplied or made equals what's at its source, deposited, converted or carried off. The units at the source and deposited are the sums of the maps that `layer` gives you. Only the table's rules convert anything, unit for unit.
+- **Rain never lands on a sheltered cell.** A cell holds water only if rain or runoff has reached it.
+- **A change happens only on a cell that holds the water it needs,** so one that needs any never happens on a cell that stayed dry.
+- **No step of a drop's path goes uphill.**
+
+## What's only tested
+- That your calls are recorded as you made them: the rules and their materials, the sheltered areas, and the units supplied.
+- That runoff reaches a cell only from above or beside it, or from a gutter.
+- That the right source or gutter is named, and never one below the stain.
+- That an age looks the same however you reached it.
+- That anything moves at all, and how much: the rates, soaking, drying and the paths around ledges. The physics is meant to look right, and isn't measured from real walls.
+
+Indexes and sums that aren't proved safe are checked at run time. So are the ranges of a rate and of a wall's size, and a number outside them panics.
