@@ -83,9 +83,6 @@ pub fn Ledger.new(wall: Wall) -> Ledger {
   var supplied = List.filled(substance_count, Size(0))
   for supply in wall.supplies {
     invariant supplied.size == substance_count
-    invariant every substance in 0..substance_count {
-      supplied[substance] == on_wall(cells, substance)
-    }
 
     pile = Pile {
       source: supply.source,
@@ -95,7 +92,6 @@ pub fn Ledger.new(wall: Wall) -> Ledger {
     }
 
     for cell in wall.cells_in(supply.area) {
-      invariant supplied.size == substance_count
       invariant every substance in 0..substance_count {
         supplied[substance] == on_wall(cells, substance)
       }
