@@ -38,3 +38,18 @@ test "a rate of 0 moves nothing and a rate of 1 moves everything" (units: Size, 
   var rng = random.new(seed)
   expect share(units, 0.0, edit rng) == 0 and share(units, 1.0, edit rng) == units
 }
+
+test "a drop's limit is for each substance, and its sources share it" {
+  var wall = Wall(Chemistry(["soot", "rust"], [Material { name: "brick" }], []), 1, 2, "brick")
+  wall.add_source("coat", Area { x: 0, y: 0 }, "soot", 1000)
+  wall.add_source("bolt", Area { x: 0, y: 0 }, "rust", 30)
+  wall.add_source("nail", Area { x: 0, y: 0, height: 2 }, "rust", 30)
+  wall.add_source("bar", Area { x: 0, y: 1 }, "rust", 30)
+  var ledger = Ledger(wall), rng = random.new(1)
+  contacts = [Contact { dissolves: 1.0, up_to: 600 }, Contact { dissolves: 1.0, up_to: 50 }]
+  for cell in 0..2 {
+    dissolve(edit ledger, cell, contacts, edit rng)
+    expect ledger.load.filter(pile => pile.substance == 0).sum(pile => pile.units) == 600
+    expect ledger.load.filter(pile => pile.substance == 1).sum(pile => pile.units) == 50
+  }
+}

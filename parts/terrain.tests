@@ -58,3 +58,13 @@ test "a drip misses the recess, and lands on a sill or else leaves the wall" {
     expect cells.any(((_, y)) => y == 7) and cells.all(((_, y)) => y < 2 or y == 7)
   }
 }
+
+test "a drop strays only from the cells whose own material is rough" {
+  smooth = Material { name: "glass", roughness: 0.0 }
+  rough = Material { name: "render", roughness: 1.0 }
+  var wall = Wall(Chemistry([], each([smooth, rough], [rough, smooth]), []), 9, 12, "glass")
+  wall.set_material(Area { x: 0, y: 5, width: 9, height: 3 }, "render")
+  for cells in paths(wall, 1.0) {
+    for y in 0..11 { expect (cells[y + 1].0 != cells[y].0) == (5 <= y < 8) }
+  }
+}

@@ -36,3 +36,25 @@ test "a corner dries more slowly than an edge, and an edge than the open wall" {
   water.dry_for_a_day()
   expect cells.map(at => Int(water.cells[at].dampness)) == [58, 52, 30]
 }
+
+test "each cell soaks, holds and dries as its own material does" {
+  materials = [
+    Material { name: "stone", soaks: 60, holds: 100, dries: 0.5 },
+    Material { name: "brick", soaks: 30, holds: 40, dries: 0.25 },
+    Material { name: "glass", soaks: 0, holds: 9, dries: 0.0 },
+    Material { name: "steel", soaks: 9, holds: 0, dries: 0.0 },
+  ]
+
+  var wall = Wall(Chemistry([], materials, []), 4, 1, "brick")
+  for x, material in materials {
+    if material.name != "brick" { wall.set_material(Area { x, y: 0 }, material.name) }
+  }
+
+  var water = Water(wall, Weather {})
+  for soaked in [[60, 30, 0, 0], [40, 10, 0, 0]] {
+    for at in 0..4 { expect Int(water.wet(at, :runoff, 300)) == soaked[at] }
+  }
+
+  water.dry_for_a_day()
+  expect water.cells.map(cell => Int(cell.dampness)) == [50, 30, 0, 0]
+}

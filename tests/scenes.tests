@@ -194,3 +194,39 @@ test "a gutter spills only on rainy days" {
   wall.add_gutter("leak", Area { x: 0, y: 0 }, 3)
   expect aged(wall, 20, Weather { rainy_days: 0.0 }).wetting()[0].has_stayed_dry()
 }
+
+test "a gutter spills evenly from all of its area, and from nowhere else" {
+  // Each drop dries on the cell that it was spilled on.
+  var wall = stone_wall(6, 5, [])
+  wall.add_gutter("leak", Area { x: 2, y: 1, width: 3, height: 2 }, 600)
+  weathering = aged(wall, 10, Weather { rainy_days: 1.0, rainfall: 0.0, drop_size: 1 })
+  expect weathering.wetting().sum(cell => cell.runoff) == 6000
+  for at, cell in weathering.wetting() {
+    is_in_gutter = 2 <= at % 6 < 5 and 1 <= at / 6 < 3
+    expect if is_in_gutter { 880 < cell.runoff < 1120 } else { cell.runoff == 0 }
+  }
+}
+
+test "a gutter is named for each cell that its drop touches, down to the one where it dries" {
+  // A drop of 21 loses 7 units on each cell.
+  var wall = stone_wall(1, 5, [])
+  wall.add_gutter("leak", Area { x: 0, y: 1 }, 2)
+  weathering =
+    aged(wall, 1, Weather { rainy_days: 1.0, rainfall: 0.0, drop_size: 21, size_spread: 0.0 })
+  for y in 0..5 {
+    expect weathering.gutters_over(Area { x: 0, y })
+      == if 1 <= y <= 3 { [Origin { source: "leak", amount: 2 }] } else { [] }
+  }
+}
+
+test "each seed gives its own weather, and gives it every time" {
+  wall = stone_wall(8, 8, [])
+  seeds = [0, 1, 2, -1, 1 << 32, Int.min_value(), Int.max_value()]
+  for first in seeds {
+    for second in seeds {
+      one = aged(wall, 10, Weather { ..downpour, seed: first })
+      other = aged(wall, 10, Weather { ..downpour, seed: second })
+      expect (one.wetting() == other.wetting()) == (first == second)
+    }
+  }
+}
