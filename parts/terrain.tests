@@ -68,3 +68,69 @@ test "a drop strays only from the cells whose own material is rough" {
     for y in 0..11 { expect (cells[y + 1].0 != cells[y].0) == (5 <= y < 8) }
   }
 }
+
+// Where a drop goes from one spot, with each of 1000 seeds.
+fn steps(wall: Wall, weather: Weather, spot: Spot) -> List<Spot?> {
+  List.filled_by(1000, seed => {
+    var rng = random.new(seed)
+    Terrain(wall, weather, edit rng).next(spot, edit rng)
+  })
+}
+
+test "a step in the relief is a ledge only if it's as deep as the weather says" {
+  relief = each(-4, -3, -2, 2, 3, 4)
+  var wall = flat_wall(0.0)
+  wall.set_relief(Area { x: 0, y: 1, width: 9 }, i16(relief))
+  next = steps(wall, Weather { ledge_depth: 3 }, Spot { x: 4, y: 0 })
+  expect next.all(spot => spot == Spot { x: 4, y: 1 }) == (relief.abs() < 3)
+}
+
+test "roughness is how often a drop strays, to either side and right up to the edges" {
+  var wall = flat_wall(0.5)
+  (x, groove) = each((1, 0), (7, 0), (4, -7))
+  wall.set_relief(Area { x: x + 1, y: 1 }, i16(groove))
+  next = steps(wall, Weather {}, Spot { x, y: 0 })
+  for side in [-1, 1] { expect 200 < next.count(spot => spot?.x == x + side) < 300 }
+}
+
+test "a drop doesn't stray or slide across the side of a ledge" {
+  var wall = flat_wall(1.0)
+  for x in [3, 5] {
+    wall.set_relief(Area { x, y: 0, height: 12 }, each(i16(-8), 8))
+  }
+
+  wall.set_relief(Area { x: 4, y: 6, height: 3 }, 20)
+  expect paths(wall, 1.0).all(cells => cells == List.filled_by(12, y => (4, y)))
+}
+
+test "most drops follow the wall's grain, and some go their own way" {
+  var rng = random.new(1)
+  terrain = Terrain(flat_wall(1.0), Weather {}, edit rng)
+  left = List
+    .filled_by(1000, _ => terrain.next(Spot { x: 4, y: 0 }, edit rng))
+    .count(spot => spot?.x == 3)
+  expect 800 < max(left, 1000 - left) < 900
+}
+
+test "drops always let go at an overhang's drip points, and seldom elsewhere" {
+  var wall = Wall(Chemistry([], [Material { name: "stone" }], []), 202, 2, "stone")
+  wall.set_relief(Area { x: 0, y: 0, width: 202 }, 8)
+  var rng = random.new(1), always = 0
+  terrain = Terrain(wall, Weather { cling: 0.0 }, edit rng)
+  for x in 1..=200 {
+    drips =
+      List.filled_by(200, _ => terrain.next(Spot { x, y: 0 }, edit rng)).count(spot => spot is none)
+    if drips == 200 { always += 1 } else { expect 0 < drips < 40 }
+  }
+
+  expect 10 < always < 40
+}
+
+test "cling is how often a drop curls back, and a drip lands on what's less than a ledge behind" {
+  var wall = flat_wall(0.0)
+  wall.set_relief(Area { x: 4, y: 0 }, 8)
+  wall.set_relief(Area { x: 4, y: 11 }, each(i16(1), 8, 100))
+  next = steps(wall, Weather { cling: 0.25 }, Spot { x: 4, y: 0 })
+  curled = next.count(spot => spot == Spot { x: 4, y: 1 })
+  expect 200 < curled < 300 and next.count(spot => spot == Spot { x: 4, y: 11 }) == 1000 - curled
+}

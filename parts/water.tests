@@ -58,3 +58,19 @@ test "each cell soaks, holds and dries as its own material does" {
   water.dry_for_a_day()
   expect water.cells.map(cell => Int(cell.dampness)) == [50, 30, 0, 0]
 }
+
+test "a ledge on any side slows drying, by less the further off it is" {
+  // The wall is recessed, since it's the step that makes a ledge and not the height.
+  (right, down) = each((-1, 0), (1, 0), (0, -1), (0, 1))
+  (step, distance, left) =
+    each((3, 1, 56), (3, 2, 50), (3, 3, 44), (3, 4, 38), (3, 5, 32), (2, 1, 32))
+  stone = Material { name: "stone", soaks: 64, dries: 0.5 }
+  var wall = Wall(Chemistry([], [stone], []), 11, 13, "stone")
+  wall.set_relief(Area { x: 0, y: 0, width: 11, height: 13 }, -20)
+  wall.set_relief(Area { x: 5 + right * distance, y: 6 + down * distance }, i16(step - 20))
+  var water = Water(wall, Weather { ledge_depth: 3, lee_reach: 4 })
+  at = wall.index_of(5, 6)
+  _ = water.wet(at, :rain, 300)
+  water.dry_for_a_day()
+  expect Int(water.cells[at].dampness) == left
+}

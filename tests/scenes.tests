@@ -230,3 +230,34 @@ test "each seed gives its own weather, and gives it every time" {
     }
   }
 }
+
+test "it rains as often and as hard as the weather says, all over the wall" {
+  // The gutter counts the rainy days.
+  var wall = stone_wall(2, 5, [])
+  wall.add_gutter("leak", Area { x: 0, y: 0 }, 1)
+  wetting = aged(wall, 4000, Weather { rainy_days: 0.25, rainfall: 0.5, drop_size: 1 })
+    .wetting()
+    .map(cell => cell)
+  expect 900 < wetting[0].runoff < 1100
+  for cell in wetting { expect 400 < cell.raindrops < 600 }
+}
+
+test "drops of different sizes dry at different heights" {
+  // These hold 11 to 20 units, and lose one on each cell.
+  var wall = Wall(Chemistry([], [Material { ..smooth, soaks: 0 }], []), 1, 21, "stone")
+  wall.add_gutter("leak", Area { x: 0, y: 0 }, 200)
+  runoff = aged(wall, 1, Weather { rainy_days: 1.0, rainfall: 0.0, drop_size: 20 })
+    .wetting()
+    .map(cell => cell.runoff)
+  expect runoff[10] == 200 and runoff[20] == 0
+  for y in 10..20 { expect runoff[y] > runoff[y + 1] }
+}
+
+test "the rain falls before the gutters spill" {
+  // Two raindrops aim at the two cells each day. The first drop on the top cell fills it and dries,
+  // so the gutter's drop only gets any further on a day when it comes after a raindrop.
+  var wall = Wall(Chemistry([], [Material { ..smooth, holds: 6, dries: 1.0 }], []), 1, 2, "stone")
+  wall.add_gutter("leak", Area { x: 0, y: 0 }, 1)
+  weather = Weather { rainy_days: 1.0, rainfall: 1.0, drop_size: 7, size_spread: 0.0 }
+  expect aged(wall, 20, weather).gutters_over(Area { x: 0, y: 1 }).size == 1
+}
