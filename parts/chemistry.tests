@@ -38,5 +38,7 @@ test "a table that could mean two things is refused" {
   expect Chemistry(["iron", "iron"], [brick], []) fails :repeated_name("iron")
   expect Chemistry([], [brick, brick], []) fails :repeated_name("brick")
   expect with_rules([Rule.settles("rust", 0.1), Rule.settles("rust", 0.2)]) fails :repeated_rule(1)
+  on_glass = Rule.settles("rust", 0.1, on: "glass")
+  expect with_rules([on_glass, Rule.settles("rust", 0.2), on_glass]) fails :repeated_rule(2)
   expect with_rules([Rule.changes("iron", "iron", 0.1)]) fails :changes_into_itself("iron")
 }

@@ -52,6 +52,19 @@ test "a source that's refused leaves nothing behind" {
 test "a gutter needs a place on the wall" {
   var wall = small_wall()
   expect wall.add_gutter("leak", Area { x: 0, y: 0, width: 0 }, 1) fails WallError.empty_gutter
+  expect wall.add_gutter("leak", Area { x: 0, y: 0, height: 0 }, 1) fails WallError.empty_gutter
   expect wall.add_gutter("leak", Area { x: 0, y: 2 }, 1) fails WallError.outside_wall(_)
   expect wall.gutters.is_empty() and wall.source_names.is_empty()
+}
+
+test "the limit on units counts every cell of a source" {
+  var wall = small_wall()
+  square = Area { x: 0, y: 0, width: 2, height: 2 }
+  expect wall.add_source("coat", square, "soot", (1 << 54) + 1) fails WallError.too_many_units
+  expect wall.add_source("coat", square, "soot", 1 << 54) succeeds
+}
+
+test "a cell that's past any edge has no place in a map" {
+  (x, y) = each((-1, 1), (3, 0), (0, -1), (0, 2))
+  expect small_wall().index_of(x, y) fails WallError.outside_wall(_)
 }

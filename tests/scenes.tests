@@ -158,6 +158,7 @@ test "each rust streak is traced to the bolt whose iron it was" {
   expect weathering.source_of(Area { x: 2, y: 5 }, "rust") == "right"
   expect weathering.origins(Area { x: 2, y: 12 }, "rust").map(each => each.source)
     == ["big", "right"]
+  expect weathering.source_of(Area { x: 2, y: 12 }, "rust") == "big"
   expect weathering.source_of(Area { x: 1, y: 12 }, "rust") is none
   expect weathering.source_of(Area { x: 0, y: 2 }, "iron") is none
   expect weathering.origins(Area { x: 3, y: 0 }, "rust") fails stains.WallError.outside_wall(_)
@@ -185,6 +186,7 @@ test "a gutter washes one streak and silts another, and both are traced to it" {
   expect weathering.layer("soot").at_source[15..18] == [0, 100, 0]
   expect weathering.source_of(Area { x: 2, y: 5 }, "rust") == "right"
   expect weathering.gutters_over(Area { x: 1, y: 5 }) == []
+  expect weathering.gutters_over(Area { x: 3, y: 5 }) fails stains.WallError.outside_wall(_)
   expect weathering.gutters_over(Area { x: 0, y: 5, width: 3 })
     == [Origin { source: "right", amount: 100 }, Origin { source: "left", amount: 60 }]
 }
