@@ -18,6 +18,13 @@ pub type Rule { substance: Text, effect: Effect, rate: Fraction, on: Text? }
 
 type Effect = dissolves(Size) | settles | changes(Text, u16)
 
+internal spec fn Rule.converts(self, substance: Str, into: Str, dampness: Int) -> Bool {
+  @substance == substance
+    and @effect is :changes(made, needed)
+    and made == into
+    and needed == dampness
+}
+
 const no_limit: Size = 1 << 56
 
 // A passing drop picks up this share of the substance from a cell, until it carries `up_to` units.
@@ -44,6 +51,8 @@ pub fn Rule.changes(
   dampness: u16 = 1,
   on: Str? = none,
 ) -> Rule {
+  claim result.converts(substance, into, dampness)
+
   Rule { substance, effect: :changes(into, dampness), rate, on }
 }
 
@@ -85,9 +94,24 @@ pub type Chemistry {
   internal changes: List<Change>,
 }
 
+spec fn Rule.lists(self, change: Change, substances: [Text]) -> Bool {
+  change.from < substances.size
+    and change.into < substances.size
+    and @converts(substances[change.from], substances[change.into], change.dampness)
+}
+
 // Checks a table. The order of the substances is the order of the layers.
 pub fn Chemistry.new(take substances: List<Text>, materials: [Material], rules: [Rule]) -> Chemistry
     fails TableError {
+  claim if succeeds { result.substances == substances }
+
+  // Each change is one that the user listed, and needs the dampness that they gave it.
+  claim if succeeds {
+    every change in result.changes {
+      any rule in rules { rule.lists(change, substances) }
+    }
+  }
+
   check_names(substances)
   check_names(materials.map(material => material.name))
   check_jobs(rules)
@@ -95,7 +119,15 @@ pub fn Chemistry.new(take substances: List<Text>, materials: [Material], rules: 
   blank = List.filled(substances.size, Contact {})
   surfaces = materials.map(material => Surface { material, contacts: blank, changes: [] })
   var chemistry = Chemistry { substances, surfaces, changes: [] }
-  for rule in rules { chemistry.add(rule, rules) }
+  for rule in rules {
+    invariant chemistry.substances == old substances
+    invariant every change in chemistry.changes {
+      any listed in rules { listed.lists(change, chemistry.substances) }
+    }
+
+    chemistry.add(rule, rules)
+  }
+
   chemistry
 }
 

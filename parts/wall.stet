@@ -31,17 +31,52 @@ pub data Gutter { source: Size, area: Area, drops: Size }
 pub type Wall {
   pub readonly width: Length,
   pub readonly height: Length,
-  internal chemistry: Chemistry,
-  internal cells: List<Cell>,  // Row by row, from the top.
-  internal source_names: List<Text> = [],
-  internal supplies: List<Supply> = [],
-  internal gutters: List<Gutter> = [],
+  internal readonly chemistry: Chemistry,
+  internal readonly cells: List<Cell>,  // Row by row, from the top.
+  internal readonly source_names: List<Text> = [],
+  internal readonly supplies: List<Supply> = [],
+  internal readonly gutters: List<Gutter> = [],
   total_units: Size = 0,
+}
+  claim @cells.size == @width * @height
+  claim every supply in @supplies { @holds(supply.area) }
+  claim every gutter in @gutters { @holds(gutter.area) }
+  claim every at, name in @source_names {
+    every earlier in 0..at { @source_names[earlier] != name }
+  }
+  claim every method {
+    @width == old @width and @height == old @height and identical(@chemistry, old @chemistry)
+  }
+  // No later call takes away a shelter, a source or a gutter, or renames one.
+  claim every method {
+    every at, cell in old @cells {
+      if cell.is_sheltered { @cells[at].is_sheltered }
+    }
+  }
+  claim every method {
+    (old @supplies).is_prefix_of(@supplies)
+      and (old @gutters).is_prefix_of(@gutters)
+      and (old @source_names).is_prefix_of(@source_names)
+  }
+
+internal spec fn Wall.holds(self, area: Area) -> Bool {
+  0 <= area.x <= area.x + area.width <= @width and 0 <= area.y <= area.y + area.height <= @height
+}
+
+// Says whether a position in a map is one of an area's cells.
+internal spec fn Wall.covers(self, area: Area, at: Int) -> Bool {
+  area.x <= at % @width < area.x + area.width and area.y <= at / @width < area.y + area.height
 }
 
 // Makes a flat wall of one material, with no shelter and nothing on it.
 pub fn Wall.new(take chemistry: Chemistry, width: Length, height: Length, material: Str) -> Wall
     fails TableError {
+  claim if succeeds {
+    result.width == width and result.height == height and identical(result.chemistry, chemistry)
+  }
+
+  claim if succeeds { result.supplies.is_empty() and result.gutters.is_empty() }
+
   cells = List.filled(width * height, Cell { material: chemistry.find_material(material) })
   Wall { width, height, chemistry, cells }
 }
@@ -60,6 +95,11 @@ pub fn Wall.set_material(edit self, area: Area, material: Str) fails WallError |
 
 // Keeps the rain off an area. Runoff can still reach it.
 pub fn Wall.shelter(edit self, area: Area) fails WallError {
+  claim succeeds == @holds(area)
+  claim every at, cell in @cells {
+    cell.is_sheltered == ((old @cells)[at].is_sheltered or (succeeds and @covers(area, at)))
+  }
+
   @check_inside(area)
   for at in @cells_in(area) { @cells[at].is_sheltered = true }
 }
@@ -69,6 +109,16 @@ pub fn Wall.shelter(edit self, area: Area) fails WallError {
 // substances.
 pub fn Wall.add_source(edit self, name: Str, area: Area, substance: Str, units: Size)
     fails WallError | TableError {
+  claim if fails { identical(self, old self) }
+  claim if succeeds {
+    @supplies.last() is some(added)
+      and @supplies == old @supplies + [added]
+      and @source_names.get(added.source) == name
+      and @chemistry.substances.get(added.substance) == substance
+      and added.area == area
+      and added.units == units
+  }
+
   @check_inside(area)
   found = @chemistry.find_substance(substance)
   total = i128(@total_units) + i128(units) * (area.width * area.height)
@@ -82,6 +132,15 @@ pub fn Wall.add_source(edit self, name: Str, area: Area, substance: Str, units: 
 // Spills this many drops of runoff from an area on each rainy day, even under shelter. To have the
 // gutter shed silt too, add a source with the same name.
 pub fn Wall.add_gutter(edit self, name: Str, area: Area, drops: Size) fails WallError {
+  claim if fails { identical(self, old self) }
+  claim if succeeds {
+    @gutters.last() is some(added)
+      and @gutters == old @gutters + [added]
+      and @source_names.get(added.source) == name
+      and added.area == area
+      and added.drops == drops
+  }
+
   @check_inside(area)
   if area.width == 0 or area.height == 0 { fail WallError.empty_gutter }
 
@@ -99,20 +158,50 @@ pub fn Wall.material_at(self, x: Int, y: Int) -> Str fails WallError {
 
 // Returns where a cell is in a map.
 pub fn Wall.index_of(self, x: Int, y: Int) -> Size fails WallError {
+  claim succeeds == (0 <= x < @width and 0 <= y < @height)
+  claim if succeeds { result % @width == x and result / @width == y }
+
   @check_inside(Area { x, y })
   y * @width + x
 }
 
 internal fn Wall.cells_in(self, area: Area) -> List<Size> {
+  proved require @holds(area)
+
+  claim result.size == area.width * area.height
+  claim every at in result { at < @cells.size and @covers(area, at) }
+  claim every at in 0..@cells.size { result.has(at) == @covers(area, at) }
+  claim every i in 1..result.size { result[i - 1] < result[i] }
+
   var found = List<Size>()
   for y in area.y..area.y + area.height {
-    for x in area.x..area.x + area.width { found.push(y * @width + x) }
+    invariant found.size == area.width * (y - area.y)
+    invariant every at in found { at < y * @width and @covers(area, at) }
+    invariant every at in 0..y * @width {
+      if @covers(area, at) { found.has(at) }
+    }
+
+    invariant every i in 1..found.size { found[i - 1] < found[i] }
+
+    for x in area.x..area.x + area.width {
+      invariant found.size == area.width * (y - area.y) + x - area.x
+      invariant every at in found { at < y * @width + x and @covers(area, at) }
+      invariant every at in 0..y * @width + x {
+        if @covers(area, at) { found.has(at) }
+      }
+
+      invariant every i in 1..found.size { found[i - 1] < found[i] }
+
+      found.push(y * @width + x)
+    }
   }
 
   found
 }
 
 internal fn Wall.check_inside(self, area: Area) {
+  claim succeeds == @holds(area)
+
   if not fits(area.x, area.width, @width) or not fits(area.y, area.height, @height) {
     fail WallError.outside_wall(area)
   }

@@ -27,9 +27,14 @@ pub type Weathering {
   claim @ledger.load.is_empty()
   claim @water.shelters_like(@wall)
   claim @ledger.converts_by(@wall.chemistry.changes)
+  claim every method {
+    identical(@wall, old @wall) and identical(@weather, old @weather)
+  }
 
 // Starts at age 0, with the wall dry and every unit at its source.
 pub fn Weathering.new(take wall: Wall, weather: Weather = Weather {}) -> Weathering {
+  claim identical(result.wall, wall)
+
   var rng = random.new(weather.seed)
   terrain = Terrain(wall, weather, edit rng)
   water = Water(wall, weather)
