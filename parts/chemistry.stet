@@ -132,6 +132,9 @@ pub fn Chemistry.new(take substances: List<Text>, materials: [Material], rules: 
 }
 
 internal fn Chemistry.find_substance(self, name: Str) -> Size {
+  claim succeeds == @substances.has(name)
+  claim if succeeds { @substances.get(result) == name }
+
   @substances.find_where(each => each == name) else fail TableError.unknown_substance(name)
 }
 

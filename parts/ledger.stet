@@ -37,6 +37,8 @@ pub type Ledger {
   pub readonly supplied: List<Size>,     // By substance.
   pub readonly carried_off: List<Size>,  // By substance.
   pub readonly conversions: List<Conversion>,
+  pub readonly wall: ProofOnly<Wall>,
+  washed_away: ProofOnly<List<Pile>> = proof_only([]),  // What's been carried off, with its labels.
 }
   claim @carried_off.size == @supplied.size
   claim every substance in 0..@supplied.size {
@@ -46,7 +48,14 @@ pub type Ledger {
         + converted(@conversions, substance)
         + @carried_off[substance]
   }
-  claim every method { @supplied == old @supplied }
+  claim every substance, units in @supplied { units == @wall.supplied_of(substance) }
+  // A source has all the units that it started with, whatever they've turned into, and no others.
+  claim every source: Int {
+    @wall.supplied_by(source)
+      == on_wall_from(@cells, source) + units_from(@load, source) + units_from(@washed_away, source)
+  }
+  claim every substance, units in @carried_off { units == units_in(@washed_away, substance) }
+  claim every method { @supplied == old @supplied and identical(@wall, old @wall) }
   claim every method {
     @conversions.size == old @conversions.size
       and every at, each in @conversions { identical(each.change, (old @conversions)[at].change) }
@@ -73,16 +82,56 @@ pub spec fn on_wall(cells: [List<Pile>], substance: Int) -> Int {
   cells.sum(piles => units_in(piles, substance))
 }
 
+pub spec fn units_from(piles: [Pile], source: Int) -> Int {
+  piles.sum(pile => if pile.source == source { pile.units } else { 0 })
+}
+
+pub spec fn on_wall_from(cells: [List<Pile>], source: Int) -> Int {
+  cells.sum(piles => units_from(piles, source))
+}
+
+spec fn labeled(piles: [Pile], source: Int, substance: Int) -> Int {
+  piles.sum(pile => if pile.source == source and pile.substance == substance {
+    pile.units
+  } else {
+    0
+  })
+}
+
+// Says that two lists have the same units of each substance from each source.
+spec fn holds_same(one: [Pile], other: [Pile]) -> Bool {
+  every source: Int {
+    every substance: Int {
+      labeled(one, source, substance) == labeled(other, source, substance)
+    }
+  }
+}
+
 // Starts with every unit at its source.
 pub fn Ledger.new(wall: Wall) -> Ledger {
-  claim result.load.is_empty()
+  claim result.load.is_empty() and identical(result.wall, wall)
   claim result.converts_by(wall.chemistry.changes)
 
   substance_count = wall.chemistry.substances.size
   var cells = List.filled(wall.cells.size, List<Pile>())
   var supplied = List.filled(substance_count, Size(0))
-  for supply in wall.supplies {
+  for done, supply in wall.supplies {
     invariant supplied.size == substance_count
+    invariant every substance, units in supplied {
+      units == wall.supplies[..done].sum(each => if each.substance == substance {
+        each.total()
+      } else {
+        0
+      })
+    }
+
+    invariant every source: Int {
+      on_wall_from(cells, source)
+        == wall.supplies[..done].sum(each => if each.source == source { each.total() } else { 0 })
+    }
+
+    spec cells_before = cells
+    spec supplied_before = supplied
 
     pile = Pile {
       source: supply.source,
@@ -91,7 +140,20 @@ pub fn Ledger.new(wall: Wall) -> Ledger {
       is_at_source: true,
     }
 
-    for cell in wall.cells_in(supply.area) {
+    for count, cell in wall.cells_in(supply.area) {
+      invariant supplied.size == substance_count
+      invariant every substance, units in supplied {
+        units
+          == supplied_before[substance]
+            + if supply.substance == substance { supply.units * count } else { 0 }
+      }
+
+      invariant every source: Int {
+        on_wall_from(cells, source)
+          == on_wall_from(cells_before, source)
+            + if supply.source == source { supply.units * count } else { 0 }
+      }
+
       invariant every substance in 0..substance_count {
         supplied[substance] == on_wall(cells, substance)
       }
@@ -103,31 +165,58 @@ pub fn Ledger.new(wall: Wall) -> Ledger {
 
   carried_off = List.filled(substance_count, Size(0))
   conversions = wall.chemistry.changes.map(change => Conversion { change })
-  Ledger { cells, load: [], supplied, carried_off, conversions }
+  Ledger { cells, load: [], supplied, carried_off, conversions, wall: proof_only(wall) }
 }
 
 // Moves units from one of a cell's piles into the drop.
 pub fn Ledger.dissolve(edit self, cell: Size, pile: Size, units: Size) {
+  spec moved = [Pile { ..old @cells[cell][pile], units }]
+
+  claim holds_same(@cells[cell] + moved, old @cells[cell]) and holds_same(@load, old @load + moved)
+  claim @cells == (old @cells).with_item_at(cell, @cells[cell])
+
   add(edit @load, split_off(edit @cells[cell], pile, units))
 }
 
 // Moves units from one of the drop's piles onto a cell.
 pub fn Ledger.deposit(edit self, cell: Size, pile: Size, units: Size) {
+  spec moved = [Pile { ..old @load[pile], units }]
+
+  claim holds_same(@load + moved, old @load) and holds_same(@cells[cell], old @cells[cell] + moved)
+  claim @cells == (old @cells).with_item_at(cell, @cells[cell])
+
   add(edit @cells[cell], split_off(edit @load, pile, units))
 }
 
 // Leaves all of the drop's load on the cell where it dried.
 pub fn Ledger.deposit_all(edit self, cell: Size) {
   claim @load.is_empty() and @carried_off == old @carried_off
+  claim every at, piles in @cells {
+    if at == cell {
+      holds_same(piles, (old @cells)[at] + old @load)
+    } else {
+      piles == (old @cells)[at]
+    }
+  }
 
-  while @load.pop() is some(pile) { add(edit @cells[cell], pile) }
+  while @load.pop() is some(pile) {
+    invariant @cells.size == old @cells.size
+    invariant if cell < @cells.size {
+      holds_same(@cells[cell] + @load, (old @cells)[cell] + old @load)
+    }
+
+    add(edit @cells[cell], pile)
+  }
 }
 
 // Records that the drop has left the wall with its load.
 pub fn Ledger.carry_off(edit self) {
   claim @load.is_empty() and @cells == old @cells
 
-  while @load.pop() is some(pile) { @carried_off[pile.substance] += pile.units }
+  while @load.pop() is some(pile) {
+    @carried_off[pile.substance] += pile.units
+    @washed_away = proof_only(@washed_away + [pile])
+  }
 }
 
 // Converts units of one of a cell's piles by a listed rule. Nothing else changes a unit's
@@ -138,6 +227,12 @@ pub fn Ledger.convert(edit self, cell: Size, pile: Size, rule: Size, units: Size
   proved require if water.cells[cell].has_stayed_dry() { @conversions[rule].change.dampness == 0 }
   require @cells[cell][pile].substance == @conversions[rule].change.from
 
+  spec used = Pile { ..old @cells[cell][pile], units }
+  spec product = Pile { ..used, substance: old @conversions[rule].change.into }
+
+  // What's made has the source of what it was made from.
+  claim holds_same(@cells[cell] + [used], old @cells[cell] + [product])
+  claim @cells == (old @cells).with_item_at(cell, @cells[cell])
   claim @load == old @load and @conversions[rule].units == old @conversions[rule].units + units
 
   taken = split_off(edit @cells[cell], pile, units)
@@ -187,6 +282,12 @@ fn split_off(edit piles: List<Pile>, at: Size, units: Size) -> Pile {
     units_in(piles, substance) + units_in([result], substance) == units_in(old piles, substance)
   }
 
+  claim every source: Int {
+    units_from(piles, source) + units_from([result], source) == units_from(old piles, source)
+  }
+
+  claim holds_same(piles + [result], old piles)
+
   piles[at].units -= units
   Pile { ..piles[at], units, is_at_source: false }
 }
@@ -197,6 +298,12 @@ fn add(edit piles: List<Pile>, pile: Pile) {
   claim every substance: Int {
     units_in(piles, substance) == units_in(old piles, substance) + units_in([pile], substance)
   }
+
+  claim every source: Int {
+    units_from(piles, source) == units_from(old piles, source) + units_from([pile], source)
+  }
+
+  claim holds_same(piles, old piles + [pile])
 
   if pile.units == 0 { return }
   match piles.find_where(other => other.has_label_of(pile)) {

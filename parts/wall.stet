@@ -26,6 +26,8 @@ pub data Cell { relief: i16 = 0, material: Size, is_sheltered: Bool = false }
 // The units that a source starts with on each cell of an area.
 pub data Supply { source: Size, substance: Size, area: Area, units: Size }
 
+pub spec fn Supply.total(self) -> Int { @units * (@area.width * @area.height) }
+
 pub data Gutter { source: Size, area: Area, drops: Size }
 
 pub type Wall {
@@ -66,6 +68,16 @@ internal spec fn Wall.holds(self, area: Area) -> Bool {
 // Says whether a position in a map is one of an area's cells.
 internal spec fn Wall.covers(self, area: Area, at: Int) -> Bool {
   area.x <= at % @width < area.x + area.width and area.y <= at / @width < area.y + area.height
+}
+
+// The units of all substances that a source starts with.
+internal spec fn Wall.supplied_by(self, source: Int) -> Int {
+  @supplies.sum(supply => if supply.source == source { supply.total() } else { 0 })
+}
+
+// The units of a substance that all the sources start with.
+internal spec fn Wall.supplied_of(self, substance: Int) -> Int {
+  @supplies.sum(supply => if supply.substance == substance { supply.total() } else { 0 })
 }
 
 // Makes a flat wall of one material, with no shelter and nothing on it.

@@ -27,6 +27,7 @@ pub type Weathering {
   claim @ledger.load.is_empty()
   claim @water.shelters_like(@wall)
   claim @ledger.converts_by(@wall.chemistry.changes)
+  claim identical(@ledger.wall, @wall)
   claim every method {
     identical(@wall, old @wall) and identical(@weather, old @weather)
   }
@@ -65,6 +66,10 @@ pub fn Weathering.layer(self, substance: Str) -> Layer fails TableError {
 pub fn Weathering.budget(self, substance: Str) -> Budget fails TableError {
   claim succeeds == @wall.chemistry.substances.any(name => name == substance)
   claim if succeeds { result.is_balanced() }
+  claim if succeeds {
+    result.supplied == @wall.supplied_of(@wall.chemistry.find_substance(substance))
+  }
+
   claim if succeeds {
     result.at_source == @layer(substance).at_source.sum()
       and result.deposited == @layer(substance).deposited.sum()
