@@ -6,7 +6,13 @@ import ./water { Water }
 
 // Leaves some of the drop's load on a cell. `dried` is the share of its water that it lost there.
 pub fn settle(edit ledger: Ledger, cell: Size, contacts: [Contact], dried: F64, edit rng: Rng) {
+  proved require ledger.can_reach(cell)
+
+  claim ledger.can_reach(cell)
+
   for at in 0..ledger.load.size {
+    invariant ledger.can_reach(cell)
+
     pile = ledger.load[at]
     kept = (1.0 - dried) * (1.0 - contacts[pile.substance].settles)
     units = share(pile.units, 1.0 - kept, edit rng)
@@ -16,7 +22,11 @@ pub fn settle(edit ledger: Ledger, cell: Size, contacts: [Contact], dried: F64, 
 
 // Has the drop pick up what it can from a cell.
 pub fn dissolve(edit ledger: Ledger, cell: Size, contacts: [Contact], edit rng: Rng) {
+  claim if (old ledger).can_reach(cell) { ledger.can_reach(cell) }
+
   for at in 0..ledger.cells[cell].size {
+    invariant if (old ledger).can_reach(cell) { ledger.can_reach(cell) }
+
     pile = ledger.cells[cell][at]
     contact = contacts[pile.substance]
     loosened = share(pile.units, contact.dissolves, edit rng)

@@ -55,6 +55,8 @@ pub type Ledger {
       == on_wall_from(@cells, source) + units_from(@load, source) + units_from(@washed_away, source)
   }
   claim every substance, units in @carried_off { units == units_in(@washed_away, substance) }
+  // Nothing is ever higher up than its source.
+  claim every cell, piles in @cells { are_from_above(piles, @wall, @wall.row_of(cell)) }
   claim every method { @supplied == old @supplied and identical(@wall, old @wall) }
   claim every method {
     @conversions.size == old @conversions.size
@@ -64,6 +66,15 @@ pub type Ledger {
 pub spec fn Ledger.converts_by(self, changes: [Change]) -> Bool {
   @conversions.size == changes.size
     and every at, change in changes { identical(@conversions[at].change, change) }
+}
+
+spec fn are_from_above(piles: [Pile], wall: Wall, row: Int) -> Bool {
+  every pile in piles { wall.has_supply_above(pile.source, row) }
+}
+
+// Says that the drop's load wouldn't have to go uphill to be on this cell.
+pub spec fn Ledger.can_reach(self, cell: Int) -> Bool {
+  are_from_above(@load, @wall, @wall.row_of(cell))
 }
 
 spec fn made(conversions: [Conversion], substance: Int) -> Int {
@@ -130,6 +141,8 @@ pub fn Ledger.new(wall: Wall) -> Ledger {
         == wall.supplies[..done].sum(each => if each.source == source { each.total() } else { 0 })
     }
 
+    invariant every cell, piles in cells { are_from_above(piles, wall, wall.row_of(cell)) }
+
     spec cells_before = cells
     spec supplied_before = supplied
 
@@ -141,6 +154,7 @@ pub fn Ledger.new(wall: Wall) -> Ledger {
     }
 
     for count, cell in wall.cells_in(supply.area) {
+      invariant every at, piles in cells { are_from_above(piles, wall, wall.row_of(at)) }
       invariant supplied.size == substance_count
       invariant every substance, units in supplied {
         units
@@ -175,21 +189,29 @@ pub fn Ledger.dissolve(edit self, cell: Size, pile: Size, units: Size) {
   claim holds_same(@cells[cell] + moved, old @cells[cell]) and holds_same(@load, old @load + moved)
   claim @cells == (old @cells).with_item_at(cell, @cells[cell])
 
+  claim if (old self).can_reach(cell) { @can_reach(cell) }
+
   add(edit @load, split_off(edit @cells[cell], pile, units))
 }
 
 // Moves units from one of the drop's piles onto a cell.
 pub fn Ledger.deposit(edit self, cell: Size, pile: Size, units: Size) {
+  proved require @can_reach(cell)
+
   spec moved = [Pile { ..old @load[pile], units }]
 
   claim holds_same(@load + moved, old @load) and holds_same(@cells[cell], old @cells[cell] + moved)
   claim @cells == (old @cells).with_item_at(cell, @cells[cell])
+
+  claim @can_reach(cell)
 
   add(edit @cells[cell], split_off(edit @load, pile, units))
 }
 
 // Leaves all of the drop's load on the cell where it dried.
 pub fn Ledger.deposit_all(edit self, cell: Size) {
+  proved require @can_reach(cell)
+
   claim @load.is_empty() and @carried_off == old @carried_off
   claim every at, piles in @cells {
     if at == cell {
@@ -201,6 +223,7 @@ pub fn Ledger.deposit_all(edit self, cell: Size) {
 
   while @load.pop() is some(pile) {
     invariant @cells.size == old @cells.size
+    invariant @can_reach(cell)
     invariant if cell < @cells.size {
       holds_same(@cells[cell] + @load, (old @cells)[cell] + old @load)
     }

@@ -21,7 +21,7 @@ pub data Spot { x: Int, y: Int, heading: Int = 0 }
 type Patch { relief: i16, lean: i8, is_drip_point: Bool, roughness: F32 }
 
 pub type Terrain {
-  width: Length,
+  pub readonly width: Length,
   height: Length,
   patches: List<Patch>,
   ledge_depth: Depth,

@@ -65,6 +65,8 @@ internal spec fn Wall.holds(self, area: Area) -> Bool {
   0 <= area.x <= area.x + area.width <= @width and 0 <= area.y <= area.y + area.height <= @height
 }
 
+internal spec fn Wall.row_of(self, at: Int) -> Int { at / @width }
+
 // Says whether a position in a map is one of an area's cells.
 internal spec fn Wall.covers(self, area: Area, at: Int) -> Bool {
   area.x <= at % @width < area.x + area.width and area.y <= at / @width < area.y + area.height
@@ -78,6 +80,19 @@ internal spec fn Wall.supplied_by(self, source: Int) -> Int {
 // The units of a substance that all the sources start with.
 internal spec fn Wall.supplied_of(self, substance: Int) -> Int {
   @supplies.sum(supply => if supply.substance == substance { supply.total() } else { 0 })
+}
+
+// Says whether some of a source's units start in this row or a higher one.
+internal spec fn Wall.has_supply_above(self, source: Int, row: Int) -> Bool {
+  any supply in @supplies {
+    supply.source == source and supply.units > 0 and supply.area.y <= row
+  }
+}
+
+internal spec fn Wall.has_gutter_above(self, source: Int, row: Int) -> Bool {
+  any gutter in @gutters {
+    gutter.source == source and gutter.drops > 0 and gutter.area.y <= row
+  }
 }
 
 // Makes a flat wall of one material, with no shelter and nothing on it.

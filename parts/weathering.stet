@@ -28,6 +28,8 @@ pub type Weathering {
   claim @water.shelters_like(@wall)
   claim @ledger.converts_by(@wall.chemistry.changes)
   claim identical(@ledger.wall, @wall)
+  claim @terrain.width == @wall.width
+  claim every key, _ in @spills { @wall.has_gutter_above(key.1, @wall.row_of(key.0)) }
   claim every method {
     identical(@wall, old @wall) and identical(@weather, old @weather)
   }
@@ -185,11 +187,16 @@ fn Weathering.run_drop(edit self, start: Size, gutter: Size?) {
     start < @wall.cells.size and not @wall.cells[start].is_sheltered
   }
 
+  proved require if gutter is some(source) { @wall.has_gutter_above(source, @wall.row_of(start)) }
+
   var spot = Spot { x: start % @wall.width, y: start / @wall.width }
   var arrival: Arrival = if gutter is none { :rain } else { :runoff }
   var at = start, water = @weather.pick_drop_size(edit @rng)
   while water > 0 {
     decreases water
+    invariant @wall.row_of(start) <= @wall.row_of(at) == spot.y
+    invariant @ledger.can_reach(at)
+    invariant every key, _ in @spills { @wall.has_gutter_above(key.1, @wall.row_of(key.0)) }
 
     // Besides what soaks in, one unit is lost to the air.
     lost = @water.wet(at, arrival, water - 1) + 1
