@@ -40,6 +40,7 @@ pub type Ledger {
   pub readonly wall: ProofOnly<Wall>,
   washed_away: ProofOnly<List<Pile>> = proof_only([]),  // What's been carried off, with its labels.
 }
+  claim @cells.size == @wall.cells.size
   claim @carried_off.size == @supplied.size
   claim every substance in 0..@supplied.size {
     @supplied[substance] + made(@conversions, substance)
@@ -77,6 +78,14 @@ pub spec fn Ledger.can_reach(self, cell: Int) -> Bool {
   are_from_above(@load, @wall, @wall.row_of(cell))
 }
 
+pub spec fn Ledger.piles_on(self, cell: Int) -> [Pile] {
+  if 0 <= cell < @cells.size { @cells[cell] } else { [] }
+}
+
+pub spec fn Ledger.deposited_from(self, source: Int, cells: [Size], substance: Int) -> Int {
+  cells.sum(cell => deposits_from(@piles_on(cell), source, substance))
+}
+
 spec fn made(conversions: [Conversion], substance: Int) -> Int {
   conversions.sum(each => if each.change.into == substance { each.units } else { 0 })
 }
@@ -99,6 +108,24 @@ pub spec fn units_from(piles: [Pile], source: Int) -> Int {
 
 pub spec fn on_wall_from(cells: [List<Pile>], source: Int) -> Int {
   cells.sum(piles => units_from(piles, source))
+}
+
+pub spec fn deposits_in(piles: [Pile], substance: Int) -> Int {
+  piles.sum(pile => if pile.substance == substance and not pile.is_at_source {
+    pile.units
+  } else {
+    0
+  })
+}
+
+pub spec fn deposits_from(piles: [Pile], source: Int, substance: Int) -> Int {
+  piles.sum(
+    pile => if pile.source == source and pile.substance == substance and not pile.is_at_source {
+      pile.units
+    } else {
+      0
+    }
+  )
 }
 
 spec fn labeled(piles: [Pile], source: Int, substance: Int) -> Int {
@@ -265,14 +292,21 @@ pub fn Ledger.convert(edit self, cell: Size, pile: Size, rule: Size, units: Size
 
 pub fn Ledger.layer(self, substance: Size) -> Layer {
   claim result.at_source.sum() + result.deposited.sum() == on_wall(@cells, substance)
+  claim result.deposited == @cells.map(piles => deposits_in(piles, substance))
+  claim result.at_source
+    == @cells.map(piles => units_in(piles, substance) - deposits_in(piles, substance))
 
   var layer = Layer { at_source: [], deposited: [] }
   for cell, piles in @cells {
     invariant layer.at_source.sum() + layer.deposited.sum() == on_wall(@cells[..cell], substance)
+    invariant layer.deposited == @cells[..cell].map(each => deposits_in(each, substance))
+    invariant layer.at_source
+      == @cells[..cell].map(each => units_in(each, substance) - deposits_in(each, substance))
 
     var at_source = 0, deposited = 0
     for at, pile in piles {
       invariant at_source + deposited == units_in(piles[..at], substance)
+      invariant deposited == deposits_in(piles[..at], substance)
 
       if pile.substance != substance { continue }
       if pile.is_at_source { at_source += pile.units } else { deposited += pile.units }
@@ -298,6 +332,61 @@ pub fn Ledger.budget(self, substance: Size) -> Budget {
     converted: @conversions.sum(each => if each.change.from == substance { each.units } else { 0 }),
     carried_off: @carried_off[substance],
   }
+}
+
+// Returns, for each source, its units of a substance that are deposited on some cells.
+pub fn Ledger.deposits_by_source(
+  self,
+  cells: [Size],
+  substance: Size,
+  source_count: Size,
+) -> List<Int> {
+  proved require every cell in cells { cell < @cells.size }
+
+  claim result.size == source_count
+  claim every source, units in result { units == @deposited_from(source, cells, substance) }
+  claim result.sum() == cells.sum(cell => deposits_in(@piles_on(cell), substance))
+  claim every source, units in result {
+    if units > 0 {
+      any cell in cells { @wall.has_supply_above(source, @wall.row_of(cell)) }
+    }
+  }
+
+  var amounts = List.filled(source_count, 0)
+  for done, cell in cells {
+    invariant amounts.size == source_count
+    invariant every source, units in amounts {
+      units == @deposited_from(source, cells[..done], substance)
+    }
+
+    invariant amounts.sum() == cells[..done].sum(each => deposits_in(@piles_on(each), substance))
+    invariant every source, units in amounts {
+      if units > 0 {
+        any each in cells { @wall.has_supply_above(source, @wall.row_of(each)) }
+      }
+    }
+
+    spec before = amounts
+    for at, pile in @cells[cell] {
+      invariant amounts.size == source_count
+      invariant every source, units in amounts {
+        units == before[source] + deposits_from(@cells[cell][..at], source, substance)
+      }
+
+      invariant amounts.sum() == before.sum() + deposits_in(@cells[cell][..at], substance)
+      invariant every source, units in amounts {
+        if units > 0 {
+          any each in cells { @wall.has_supply_above(source, @wall.row_of(each)) }
+        }
+      }
+
+      if pile.substance == substance and not pile.is_at_source {
+        amounts[pile.source] += pile.units
+      }
+    }
+  }
+
+  amounts
 }
 
 fn split_off(edit piles: List<Pile>, at: Size, units: Size) -> Pile {
