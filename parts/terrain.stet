@@ -16,9 +16,11 @@ const drip_points = 0.12
 const lets_go = 0.08
 
 // `heading` is -1 or 1 while the drop slides left or right along a ledge, and otherwise 0.
-pub data Spot { x: Int, y: Int, heading: Int = 0 }
+pub data Spot { x: Int, y: Int, heading: Int = 0 } where -1 <= heading <= 1
 
-type Patch { relief: i16, lean: i8, is_drip_point: Bool, roughness: F32 }
+type Lean = i8 where -1 <= it <= 1
+
+type Patch { relief: i16, lean: Lean, is_drip_point: Bool, roughness: F32 }
 
 pub type Terrain {
   pub readonly width: Length,
@@ -52,12 +54,27 @@ pub fn Terrain.new(wall: Wall, weather: Weather, edit rng: Rng) -> Terrain {
 
 pub fn Terrain.index_of(self, spot: Spot) -> Size { spot.y * @width + spot.x }
 
+spec fn Terrain.is_overhang(self, spot: Spot) -> Bool {
+  @patches.get(spot.y * @width + spot.x) is some(lip)
+    and @patches.get((spot.y + 1) * @width + spot.x) is some(under)
+    and lip.relief - under.relief >= @ledge_depth
+}
+
 // Returns the next cell that a drop touches, or none if it leaves the wall.
 pub fn Terrain.next(self, spot: Spot, edit rng: Rng) -> Spot? {
   require 0 <= spot.x < @width, 0 <= spot.y < @height
 
   // A drop never climbs, and never steps off the side.
   claim if result is some(next) { 0 <= next.x < @width and spot.y <= next.y < @height }
+
+  // It moves to a neighbor, or drips straight down from an overhang. So does one that leaves.
+  claim if result is some(next) {
+    (next.x != spot.x or next.y != spot.y)
+      and (next.x - spot.x).abs() <= 1
+      and (next.y <= spot.y + 1 or (next.x == spot.x and @is_overhang(spot)))
+  }
+
+  claim if result is none { spot.y == @height - 1 or @is_overhang(spot) }
 
   below = Spot { x: spot.x, y: spot.y + 1 }
   if below.y == @height { return none }

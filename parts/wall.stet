@@ -95,6 +95,12 @@ internal spec fn Wall.has_gutter_above(self, source: Int, row: Int) -> Bool {
   }
 }
 
+// Says whether there's an open cell or a gutter in this row or a higher one.
+internal spec fn Wall.has_water_above(self, row: Int) -> Bool {
+  (any at, cell in @cells { not cell.is_sheltered and @row_of(at) <= row })
+    or any gutter in @gutters { gutter.drops > 0 and gutter.area.y <= row }
+}
+
 // Makes a flat wall of one material, with no shelter and nothing on it.
 pub fn Wall.new(take chemistry: Chemistry, width: Length, height: Length, material: Str) -> Wall
     fails TableError {

@@ -28,11 +28,19 @@ pub type Weathering {
   claim @water.shelters_like(@wall)
   claim @ledger.converts_by(@wall.chemistry.changes)
   claim identical(@ledger.wall, @wall)
+  claim is_fed_from_above(@water, @wall)
   claim @terrain.width == @wall.width
   claim every key, _ in @spills { @wall.has_gutter_above(key.1, @wall.row_of(key.0)) }
   claim every method {
     identical(@wall, old @wall) and identical(@weather, old @weather)
   }
+
+// Says that water has only reached the rows that rain or a gutter could have run down to.
+spec fn is_fed_from_above(water: Water, wall: Wall) -> Bool {
+  every at, cell in water.cells {
+    cell.has_stayed_dry() or wall.has_water_above(wall.row_of(at))
+  }
+}
 
 // For each source, its units of a substance that are deposited on some cells.
 spec fn Weathering.deposits(self, cells: [Size], substance: Int) -> [Int] {
@@ -80,6 +88,12 @@ spec fn Weathering.names_largest(self, name: Text?, amounts: [Int]) -> Bool {
 spec fn Weathering.is_supply_above(self, name: Str, area: Area) -> Bool {
   any source, each in @wall.source_names {
     each == name and @wall.has_supply_above(source, area.y + area.height - 1)
+  }
+}
+
+spec fn Weathering.is_gutter_above(self, name: Str, area: Area) -> Bool {
+  any source, each in @wall.source_names {
+    each == name and @wall.has_gutter_above(source, area.y + area.height - 1)
   }
 }
 
@@ -140,6 +154,10 @@ pub fn Weathering.wetting(self) -> [Wetting] {
     if cell.dampness > 0 { cell.raindrops > 0 or cell.runoff > 0 }
   }
 
+  claim every at, cell in result {
+    if cell.runoff > 0 { @wall.has_water_above(@wall.row_of(at)) }
+  }
+
   @water.cells
 }
 
@@ -190,11 +208,28 @@ pub fn Weathering.origins(self, area: Area, substance: Str) -> List<Origin>
 // Lists the gutters whose water has crossed an area, wettest first. A drop counts once for each
 // cell that it touched. This traces a streak that was washed clean, or moss that a leak keeps damp.
 pub fn Weathering.gutters_over(self, area: Area) -> List<Origin> fails WallError {
+  claim succeeds == @wall.holds(area)
+  claim if succeeds {
+    every origin in result { @is_gutter_above(origin.source, area) }
+  }
+
   @wall.check_inside(area)
   sources = Set.of(@wall.gutters.map(gutter => gutter.source))
   var amounts = List.filled(@wall.source_names.size, 0)
   for at in @wall.cells_in(area) {
-    for source in sources { amounts[source] += @spills.get((at, source)) else 0 }
+    invariant amounts.size == @wall.source_names.size
+    invariant every source, amount in amounts {
+      if amount > 0 { @wall.has_gutter_above(source, area.y + area.height - 1) }
+    }
+
+    for source in sources {
+      invariant amounts.size == @wall.source_names.size
+      invariant every each, amount in amounts {
+        if amount > 0 { @wall.has_gutter_above(each, area.y + area.height - 1) }
+      }
+
+      amounts[source] += @spills.get((at, source)) else 0
+    }
   }
 
   @ranked(amounts)
@@ -279,6 +314,7 @@ fn Weathering.run_drop(edit self, start: Size, gutter: Size?) {
     decreases water
     invariant @wall.row_of(start) <= @wall.row_of(at) == spot.y
     invariant @ledger.can_reach(at)
+    invariant is_fed_from_above(@water, @wall)
     invariant every key, _ in @spills { @wall.has_gutter_above(key.1, @wall.row_of(key.0)) }
 
     // Besides what soaks in, one unit is lost to the air.
