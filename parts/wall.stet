@@ -41,8 +41,18 @@ pub type Wall {
   total_units: Size = 0,
 }
   claim @cells.size == @width * @height
-  claim every supply in @supplies { @holds(supply.area) }
-  claim every gutter in @gutters { @holds(gutter.area) }
+  claim every cell in @cells { cell.material < @chemistry.surfaces.size }
+  claim every supply in @supplies {
+    @holds(supply.area)
+      and supply.source < @source_names.size
+      and supply.substance < @chemistry.substances.size
+  }
+  claim every gutter in @gutters {
+    @holds(gutter.area)
+      and gutter.source < @source_names.size
+      and gutter.area.width > 0
+      and gutter.area.height > 0
+  }
   claim every at, name in @source_names {
     every earlier in 0..at { @source_names[earlier] != name }
   }

@@ -1,4 +1,6 @@
 // Ages a wall, a day at a time.
+part replay
+
 import random { Rng }
 import ./chemistry { TableError }
 import ./exchange
@@ -99,7 +101,7 @@ spec fn Weathering.is_gutter_above(self, name: Str, area: Area) -> Bool {
 
 // Starts at age 0, with the wall dry and every unit at its source.
 pub fn Weathering.new(take wall: Wall, weather: Weather = Weather {}) -> Weathering {
-  claim identical(result.wall, wall)
+  claim identical(result.wall, wall) and identical(result.weather, weather) and result.age == 0
 
   var rng = random.new(weather.seed)
   terrain = Terrain(wall, weather, edit rng)
@@ -111,9 +113,14 @@ pub fn Weathering.new(take wall: Wall, weather: Weather = Weather {}) -> Weather
 // Makes the wall this many days old. Going back costs as much as starting again.
 pub fn Weathering.age_to(edit self, days: Size) {
   claim @age == days
+  claim if (old self).is_replay() { @is_replay() }
 
   if days < @age { self = Weathering(@wall, @weather) }
-  while @age < days { @pass_a_day() }
+  while @age < days {
+    invariant if (old self).is_replay() { @is_replay() }
+
+    @pass_a_day()
+  }
 }
 
 // Returns each substance's layer under its name, in the table's order.
