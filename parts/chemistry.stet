@@ -94,6 +94,10 @@ pub type Chemistry {
   internal changes: List<Change>,
 }
 
+internal spec fn Chemistry.makes_when_dry(self, substance: Int) -> Bool {
+  any change in @changes { change.into == substance and change.dampness == 0 }
+}
+
 spec fn Rule.lists(self, change: Change, substances: [Text]) -> Bool {
   change.from < substances.size
     and change.into < substances.size

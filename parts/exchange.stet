@@ -1,14 +1,20 @@
 // Applies the table's rates: decides how many units move, and has the ledger move them.
 import random { Rng }
 import ./chemistry { Contact }
-import ./ledger { Ledger }
+import ./ledger { Ledger, needs_no_water }
 import ./water { Water }
+
+pub spec fn changes_only(cell: Int, before: Ledger, after: Ledger) -> Bool {
+  after.cells.size == before.cells.size
+    and every at, piles in after.cells { at == cell or piles == before.cells[at] }
+}
 
 // Leaves some of the drop's load on a cell. `dried` is the share of its water that it lost there.
 pub fn settle(edit ledger: Ledger, cell: Size, contacts: [Contact], dried: F64, edit rng: Rng) {
   proved require ledger.can_reach(cell)
 
   claim ledger.can_reach(cell)
+  claim changes_only(cell, old ledger, ledger)
 
   for at in 0..ledger.load.size {
     invariant ledger.can_reach(cell)
@@ -23,6 +29,7 @@ pub fn settle(edit ledger: Ledger, cell: Size, contacts: [Contact], dried: F64, 
 // Has the drop pick up what it can from a cell.
 pub fn dissolve(edit ledger: Ledger, cell: Size, contacts: [Contact], edit rng: Rng) {
   claim if (old ledger).can_reach(cell) { ledger.can_reach(cell) }
+  claim changes_only(cell, old ledger, ledger)
 
   for at in 0..ledger.cells[cell].size {
     invariant if (old ledger).can_reach(cell) { ledger.can_reach(cell) }
@@ -41,7 +48,16 @@ pub fn dissolve(edit ledger: Ledger, cell: Size, contacts: [Contact], edit rng: 
 
 // Gives a cell a day of the changes that `rules` lists, in order.
 pub fn react(edit ledger: Ledger, cell: Size, rules: [Size], water: Water, edit rng: Rng) {
+  proved require ledger.converts_by(ledger.wall.chemistry.changes)
+
   claim ledger.load == old ledger.load
+  claim changes_only(cell, old ledger, ledger)
+  claim if cell < ledger.cells.size
+      and cell < water.cells.size
+      and water.cells[cell].has_stayed_dry()
+      and needs_no_water(old ledger.cells[cell], ledger.wall) {
+    needs_no_water(ledger.cells[cell], ledger.wall)
+  }
 
   for rule in rules {
     change = ledger.conversions[rule].change

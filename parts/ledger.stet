@@ -58,6 +58,9 @@ pub type Ledger {
   claim every substance, units in @carried_off { units == units_in(@washed_away, substance) }
   // Nothing is ever higher up than its source.
   claim every cell, piles in @cells { are_from_above(piles, @wall, @wall.row_of(cell)) }
+  // What counts as at its source is on a cell where that source put that substance.
+  claim every cell, piles in @cells { are_in_place(piles, @wall, cell) }
+  claim every pile in @load { not pile.is_at_source }
   claim every method { @supplied == old @supplied and identical(@wall, old @wall) }
   claim every method {
     @conversions.size == old @conversions.size
@@ -71,6 +74,19 @@ pub spec fn Ledger.converts_by(self, changes: [Change]) -> Bool {
 
 spec fn are_from_above(piles: [Pile], wall: Wall, row: Int) -> Bool {
   every pile in piles { wall.has_supply_above(pile.source, row) }
+}
+
+spec fn are_in_place(piles: [Pile], wall: Wall, cell: Int) -> Bool {
+  every pile in piles {
+    if pile.is_at_source { wall.has_supply_on(cell, pile.source, pile.substance) }
+  }
+}
+
+// Says that any deposit here is of a substance that the table can make without water.
+pub spec fn needs_no_water(piles: [Pile], wall: Wall) -> Bool {
+  every pile in piles {
+    pile.is_at_source or wall.chemistry.makes_when_dry(pile.substance)
+  }
 }
 
 // Says that the drop's load wouldn't have to go uphill to be on this cell.
@@ -147,6 +163,10 @@ spec fn holds_same(one: [Pile], other: [Pile]) -> Bool {
 
 // Starts with every unit at its source.
 pub fn Ledger.new(wall: Wall) -> Ledger {
+  claim every piles in result.cells {
+    every pile in piles { pile.is_at_source }
+  }
+
   claim result.load.is_empty() and identical(result.wall, wall)
   claim result.converts_by(wall.chemistry.changes)
 
@@ -170,6 +190,11 @@ pub fn Ledger.new(wall: Wall) -> Ledger {
 
     invariant every cell, piles in cells { are_from_above(piles, wall, wall.row_of(cell)) }
 
+    invariant every cell, piles in cells { are_in_place(piles, wall, cell) }
+    invariant every piles in cells {
+      every each in piles { each.is_at_source }
+    }
+
     spec cells_before = cells
     spec supplied_before = supplied
 
@@ -181,6 +206,11 @@ pub fn Ledger.new(wall: Wall) -> Ledger {
     }
 
     for count, cell in wall.cells_in(supply.area) {
+      invariant every at, piles in cells { are_in_place(piles, wall, at) }
+      invariant every piles in cells {
+        every each in piles { each.is_at_source }
+      }
+
       invariant every at, piles in cells { are_from_above(piles, wall, wall.row_of(at)) }
       invariant supplied.size == substance_count
       invariant every substance, units in supplied {
@@ -240,6 +270,7 @@ pub fn Ledger.deposit_all(edit self, cell: Size) {
   proved require @can_reach(cell)
 
   claim @load.is_empty() and @carried_off == old @carried_off
+  claim if (old @load).is_empty() { @cells == old @cells }
   claim every at, piles in @cells {
     if at == cell {
       holds_same(piles, (old @cells)[at] + old @load)
@@ -251,6 +282,7 @@ pub fn Ledger.deposit_all(edit self, cell: Size) {
   while @load.pop() is some(pile) {
     invariant @cells.size == old @cells.size
     invariant @can_reach(cell)
+    invariant if (old @load).is_empty() { @load.is_empty() and @cells == old @cells }
     invariant if cell < @cells.size {
       holds_same(@cells[cell] + @load, (old @cells)[cell] + old @load)
     }

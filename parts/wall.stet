@@ -92,6 +92,12 @@ internal spec fn Wall.supplied_of(self, substance: Int) -> Int {
   @supplies.sum(supply => if supply.substance == substance { supply.total() } else { 0 })
 }
 
+internal spec fn Wall.has_supply_on(self, at: Int, source: Int, substance: Int) -> Bool {
+  any supply in @supplies {
+    supply.source == source and supply.substance == substance and @covers(supply.area, at)
+  }
+}
+
 // Says whether some of a source's units start in this row or a higher one.
 internal spec fn Wall.has_supply_above(self, source: Int, row: Int) -> Bool {
   any supply in @supplies {

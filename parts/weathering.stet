@@ -4,7 +4,7 @@ part replay
 import random { Rng }
 import ./chemistry { TableError }
 import ./exchange
-import ./ledger { Budget, Layer, Ledger, deposits_in }
+import ./ledger { Budget, Layer, Ledger, deposits_in, needs_no_water }
 import ./terrain { Spot, Terrain }
 import ./wall { Area, Wall, WallError }
 import ./water { Arrival, Water, Wetting }
@@ -31,6 +31,7 @@ pub type Weathering {
   claim @ledger.converts_by(@wall.chemistry.changes)
   claim identical(@ledger.wall, @wall)
   claim is_fed_from_above(@water, @wall)
+  claim is_clean_where_dry(@water, @ledger)
   claim @terrain.width == @wall.width
   claim every key, _ in @spills { @wall.has_gutter_above(key.1, @wall.row_of(key.0)) }
   claim every method {
@@ -41,6 +42,12 @@ pub type Weathering {
 spec fn is_fed_from_above(water: Water, wall: Wall) -> Bool {
   every at, cell in water.cells {
     cell.has_stayed_dry() or wall.has_water_above(wall.row_of(at))
+  }
+}
+
+spec fn is_clean_where_dry(water: Water, ledger: Ledger) -> Bool {
+  water.cells.size == ledger.cells.size and every at, cell in water.cells {
+    if cell.has_stayed_dry() { needs_no_water(ledger.cells[at], ledger.wall) }
   }
 }
 
@@ -131,6 +138,14 @@ pub fn Weathering.layers(self) -> Map<Text, Layer> {
 }
 
 pub fn Weathering.layer(self, substance: Str) -> Layer fails TableError {
+  // A cell that stayed dry has no stain, unless the table can make that substance without water.
+  claim if succeeds
+      and not @wall.chemistry.makes_when_dry(@wall.chemistry.find_substance(substance)) {
+    every at, cell in @wetting() {
+      if cell.has_stayed_dry() { result.deposited[at] == 0 }
+    }
+  }
+
   @ledger.layer(@wall.chemistry.find_substance(substance))
 }
 
@@ -321,6 +336,8 @@ fn Weathering.run_drop(edit self, start: Size, gutter: Size?) {
     decreases water
     invariant @wall.row_of(start) <= @wall.row_of(at) == spot.y
     invariant @ledger.can_reach(at)
+    invariant water > 0 or @ledger.load.is_empty()
+    invariant is_clean_where_dry(@water, @ledger)
     invariant is_fed_from_above(@water, @wall)
     invariant every key, _ in @spills { @wall.has_gutter_above(key.1, @wall.row_of(key.0)) }
 
