@@ -101,7 +101,7 @@ internal spec fn Wall.has_supply_on(self, at: Int, source: Int, substance: Int) 
 // Says whether some of a source's units start in this row or a higher one.
 internal spec fn Wall.has_supply_above(self, source: Int, row: Int) -> Bool {
   any supply in @supplies {
-    supply.source == source and supply.units > 0 and supply.area.y <= row
+    supply.source == source and supply.total() > 0 and supply.area.y <= row
   }
 }
 

@@ -1,0 +1,159 @@
+// Names the bolt or gutter that a streak came from.
+part of weathering
+
+// How much one source has contributed to an area.
+pub data Origin { source: Text, amount: Int }
+
+// Names the source of most of a substance that's deposited in an area, or none if there isn't any.
+pub fn Weathering.source_of(self, area: Area, substance: Str) -> Text?
+    fails WallError | TableError {
+  claim succeeds == (@wall.holds(area) and @wall.chemistry.substances.has(substance))
+  claim if succeeds {
+    @names_largest(
+      result,
+      @deposits(@wall.cells_in(area), @wall.chemistry.find_substance(substance)),
+    )
+  }
+
+  claim if succeeds and result is some(name) { @is_supply_above(name, area) }
+
+  @origins(area, substance).first()?.source
+}
+
+// Lists the sources of a substance that's deposited in an area, with their units, largest first.
+// Rust is traced to the bolt whose iron it was made from.
+pub fn Weathering.origins(self, area: Area, substance: Str) -> List<Origin>
+    fails WallError | TableError {
+  claim succeeds == (@wall.holds(area) and @wall.chemistry.substances.has(substance))
+  claim if succeeds {
+    @ranks(result, @deposits(@wall.cells_in(area), @wall.chemistry.find_substance(substance)))
+  }
+
+  // Each unit in the map is blamed on one source, which is never below the area.
+  claim if succeeds {
+    result.sum(origin => origin.amount)
+      == total_on(@wall.cells_in(area), @layer(substance).deposited)
+  }
+
+  claim if succeeds {
+    every origin in result { @is_supply_above(origin.source, area) }
+  }
+
+  @wall.check_inside(area)
+  wanted = @wall.chemistry.find_substance(substance)
+  cells = @wall.cells_in(area)
+  spec map = @ledger.cells.map(piles => deposits_in(piles, wanted))
+  proof sum_same(cells, at => deposits_in(@ledger.piles_on(at), wanted), at => map.get(at) else 0)
+  prove total_on(cells, map) == cells.sum(at => deposits_in(@ledger.piles_on(at), wanted))
+  @ranked(@ledger.deposits_by_source(cells, wanted, @wall.source_names.size))
+}
+
+// Lists the gutters whose water has crossed an area, wettest first. A drop counts once for each
+// cell that it touched. This traces a streak that was washed clean, or moss that a leak keeps damp.
+pub fn Weathering.gutters_over(self, area: Area) -> List<Origin> fails WallError {
+  claim succeeds == @wall.holds(area)
+  claim if succeeds {
+    every origin in result { @is_gutter_above(origin.source, area) }
+  }
+
+  @wall.check_inside(area)
+  sources = Set.of(@wall.gutters.map(gutter => gutter.source))
+  var amounts = List.filled(@wall.source_names.size, 0)
+  for at in @wall.cells_in(area) {
+    invariant amounts.size == @wall.source_names.size
+    invariant every source, amount in amounts {
+      if amount > 0 { @wall.has_gutter_above(source, area.y + area.height - 1) }
+    }
+
+    for source in sources {
+      invariant amounts.size == @wall.source_names.size
+      invariant every each, amount in amounts {
+        if amount > 0 { @wall.has_gutter_above(each, area.y + area.height - 1) }
+      }
+
+      amounts[source] += @spills.get((at, source)) else 0
+    }
+  }
+
+  @ranked(amounts)
+}
+
+// The sort is stable, so a tie goes to the source that was added first.
+fn Weathering.ranked(self, amounts: [Int]) -> List<Origin> {
+  proved require amounts.size == @wall.source_names.size
+
+  claim @ranks(result, amounts)
+  claim if every amount in amounts { amount >= 0 } {
+    result.sum(origin => origin.amount) == amounts.sum()
+  }
+
+  var origins = List<Origin>()
+  for at, amount in amounts {
+    invariant @lists(origins, amounts[..at])
+    invariant if every each in amounts { each >= 0 } {
+      origins.sum(origin => origin.amount) == amounts[..at].sum()
+    }
+
+    if amount > 0 {
+      origins.push(Origin { source: @wall.source_names[at], amount })
+    }
+  }
+
+  origins.sort_by(origin => -origin.amount)
+  origins
+}
+
+// For each source, its units of a substance that are deposited on some cells.
+spec fn Weathering.deposits(self, cells: [Size], substance: Int) -> [Int] {
+  range_list(0, @wall.source_names.size)
+    .map(source => @ledger.deposited_from(source, cells, substance))
+}
+
+spec fn total_on(cells: [Size], map: [Int]) -> Int { cells.sum(at => map.get(at) else 0) }
+
+spec fn Weathering.credits(self, origin: Origin, source: Int, amount: Int) -> Bool {
+  @wall.source_names.get(source) == origin.source and origin.amount == amount
+}
+
+// Says that the origins are the sources that have any amount, each once and with its own amount.
+spec fn Weathering.lists(self, origins: [Origin], amounts: [Int]) -> Bool {
+  origins.size == amounts.count(amount => amount > 0)
+    and every origin in origins {
+      any source, amount in amounts { amount > 0 and @credits(origin, source, amount) }
+    }
+    and every source, amount in amounts {
+      if amount > 0 {
+        any origin in origins { @credits(origin, source, amount) }
+      }
+    }
+}
+
+spec fn Weathering.ranks(self, origins: [Origin], amounts: [Int]) -> Bool {
+  @lists(origins, amounts) and every at, origin in origins {
+    every earlier in 0..at { origins[earlier].amount >= origin.amount }
+  }
+}
+
+spec fn Weathering.names_largest(self, name: Text?, amounts: [Int]) -> Bool {
+  if name is none {
+    return every amount in amounts { amount <= 0 }
+  }
+
+  any source, most in amounts {
+    @wall.source_names.get(source) == name
+      and most > 0
+      and every amount in amounts { amount <= most }
+  }
+}
+
+spec fn Weathering.is_supply_above(self, name: Str, area: Area) -> Bool {
+  any source, each in @wall.source_names {
+    each == name and @wall.has_supply_above(source, area.y + area.height - 1)
+  }
+}
+
+spec fn Weathering.is_gutter_above(self, name: Str, area: Area) -> Bool {
+  any source, each in @wall.source_names {
+    each == name and @wall.has_gutter_above(source, area.y + area.height - 1)
+  }
+}
