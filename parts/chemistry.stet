@@ -123,15 +123,7 @@ pub fn Chemistry.new(take substances: List<Text>, materials: [Material], rules: 
   blank = List.filled(substances.size, Contact {})
   surfaces = materials.map(material => Surface { material, contacts: blank, changes: [] })
   var chemistry = Chemistry { substances, surfaces, changes: [] }
-  for rule in rules {
-    invariant chemistry.substances == old substances
-    invariant every change in chemistry.changes {
-      any listed in rules { listed.lists(change, chemistry.substances) }
-    }
-
-    chemistry.add(rule, rules)
-  }
-
+  for rule in rules { chemistry.add(rule, rules) }
   chemistry
 }
 

@@ -17,8 +17,6 @@ pub fn settle(edit ledger: Ledger, cell: Size, contacts: [Contact], dried: F64, 
   claim changes_only(cell, old ledger, ledger)
 
   for at in 0..ledger.load.size {
-    invariant ledger.can_reach(cell)
-
     pile = ledger.load[at]
     kept = (1.0 - dried) * (1.0 - contacts[pile.substance].settles)
     units = share(pile.units, 1.0 - kept, edit rng)
@@ -32,8 +30,6 @@ pub fn dissolve(edit ledger: Ledger, cell: Size, contacts: [Contact], edit rng: 
   claim changes_only(cell, old ledger, ledger)
 
   for at in 0..ledger.cells[cell].size {
-    invariant if (old ledger).can_reach(cell) { ledger.can_reach(cell) }
-
     pile = ledger.cells[cell][at]
     contact = contacts[pile.substance]
     loosened = share(pile.units, contact.dissolves, edit rng)

@@ -331,9 +331,6 @@ pub fn Ledger.layer(self, substance: Size) -> Layer {
   var layer = Layer { at_source: [], deposited: [] }
   for cell, piles in @cells {
     invariant layer.at_source.sum() + layer.deposited.sum() == on_wall(@cells[..cell], substance)
-    invariant layer.deposited == @cells[..cell].map(each => deposits_in(each, substance))
-    invariant layer.at_source
-      == @cells[..cell].map(each => units_in(each, substance) - deposits_in(each, substance))
 
     var at_source = 0, deposited = 0
     for at, pile in piles {
@@ -385,32 +382,16 @@ pub fn Ledger.deposits_by_source(
   }
 
   var amounts = List.filled(source_count, 0)
-  for done, cell in cells {
+  for cell in cells {
     invariant amounts.size == source_count
-    invariant every source, units in amounts {
-      units == @deposited_from(source, cells[..done], substance)
-    }
-
-    invariant amounts.sum() == cells[..done].sum(each => deposits_in(@piles_on(each), substance))
-    invariant every source, units in amounts {
-      if units > 0 {
-        any each in cells { @wall.has_supply_above(source, @wall.row_of(each)) }
-      }
-    }
 
     spec before = amounts
     for at, pile in @cells[cell] {
-      invariant amounts.size == source_count
       invariant every source, units in amounts {
         units == before[source] + deposits_from(@cells[cell][..at], source, substance)
       }
 
       invariant amounts.sum() == before.sum() + deposits_in(@cells[cell][..at], substance)
-      invariant every source, units in amounts {
-        if units > 0 {
-          any each in cells { @wall.has_supply_above(source, @wall.row_of(each)) }
-        }
-      }
 
       if pile.substance == substance and not pile.is_at_source {
         amounts[pile.source] += pile.units

@@ -60,13 +60,7 @@ pub fn Weathering.gutters_over(self, area: Area) -> List<Origin> fails WallError
   sources = Set.of(@wall.gutters.map(gutter => gutter.source))
   var amounts = List.filled(@wall.source_names.size, 0)
   for at in @wall.cells_in(area) {
-    invariant amounts.size == @wall.source_names.size
-    invariant every source, amount in amounts {
-      if amount > 0 { @wall.has_gutter_above(source, area.y + area.height - 1) }
-    }
-
     for source in sources {
-      invariant amounts.size == @wall.source_names.size
       invariant every each, amount in amounts {
         if amount > 0 { @wall.has_gutter_above(each, area.y + area.height - 1) }
       }

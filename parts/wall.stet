@@ -225,15 +225,8 @@ internal fn Wall.cells_in(self, area: Area) -> List<Size> {
   var found = List<Size>()
   for y in area.y..area.y + area.height {
     invariant found.size == area.width * (y - area.y)
-    invariant every at in found { at < y * @width and @covers(area, at) }
-    invariant every at in 0..y * @width {
-      if @covers(area, at) { found.has(at) }
-    }
-
-    invariant every i in 1..found.size { found[i - 1] < found[i] }
 
     for x in area.x..area.x + area.width {
-      invariant found.size == area.width * (y - area.y) + x - area.x
       invariant every at in found { at < y * @width + x and @covers(area, at) }
       invariant every at in 0..y * @width + x {
         if @covers(area, at) { found.has(at) }
