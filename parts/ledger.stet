@@ -1,7 +1,7 @@
 // Keeps track of where every unit is. Other modules decide how much should move, and only this one
 // can move it, so no slip in the physics can make or lose a unit.
 import ./chemistry { Change }
-import ./wall { Wall }
+import ./wall { Wall, supplied_by, supplied_of }
 import ./water { Water }
 
 // Units of one substance that came from one source. They keep that label wherever they go.
@@ -49,10 +49,10 @@ pub type Ledger {
         + converted(@conversions, substance)
         + @carried_off[substance]
   }
-  claim every substance, units in @supplied { units == @wall.supplied_of(substance) }
+  claim every substance, units in @supplied { units == supplied_of(@wall.supplies, substance) }
   // A source has all the units that it started with, whatever they've turned into, and no others.
   claim every source: Int {
-    @wall.supplied_by(source)
+    supplied_by(@wall.supplies, source)
       == on_wall_from(@cells, source) + units_from(@load, source) + units_from(@washed_away, source)
   }
   claim every substance, units in @carried_off { units == units_in(@washed_away, substance) }
@@ -118,11 +118,11 @@ pub spec fn on_wall(cells: [List<Pile>], substance: Int) -> Int {
   cells.sum(piles => units_in(piles, substance))
 }
 
-pub spec fn units_from(piles: [Pile], source: Int) -> Int {
+spec fn units_from(piles: [Pile], source: Int) -> Int {
   piles.sum(pile => if pile.source == source { pile.units } else { 0 })
 }
 
-pub spec fn on_wall_from(cells: [List<Pile>], source: Int) -> Int {
+spec fn on_wall_from(cells: [List<Pile>], source: Int) -> Int {
   cells.sum(piles => units_from(piles, source))
 }
 
@@ -134,7 +134,7 @@ pub spec fn deposits_in(piles: [Pile], substance: Int) -> Int {
   })
 }
 
-pub spec fn deposits_from(piles: [Pile], source: Int, substance: Int) -> Int {
+spec fn deposits_from(piles: [Pile], source: Int, substance: Int) -> Int {
   piles.sum(
     pile => if pile.source == source and pile.substance == substance and not pile.is_at_source {
       pile.units
@@ -161,12 +161,17 @@ spec fn holds_same(one: [Pile], other: [Pile]) -> Bool {
   }
 }
 
+spec fn are_untouched(cells: [List<Pile>], wall: Wall) -> Bool {
+  every cell, piles in cells {
+    piles.all(pile => pile.is_at_source)
+      and are_in_place(piles, wall, cell)
+      and are_from_above(piles, wall, wall.row_of(cell))
+  }
+}
+
 // Starts with every unit at its source.
 pub fn Ledger.new(wall: Wall) -> Ledger {
-  claim every piles in result.cells {
-    every pile in piles { pile.is_at_source }
-  }
-
+  claim are_untouched(result.cells, wall)
   claim result.load.is_empty() and identical(result.wall, wall)
   claim result.converts_by(wall.chemistry.changes)
 
@@ -174,29 +179,14 @@ pub fn Ledger.new(wall: Wall) -> Ledger {
   var cells = List.filled(wall.cells.size, List<Pile>())
   var supplied = List.filled(substance_count, Size(0))
   for done, supply in wall.supplies {
-    invariant supplied.size == substance_count
+    invariant supplied.size == substance_count and are_untouched(cells, wall)
     invariant every substance, units in supplied {
-      units == wall.supplies[..done].sum(each => if each.substance == substance {
-        each.total()
-      } else {
-        0
-      })
+      units == supplied_of(wall.supplies[..done], substance)
     }
 
     invariant every source: Int {
-      on_wall_from(cells, source)
-        == wall.supplies[..done].sum(each => if each.source == source { each.total() } else { 0 })
+      on_wall_from(cells, source) == supplied_by(wall.supplies[..done], source)
     }
-
-    invariant every cell, piles in cells { are_from_above(piles, wall, wall.row_of(cell)) }
-
-    invariant every cell, piles in cells { are_in_place(piles, wall, cell) }
-    invariant every piles in cells {
-      every each in piles { each.is_at_source }
-    }
-
-    spec cells_before = cells
-    spec supplied_before = supplied
 
     pile = Pile {
       source: supply.source,
@@ -206,27 +196,19 @@ pub fn Ledger.new(wall: Wall) -> Ledger {
     }
 
     for count, cell in wall.cells_in(supply.area) {
-      invariant every at, piles in cells { are_in_place(piles, wall, at) }
-      invariant every piles in cells {
-        every each in piles { each.is_at_source }
+      invariant supplied.size == substance_count and are_untouched(cells, wall)
+      invariant every substance in 0..substance_count {
+        supplied[substance] == on_wall(cells, substance)
       }
 
-      invariant every at, piles in cells { are_from_above(piles, wall, wall.row_of(at)) }
-      invariant supplied.size == substance_count
       invariant every substance, units in supplied {
-        units
-          == supplied_before[substance]
-            + if supply.substance == substance { supply.units * count } else { 0 }
+        units - supplied_of(wall.supplies[..done], substance)
+          == if supply.substance == substance { supply.units * count } else { 0 }
       }
 
       invariant every source: Int {
-        on_wall_from(cells, source)
-          == on_wall_from(cells_before, source)
-            + if supply.source == source { supply.units * count } else { 0 }
-      }
-
-      invariant every substance in 0..substance_count {
-        supplied[substance] == on_wall(cells, substance)
+        on_wall_from(cells, source) - supplied_by(wall.supplies[..done], source)
+          == if supply.source == source { supply.units * count } else { 0 }
       }
 
       add(edit cells[cell], pile)
@@ -245,7 +227,6 @@ pub fn Ledger.dissolve(edit self, cell: Size, pile: Size, units: Size) {
 
   claim holds_same(@cells[cell] + moved, old @cells[cell]) and holds_same(@load, old @load + moved)
   claim @cells == (old @cells).with_item_at(cell, @cells[cell])
-
   claim if (old self).can_reach(cell) { @can_reach(cell) }
 
   add(edit @load, split_off(edit @cells[cell], pile, units))
@@ -259,7 +240,6 @@ pub fn Ledger.deposit(edit self, cell: Size, pile: Size, units: Size) {
 
   claim holds_same(@load + moved, old @load) and holds_same(@cells[cell], old @cells[cell] + moved)
   claim @cells == (old @cells).with_item_at(cell, @cells[cell])
-
   claim @can_reach(cell)
 
   add(edit @cells[cell], split_off(edit @load, pile, units))

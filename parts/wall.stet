@@ -28,6 +28,16 @@ pub data Supply { source: Size, substance: Size, area: Area, units: Size }
 
 pub spec fn Supply.total(self) -> Int { @units * (@area.width * @area.height) }
 
+// The units of all substances that a source starts with.
+pub spec fn supplied_by(supplies: [Supply], source: Int) -> Int {
+  supplies.sum(supply => if supply.source == source { supply.total() } else { 0 })
+}
+
+// The units of a substance that all the sources start with.
+pub spec fn supplied_of(supplies: [Supply], substance: Int) -> Int {
+  supplies.sum(supply => if supply.substance == substance { supply.total() } else { 0 })
+}
+
 pub data Gutter { source: Size, area: Area, drops: Size }
 
 pub type Wall {
@@ -80,16 +90,6 @@ internal spec fn Wall.row_of(self, at: Int) -> Int { at / @width }
 // Says whether a position in a map is one of an area's cells.
 internal spec fn Wall.covers(self, area: Area, at: Int) -> Bool {
   area.x <= at % @width < area.x + area.width and area.y <= at / @width < area.y + area.height
-}
-
-// The units of all substances that a source starts with.
-internal spec fn Wall.supplied_by(self, source: Int) -> Int {
-  @supplies.sum(supply => if supply.source == source { supply.total() } else { 0 })
-}
-
-// The units of a substance that all the sources start with.
-internal spec fn Wall.supplied_of(self, substance: Int) -> Int {
-  @supplies.sum(supply => if supply.substance == substance { supply.total() } else { 0 })
 }
 
 internal spec fn Wall.has_supply_on(self, at: Int, source: Int, substance: Int) -> Bool {
@@ -231,8 +231,6 @@ internal fn Wall.cells_in(self, area: Area) -> List<Size> {
       invariant every at in 0..y * @width + x {
         if @covers(area, at) { found.has(at) }
       }
-
-      invariant every i in 1..found.size { found[i - 1] < found[i] }
 
       found.push(y * @width + x)
     }

@@ -6,7 +6,7 @@ import ./chemistry { TableError }
 import ./exchange
 import ./ledger { Budget, Layer, Ledger, deposits_in, needs_no_water }
 import ./terrain { Spot, Terrain }
-import ./wall { Area, Wall, WallError }
+import ./wall { Area, Wall, WallError, supplied_of }
 import ./water { Arrival, Water, Wetting }
 import ./weather { Weather }
 
@@ -96,7 +96,7 @@ pub fn Weathering.budget(self, substance: Str) -> Budget fails TableError {
   claim succeeds == @wall.chemistry.substances.any(name => name == substance)
   claim if succeeds { result.is_balanced() }
   claim if succeeds {
-    result.supplied == @wall.supplied_of(@wall.chemistry.find_substance(substance))
+    result.supplied == supplied_of(@wall.supplies, @wall.chemistry.find_substance(substance))
   }
 
   claim if succeeds {
