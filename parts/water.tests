@@ -74,3 +74,15 @@ test "a ledge on any side slows drying, by less the further off it is" {
   water.dry_for_a_day()
   expect Int(water.cells[at].dampness) == left
 }
+
+test "a ledge on the wall's very edge still gives a lee" {
+  (x, y) = each((0, 1), (2, 1), (1, 0), (1, 2))
+  stone = Material { name: "stone", soaks: 64, dries: 0.5 }
+  var wall = Wall(Chemistry([], [stone], []), 3, 3, "stone")
+  wall.set_relief(Area { x, y }, 8)
+  var water = Water(wall, Weather {})
+  middle = wall.index_of(1, 1)
+  _ = water.wet(middle, :rain, 300)
+  water.dry_for_a_day()
+  expect water.cells[middle].dampness == 56
+}
