@@ -10,6 +10,7 @@
 3. A change that needs dampness never happens on a cell that stayed dry.
 4. Water never runs uphill, so a streak is never blamed on a bolt or gutter that's below it.
 5. The same wall, weather and seed give the same maps at the same age, however I got to that age.
+6. A unit keeps its source as it moves and changes, so a streak is blamed on the sources whose units are in it.
 
 ## Other rules
 - A day goes in this order: the wall dries, rain may fall, the gutters spill if it did, and then the changes happen.
@@ -17,6 +18,9 @@
 - What a change makes counts as deposited, even on its source's own cell. So does a unit that's carried and put back.
 - Sources are finite, and nothing is added as the wall ages. Together they may hold up to 2^56 units.
 - A drop leaves the same share of its load as it loses of its water, and all of it where it dries, even with no `settles` rule.
+- A drop picks nothing up from the cell where it dries, but its gutter is still named for that cell.
+- `up_to` limits a drop's load of one substance, from all sources together. A drop that hasn't room for everything takes first from the source that reached the cell first.
+- A gutter's drops are spread evenly over its area.
 - A drop leaves the wall at the bottom, or by a drip that nothing catches. It never leaves by a side.
 - Shelter is only where the user puts it. An overhang doesn't keep the rain off by itself.
 - A material that soaks up or holds no water is never damp, however many drops cross it.

@@ -59,16 +59,21 @@ Time grows with the cells and the days. With the default weather, a year took ab
 
 ## What's proved
 These hold for every wall, table, weather and age, in calls that return.
-- **No unit appears or vanishes.** For each substance, what was supplied or made equals what's at its source, deposited, converted or carried off. The units at the source and deposited are the sums of the maps that `layer` gives you. Only the table's rules convert anything, unit for unit.
-- **Rain never lands on a sheltered cell.** A cell holds water only if rain or runoff has reached it.
-- **A change happens only on a cell that holds the water it needs,** so one that needs any never happens on a cell that stayed dry.
-- **No step of a drop's path goes uphill.**
+- **No unit appears or vanishes.** For each substance, what was supplied or made equals what's at its source, deposited, converted or carried off. What was supplied is what you gave `add_source`. The units at the source and deposited are the sums of the maps that `layer` gives you, and a unit only counts as at its source on a cell of that source. Only your rules convert anything, unit for unit.
+- **A unit keeps its source** when it's dissolved, deposited or changed. Each source's units, on the wall or carried off, always add up to what it supplied.
+- **A stain is blamed on the sources whose units are in it.** `origins` lists each of them once, with its units, largest first, and they add up to what `layer` shows as deposited in that area. `source_of` names a largest one, or none just when there's no deposit.
+- **Nothing below an area is blamed for it.** A source or a gutter is only named if some of it is in the area's lowest row or higher. Each step of a drop is level or downward.
+- **Rain never lands on a cell that you sheltered.** A cell holds water only if rain or runoff has reached it, and runoff only reaches a row that has an open cell or a gutter in it or above it.
+- **A change happens only on a cell that holds the water that its rule asks for,** so one that needs any never happens on a cell that stayed dry. Such a cell has no deposit, except of a substance that a rule makes with `dampness: 0`.
+- **An age looks the same however you reached it,** for the same wall and weather.
 
 ## What's only tested
-- That your calls are recorded as you made them: the rules and their materials, the sheltered areas, and the units supplied.
-- That runoff reaches a cell only from above or beside it, or from a gutter.
-- That the right source or gutter is named, and never one below the stain.
-- That an age looks the same however you reached it.
-- That anything moves at all, and how much: the rates, soaking, drying and the paths around ledges. The physics is meant to look right, and isn't measured from real walls.
+The proofs say where water and units can't go. They'd still hold if no rain fell and nothing moved, so the rest is left to tests.
+- How much moves: the rates, `up_to`, which rule applies on which material, soaking and drying. These are compared with a plain model (tests/model.tests), on small, flat walls that only gutters wet.
+- That a drop leaves its load where it dries, and carries it off only where it leaves the wall.
+- That `gutters_over` names every gutter whose water crossed an area and no other, with the right counts, and that a gutter spills from all of its area.
+- That a tie goes to the first source, and that `layers()` has the same maps as `layer`.
+- That relief and materials are recorded as you set them, and that no cell is sheltered unless you said so.
+- The amount of rain, the seed's effect, the paths around ledges and the damp in corners. The physics is meant to look right, and isn't measured from real walls.
 
 Indexes and sums that aren't proved safe are checked at run time. So are the ranges of a rate and of a wall's size, and a number outside them panics.
