@@ -165,6 +165,20 @@ test "each rust streak is traced to the bolt whose iron it was" {
   expect weathering.origins(Area { x: 0, y: 0 }, "tin") fails stains.TableError.unknown_substance(_)
 }
 
+test "a streak from full drops is traced to the larger source, whichever was added first" {
+  var wall = stone_wall(1, 20, [Rule.dissolves("rust", 0.05, up_to: 20), Rule.settles("rust", 0.1)])
+  for name in each(["film", "bolt"], ["bolt", "film"]) {
+    wall.add_source(
+      name,
+      Area { x: 0, y: 5 },
+      "rust",
+      if name == "bolt" { 1_000_000 } else { 10_000 },
+    )
+  }
+
+  expect aged(wall, 100).source_of(Area { x: 0, y: 6, height: 14 }, "rust") == "bolt"
+}
+
 test "a tie goes to the source that was added first" {
   var wall = stone_wall(2, 1, [Rule.changes("iron", "rust", 1.0, dampness: 0)])
   wall.add_source("b", Area { x: 1, y: 0 }, "iron", 4)
