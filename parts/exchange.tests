@@ -53,3 +53,32 @@ test "a drop's limit is for each substance, and its sources share it" {
     expect ledger.load.filter(pile => pile.substance == 1).sum(pile => pile.units) == 50
   }
 }
+
+type Few = Int where 1 <= it <= 12
+
+// The model's billions would hide a rounding that always favors the same source.
+test "each source fills a drop by its share of the cell, even a unit at a time" (
+  amounts: [Few; 3],
+  up_to: Few,
+  seed: Int,
+) {
+  var wall = Wall(Chemistry(["rust"], [Material { name: "brick" }], []), 1, 1, "brick")
+  for source, units in amounts {
+    wall.add_source("{source}", Area { x: 0, y: 0 }, "rust", units)
+  }
+
+  drops = 1000
+  full = min(up_to, amounts.sum())
+  var rng = random.new(seed), taken = [0; 3]
+  for _ in 0..drops {
+    var ledger = Ledger(wall)
+    dissolve(edit ledger, 0, [Contact { dissolves: 1.0, up_to }], edit rng)
+    expect ledger.load.sum(pile => pile.units) == full
+    for pile in ledger.load { taken[pile.source] += pile.units }
+  }
+
+  // Rounding each drop's share up or down by chance has a standard deviation of at most 16 here.
+  for source, units in amounts {
+    expect (taken[source] - drops * full * units / amounts.sum()).abs() < 110
+  }
+}

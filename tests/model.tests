@@ -120,8 +120,6 @@ type Model {
   dampness: [Int; cell_count] = [0; cell_count],
   crossings: List<(Int, Source)> = [],
   moves: Int = 0,
-  // Nothing says whose units a drop takes when it hasn't room for them all.
-  has_filled_a_drop: Bool = false,
 }
 
 fn Model.new(plan: Plan) -> Model {
@@ -216,10 +214,7 @@ fn Model.dissolve(edit self, cell: Int, substance: Substance) {
   var share = row.share()
   if row.limit is some(limit) {
     room = max(0.0, F64(limit * billion) - @total(:in_drop, substance))
-    if share * @on_cell(cell, substance) > room {
-      share = room / @on_cell(cell, substance)
-      @has_filled_a_drop = true
-    }
+    if share * @on_cell(cell, substance) > room { share = room / @on_cell(cell, substance) }
   }
 
   for place in [Place.untouched(cell), :deposited(cell)] {
@@ -261,8 +256,6 @@ test "the water, the maps and the sources agree with a plain model" (plan: Plan,
         layer.at_source[cell] + layer.deposited[cell],
         model.on_cell(cell, substance),
       )
-      if model.has_filled_a_drop { continue }
-
       expect model.is_near(layer.deposited[cell], model.total(:deposited(cell), substance))
       origins = weathering.origins(area_of(cell), substance.name)
       for source in Source.all {
