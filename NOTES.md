@@ -19,7 +19,7 @@
 - Sources are finite, and nothing is added as the wall ages. Together they may hold up to 2^56 units.
 - A drop leaves the same share of its load as it loses of its water, and all of it where it dries, even with no `settles` rule.
 - A drop picks nothing up from the cell where it dries, but its gutter is still named for that cell.
-- `up_to` limits a drop's load of one substance, from all sources together. The room isn't shared out evenly, so a source that was on a cell earlier can crowd out another.
+- `up_to` limits a drop's load of one substance, from all sources together. Each source fills the room by its share of what's on the cell.
 - A gutter's drops are spread evenly over its area.
 - A drop leaves the wall at the bottom, or by a drip that nothing catches. It never leaves by a side.
 - Shelter is only where the user puts it. An overhang doesn't keep the rain off by itself.

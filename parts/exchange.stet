@@ -1,7 +1,7 @@
 // Applies the table's rates: decides how many units move, and has the ledger move them.
 import random { Rng }
 import ./chemistry { Contact }
-import ./ledger { Ledger, needs_no_water }
+import ./ledger { Ledger, Pile, needs_no_water }
 import ./water { Water }
 
 pub spec fn changes_only(cell: Int, before: Ledger, after: Ledger) -> Bool {
@@ -29,17 +29,31 @@ pub fn dissolve(edit ledger: Ledger, cell: Size, contacts: [Contact], edit rng: 
   claim if (old ledger).can_reach(cell) { ledger.can_reach(cell) }
   claim changes_only(cell, old ledger, ledger)
 
-  for at in 0..ledger.cells[cell].size {
-    pile = ledger.cells[cell][at]
-    contact = contacts[pile.substance]
-    loosened = share(pile.units, contact.dissolves, edit rng)
-    if loosened == 0 { continue }
+  for substance, contact in contacts {
+    if contact.dissolves == 0.0 { continue }
+    present = units_of(ledger.cells[cell], substance)
+    if present == 0 { continue }
 
-    carried = ledger.load.sum(each => if each.substance == pile.substance { each.units } else { 0 })
-    if carried < contact.up_to {
-      ledger.dissolve(cell, at, min(loosened, contact.up_to - carried))
+    room = contact.up_to - units_of(ledger.load, substance)
+    units = min(share(present, contact.dissolves, edit rng), room)
+    if units <= 0 { continue }
+
+    // Each pile gives its share of those units. What rounding leaves over is passed on to the next
+    // pile, and starts at random, so that the shares add up and the piles' order favors none.
+    var carry = i128(rng.below(present))
+    for at in 0..ledger.cells[cell].size {
+      pile = ledger.cells[cell][at]
+      if pile.substance != substance { continue }
+      owed = i128(units) * pile.units + carry
+      given = Size(owed / present)
+      carry = owed % present
+      if given > 0 { ledger.dissolve(cell, at, given) }
     }
   }
+}
+
+fn units_of(piles: [Pile], substance: Size) -> Size {
+  piles.sum(pile => if pile.substance == substance { pile.units } else { 0 })
 }
 
 // Gives a cell a day of the changes that `rules` lists, in order.
