@@ -1,0 +1,83 @@
+// Checks that time grows in step with a job's size. Each job is run once at a large size, and many
+// times at a small one, so that both do the same work. It's a script because tests simulate time.
+import stains { Area, Chemistry, Length, Material, Rule, Wall, Weather, Weathering }
+
+const pieces = 64
+
+// If time grew with the square of the size, the large run would be up to `pieces` times slower.
+const most_slowdown = 6.0
+
+table Job | size: Int {
+  coats   | 4096
+  sources | 65_536
+  gutters | 4096
+}
+
+fn bare_wall(width: Length, height: Length) -> Wall {
+  rules = [
+    Rule.changes("iron", "rust", 0.1),
+    Rule.dissolves("rust", 0.1),
+    Rule.settles("rust", 0.1),
+  ]
+  Wall(Chemistry(["iron", "rust"], [Material { name: "stone" }], rules), width, height, "stone")
+}
+
+fn whole(wall: Wall) -> Area { Area { x: 0, y: 0, width: wall.width, height: wall.height } }
+
+fn aged(wall: Wall, days: Size) -> Weathering {
+  var weathering = Weathering(wall, Weather { rainy_days: 1.0, rainfall: 0.5 })
+  weathering.age_to(days)
+  weathering
+}
+
+fn Job.run(self, size: Length) {
+  match self {
+    :coats => {
+      var wall = bare_wall(1, 8)
+      for coat in 0..size { wall.add_source("{coat}", whole(wall), "iron", 1000) }
+      require_all(aged(wall, 20).origins(whole(wall), "rust"), size)
+    }
+    :sources => {
+      var wall = bare_wall(size, 1)
+      for x in 0..size { wall.add_source("{x}", Area { x, y: 0 }, "rust", 1000) }
+    }
+    :gutters => {
+      var wall = bare_wall(size, 8)
+      for x in 0..size { wall.add_gutter("{x}", Area { x, y: 0 }, 1) }
+      require_all(aged(wall, 1).gutters_over(whole(wall)), size)
+    }
+  }
+}
+
+fn require_all(origins: [stains.Origin], count: Int) {
+  if origins.size != count { panic("every source should have been named") }
+}
+
+fn Job.seconds(self, size: Length, runs: Int) -> F64 {
+  start = Clock.monotonic()
+  for _ in 0..runs { @run(size) }
+  (Clock.monotonic() - start).float_seconds()
+}
+
+// Takes the best of three tries, since other programs may be running.
+fn Job.slowdown(self) -> F64 {
+  var best = F64.infinity()
+  for _ in 0..3 {
+    best = min(best, @seconds(@size, 1) / @seconds(@size / pieces, pieces))
+  }
+
+  best
+}
+
+fn main() -> u8 {
+  var status: u8 = 0
+  for job in Job.all {
+    slowdown = job.slowdown()
+    Console.print(
+      "{job.name}: one large run took {slowdown.to_fixed(1)} times as long as the small ones"
+    )
+    if slowdown > most_slowdown { status = 1 }
+  }
+
+  status
+}
