@@ -8,6 +8,10 @@ const pieces = 64
 const most_slowdown = 6.0
 
 table Job | size: Int {
+  width   | 16_384
+  height  | 16_384
+  days    | 65_536
+  drops   | 65_536
   coats   | 4096
   sources | 65_536
   gutters | 4096
@@ -25,13 +29,39 @@ fn bare_wall(width: Length, height: Length) -> Wall {
 fn whole(wall: Wall) -> Area { Area { x: 0, y: 0, width: wall.width, height: wall.height } }
 
 fn aged(wall: Wall, days: Size) -> Weathering {
-  var weathering = Weathering(wall, Weather { rainy_days: 1.0, rainfall: 0.5 })
+  var weathering = Weathering(wall, Weather { rainy_days: 1.0, rainfall: 0.5, drop_size: 100 })
   weathering.age_to(days)
   weathering
 }
 
+// Describes and reads the wall a cell at a time, as a program with a height map would.
+fn age_and_read(take wall: Wall, drops: Size, days: Size) {
+  cells =
+    List.filled_by(wall.width * wall.height, at => Area { x: at % wall.width, y: at / wall.width })
+  for at, cell in cells {
+    wall.set_relief(cell, i16(at % 11))
+    wall.add_source("coat", cell, "iron", 1000)
+  }
+
+  wall.add_gutter("leak", cells[0], drops)
+  weathering = aged(wall, days)
+  var traced = 0, crossings = 0
+  for cell in cells {
+    traced += weathering.origins(cell, "rust").sum(origin => origin.amount)
+    crossings += weathering.gutters_over(cell).sum(origin => origin.amount)
+  }
+
+  if traced != weathering.budget("rust").deposited or crossings < drops * days {
+    panic("all the rust and the leak's water should have been traced")
+  }
+}
+
 fn Job.run(self, size: Length) {
   match self {
+    :width => age_and_read(bare_wall(size, 4), 1, 4)
+    :height => age_and_read(bare_wall(1, size), 1, 4)
+    :days => age_and_read(bare_wall(2, 4), 1, size)
+    :drops => age_and_read(bare_wall(2, 4), size, 4)
     :coats => {
       var wall = bare_wall(1, 8)
       for coat in 0..size { wall.add_source("{coat}", whole(wall), "iron", 1000) }
