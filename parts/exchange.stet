@@ -72,11 +72,17 @@ pub fn react(edit ledger: Ledger, cell: Size, rules: [Size], water: Water, edit 
   for rule in rules {
     change = ledger.conversions[rule].change
     if water.cells[cell].dampness < change.dampness { continue }
-    for at in 0..ledger.cells[cell].size {
+
+    // What's made may be a new pile, which goes in after the one that it was made from.
+    var at = 0
+    while at < ledger.cells[cell].size {
       pile = ledger.cells[cell][at]
-      if pile.substance != change.from { continue }
-      units = share(pile.units, change.rate, edit rng)
-      if units > 0 { ledger.convert(cell, at, rule, units, water) }
+      if pile.substance == change.from {
+        units = share(pile.units, change.rate, edit rng)
+        if units > 0 { ledger.convert(cell, at, rule, units, water) }
+      }
+
+      at += 1
     }
   }
 }

@@ -397,8 +397,8 @@ fn split_off(edit piles: List<Pile>, at: Size, units: Size) -> Pile {
   Pile { ..piles[at], units, is_at_source: false }
 }
 
-// Merges a pile into the one with the same label. Piles never change places, so a caller can loop
-// over them by position as it moves units.
+// Merges a pile into the one with the same label. Piles are kept in order of source, so that one is
+// quick to find among many, and a new one goes after the others from its source.
 fn add(edit piles: List<Pile>, pile: Pile) {
   claim every substance: Int {
     units_in(piles, substance) == units_in(old piles, substance) + units_in([pile], substance)
@@ -411,10 +411,29 @@ fn add(edit piles: List<Pile>, pile: Pile) {
   claim holds_same(piles, old piles + [pile])
 
   if pile.units == 0 { return }
-  match piles.find_where(other => other.has_label_of(pile)) {
-    some(at) => piles[at].units += pile.units
-    none => piles.push(pile)
+  at = place_for(piles, pile)
+  if at < piles.size and piles[at].has_label_of(pile) {
+    piles[at].units += pile.units
+  } else {
+    piles.insert(at, pile)
   }
+}
+
+// Returns the position of the pile with the same label, or else where a new one should go.
+fn place_for(piles: [Pile], pile: Pile) -> Size {
+  claim result <= piles.size
+
+  // Most lists are short, and then it's faster to start at the front than to search.
+  var at = 0
+  if piles.size >= 16 {
+    at = piles.partition_point(other => other.source < pile.source)
+  }
+
+  while at < piles.size and piles[at].source <= pile.source and not piles[at].has_label_of(pile) {
+    at += 1
+  }
+
+  at
 }
 
 fn Pile.has_label_of(self, other: Pile) -> Bool {
