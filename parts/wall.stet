@@ -48,6 +48,7 @@ pub type Wall {
   internal readonly source_names: List<Text> = [],
   internal readonly supplies: List<Supply> = [],
   internal readonly gutters: List<Gutter> = [],
+  source_by_name: Map<Text, Size> = Map(),
   total_units: Size = 0,
 }
   claim @cells.size == @width * @height
@@ -66,6 +67,8 @@ pub type Wall {
   claim every at, name in @source_names {
     every earlier in 0..at { @source_names[earlier] != name }
   }
+  claim every source, name in @source_names { @source_by_name.get(name) == source }
+  claim every name, source in @source_by_name { @source_names.get(source) == name }
   claim every method {
     @width == old @width and @height == old @height and identical(@chemistry, old @chemistry)
   }
@@ -252,7 +255,8 @@ fn fits(start: Int, length: Int, limit: Length) -> Bool {
 }
 
 fn Wall.source_named(edit self, name: Str) -> Size {
-  if @source_names.find_where(each => each == name) is some(source) { return source }
+  if @source_by_name.get(name) is some(source) { return source }
+  @source_by_name[name] = @source_names.size
   @source_names.push(name)
   @source_names.size - 1
 }
