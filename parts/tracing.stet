@@ -57,15 +57,15 @@ pub fn Weathering.gutters_over(self, area: Area) -> List<Origin> fails WallError
   }
 
   @wall.check_inside(area)
-  sources = Set.of(@wall.gutters.map(gutter => gutter.source))
   var amounts = List.filled(@wall.source_names.size, 0)
   for at in @wall.cells_in(area) {
-    for source in sources {
+    by_source = @spills.get(at) else continue
+    for source, drops in by_source {
       invariant every each, amount in amounts {
         if amount > 0 { @wall.has_gutter_above(each, area.y + area.height - 1) }
       }
 
-      amounts[source] += @spills.get((at, source)) else 0
+      amounts[source] += drops
     }
   }
 

@@ -19,7 +19,7 @@ pub type Weathering {
   water: Water,
   ledger: Ledger,
   // By cell and source, the drops from a gutter that have crossed it.
-  spills: Map<(Size, Size), Int>,
+  spills: Map<Size, Map<Size, Int>>,
   rng: Rng,
 }
   // No drop is ever left part of the way down, with units that no map shows.
@@ -30,7 +30,7 @@ pub type Weathering {
   claim is_fed_from_above(@water, @wall)
   claim is_clean_where_dry(@water, @ledger)
   claim @terrain.width == @wall.width
-  claim every key, _ in @spills { @wall.has_gutter_above(key.1, @wall.row_of(key.0)) }
+  claim is_spilled_from_above(@spills, @wall)
   claim every method {
     identical(@wall, old @wall) and identical(@weather, old @weather)
   }
@@ -39,6 +39,12 @@ pub type Weathering {
 spec fn is_fed_from_above(water: Water, wall: Wall) -> Bool {
   every at, cell in water.cells {
     cell.has_stayed_dry() or wall.has_water_above(wall.row_of(at))
+  }
+}
+
+spec fn is_spilled_from_above(spills: Map<Size, Map<Size, Int>>, wall: Wall) -> Bool {
+  every at, by_source in spills {
+    every source, _ in by_source { wall.has_gutter_above(source, wall.row_of(at)) }
   }
 }
 
@@ -182,11 +188,11 @@ fn Weathering.run_drop(edit self, start: Size, gutter: Size?) {
     invariant water > 0 or @ledger.load.is_empty()
     invariant is_clean_where_dry(@water, @ledger)
     invariant is_fed_from_above(@water, @wall)
-    invariant every key, _ in @spills { @wall.has_gutter_above(key.1, @wall.row_of(key.0)) }
+    invariant is_spilled_from_above(@spills, @wall)
 
     // Besides what soaks in, one unit is lost to the air.
     lost = @water.wet(at, arrival, water - 1) + 1
-    if gutter is some(source) { @spills.increment((at, source)) }
+    if gutter is some(source) { @spills.get_or_insert(at, Map()).increment(source) }
     if lost == water { break }
 
     contacts = @wall.chemistry.surfaces[@wall.cells[at].material].contacts
