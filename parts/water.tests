@@ -26,6 +26,15 @@ test "a cell dries out completely, and remembers that it was wet" {
   expect not water.cells[0].has_stayed_dry() and water.cells[1].has_stayed_dry()
 }
 
+test "a full cell of the default material loses 30% of its water, and no more" {
+  var water =
+    Water(Wall(Chemistry([], [Material { name: "stone" }], []), 1, 1, "stone"), Weather {})
+  while water.wet(0, :rain, 300) > 0 {}
+  expect water.cells[0].dampness == 200
+  water.dry_for_a_day()
+  expect water.cells[0].dampness == 140
+}
+
 test "a corner dries more slowly than an edge, and an edge than the open wall" {
   var wall = stone_wall()
   wall.set_relief(Area { x: 0, y: 0, height: 20 }, 8)
