@@ -35,6 +35,23 @@ test "a full cell of the default material loses 30% of its water, and no more" {
   expect water.cells[0].dampness == 140
 }
 
+type Parts = Int where 1 <= it <= 1000
+
+// Most of these rates aren't exact as floats. The whole multiples are where rounding up can slip.
+test "a cell loses just its share of its water, rounded up, at any rate" (
+  a: Parts,
+  b: Parts,
+  drawn: u16,
+) {
+  (part, whole) = (min(a, b), max(a, b))
+  held = each(drawn, u16(drawn / whole * whole))
+  stone = Material { name: "stone", soaks: held, holds: held, dries: F64(part) / F64(whole) }
+  var water = Water(Wall(Chemistry([], [stone], []), 1, 1, "stone"), Weather {})
+  _ = water.wet(0, :rain, held)
+  water.dry_for_a_day()
+  expect Int(held) - water.cells[0].dampness == (held * part).ceil_div(whole)
+}
+
 test "a corner dries more slowly than an edge, and an edge than the open wall" {
   var wall = stone_wall()
   wall.set_relief(Area { x: 0, y: 0, height: 20 }, 8)
