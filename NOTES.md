@@ -14,6 +14,7 @@
 
 ## Other rules
 - A day goes in this order: the wall dries, rain may fall, the gutters spill if it did, and then the changes happen.
+- A day's drying is rounded up to a whole unit. So a damp cell loses at least one a day, unless `dries` is 0.
 - Changes happen in the table's order, each on what the earlier ones left. So a unit can go through two in a day.
 - What a change makes counts as deposited, even on its source's own cell. So does a unit that's carried and put back.
 - Sources are finite, and nothing is added as the wall ages. Together they may hold up to 2^56 units.

@@ -5,6 +5,9 @@ import ./weather { Weather }
 // The share of the air that a ledge keeps off the cell right beside it.
 const lee_strength = 0.75
 
+// As floats, 7% of 100 is a hair over 7. Taking this share off keeps that from rounding up to 8.
+const float_error = 1e-12
+
 pub type Arrival = rain | runoff
 
 // What water has done to one cell.
@@ -17,7 +20,7 @@ pub data Wetting {
 pub fn Wetting.has_stayed_dry(self) -> Bool { @raindrops == 0 and @runoff == 0 }
 
 // How one cell takes up water and loses it.
-pub data Pores { is_sheltered: Bool, soaks: u16, holds: u16, dries: F32 }
+pub data Pores { is_sheltered: Bool, soaks: u16, holds: u16, dries: F64 }
 
 pub type Water { pub readonly cells: List<Wetting>, pub readonly pores: List<Pores> }
   claim @cells.size == @pores.size
@@ -61,9 +64,8 @@ pub fn Water.wet(edit self, at: Size, arrival: Arrival, water: u16) -> u16 {
 pub fn Water.dry_for_a_day(edit self) {
   for at in 0..@cells.size {
     dampness = @cells[at].dampness
-    @cells[at].dampness -= u16(
-      (F32(dampness) * @pores[at].dries).ceil().to_int_clamped(0, dampness)
-    )
+    loss = F64(dampness) * @pores[at].dries * (1.0 - float_error)
+    @cells[at].dampness -= u16(loss.ceil().to_int_clamped(0, dampness))
   }
 }
 
@@ -77,12 +79,7 @@ fn pores_of(wall: Wall, at: Size, weather: Weather) -> Pores {
     dries *= 1.0 - lee_strength * lee(wall, at, direction, weather)
   }
 
-  Pores {
-    is_sheltered: cell.is_sheltered,
-    soaks: material.soaks,
-    holds: material.holds,
-    dries: F32(dries),
-  }
+  Pores { is_sheltered: cell.is_sheltered, soaks: material.soaks, holds: material.holds, dries }
 }
 
 // Returns 1 if a ledge stands right beside the cell in this direction, and less if it's further
