@@ -102,11 +102,11 @@ pub spec fn Ledger.deposited_from(self, source: Int, cells: [Size], substance: I
   cells.sum(cell => deposits_from(@piles_on(cell), source, substance))
 }
 
-spec fn made(conversions: [Conversion], substance: Int) -> Int {
+pub spec fn made(conversions: [Conversion], substance: Int) -> Int {
   conversions.sum(each => if each.change.into == substance { each.units } else { 0 })
 }
 
-spec fn converted(conversions: [Conversion], substance: Int) -> Int {
+pub spec fn converted(conversions: [Conversion], substance: Int) -> Int {
   conversions.sum(each => if each.change.from == substance { each.units } else { 0 })
 }
 

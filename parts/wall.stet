@@ -101,6 +101,10 @@ internal spec fn Wall.has_supply_on(self, at: Int, source: Int, substance: Int) 
   }
 }
 
+internal spec fn Wall.is_supplied(self, at: Int, substance: Int) -> Bool {
+  any supply in @supplies { supply.substance == substance and @covers(supply.area, at) }
+}
+
 // Says whether some of a source's units start in this row or a higher one.
 internal spec fn Wall.has_supply_above(self, source: Int, row: Int) -> Bool {
   any supply in @supplies {

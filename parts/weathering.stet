@@ -4,7 +4,7 @@ part replay, tracing
 import random { Rng }
 import ./chemistry { TableError }
 import ./exchange
-import ./ledger { Budget, Layer, Ledger, deposits_in, needs_no_water }
+import ./ledger { Budget, Layer, Ledger, converted, deposits_in, made, needs_no_water }
 import ./terrain { Spot, Terrain }
 import ./wall { Area, Wall, WallError, supplied_of }
 import ./water { Arrival, Water, Wetting }
@@ -94,6 +94,15 @@ pub fn Weathering.layer(self, substance: Str) -> Layer fails TableError {
     }
   }
 
+  // Units are only shown as at their source where the user put that substance.
+  claim if succeeds {
+    every at, units in result.at_source {
+      if units > 0 {
+        @wall.is_supplied(at, @wall.chemistry.find_substance(substance))
+      }
+    }
+  }
+
   @ledger.layer(@wall.chemistry.find_substance(substance))
 }
 
@@ -108,6 +117,13 @@ pub fn Weathering.budget(self, substance: Str) -> Budget fails TableError {
   claim if succeeds {
     result.at_source == @layer(substance).at_source.sum()
       and result.deposited == @layer(substance).deposited.sum()
+  }
+
+  // Only what a rule has changed counts as made or converted, so no loss can hide there.
+  claim if succeeds {
+    result.made == made(@ledger.conversions, @wall.chemistry.find_substance(substance))
+      and result.converted
+        == converted(@ledger.conversions, @wall.chemistry.find_substance(substance))
   }
 
   @ledger.budget(@wall.chemistry.find_substance(substance))
