@@ -82,3 +82,13 @@ test "each source fills a drop by its share of the cell, even a unit at a time" 
     expect (taken[source] - drops * full * units / amounts.sum()).abs() < 110
   }
 }
+
+test "a drop is shared out exactly on a cell with as many units as a wall may have" (seed: Int) {
+  var wall = Wall(Chemistry(["rust"], [Material { name: "brick" }], []), 1, 1, "brick")
+  wall.add_source("bolt", Area { x: 0, y: 0 }, "rust", 3 << 54)
+  wall.add_source("nail", Area { x: 0, y: 0 }, "rust", 1 << 54)
+  var ledger = Ledger(wall), rng = random.new(seed)
+  quarter = (1 << 54) - 1
+  dissolve(edit ledger, 0, [Contact { dissolves: 1.0, up_to: 4 * quarter }], edit rng)
+  expect ledger.load.map(pile => Int(pile.units)) == [3 * quarter, quarter]
+}

@@ -181,6 +181,19 @@ test "no source is blamed for a stain above it, or for more than it had" (plan: 
   }
 }
 
+test "with no rain, the gutters that are named account for all the runoff" (
+  drawn: Plan,
+  days: Days,
+) {
+  var plan = drawn
+  plan.weather.rainfall = 0.0
+  weathering = plan.aged(days)
+  for at, cell in weathering.wetting() {
+    named = weathering.gutters_over(Area { x: at % width, y: at / width })
+    expect named.sum(origin => origin.amount) == cell.runoff
+  }
+}
+
 fn Plan.step_of(self, origin: stains.Origin) -> Step {
   @steps[origin.source.to_int() else panic("a source is named by its position")]
 }
