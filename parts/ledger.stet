@@ -399,7 +399,7 @@ fn split_off(edit piles: List<Pile>, at: Size, units: Size) -> Pile {
 
 // Merges a pile into the one with the same label. Piles are kept in order of source, so that one is
 // quick to find among many, and a new one goes after the others from its source.
-fn add(edit piles: List<Pile>, pile: Pile) {
+inline fn add(edit piles: List<Pile>, pile: Pile) {
   claim every substance: Int {
     units_in(piles, substance) == units_in(old piles, substance) + units_in([pile], substance)
   }
@@ -420,7 +420,7 @@ fn add(edit piles: List<Pile>, pile: Pile) {
 }
 
 // Returns the position of the pile with the same label, or else where a new one should go.
-fn place_for(piles: [Pile], pile: Pile) -> Size {
+inline fn place_for(piles: [Pile], pile: Pile) -> Size {
   claim result <= piles.size
 
   // Most lists are short, and then it's faster to start at the front than to search.
