@@ -55,7 +55,7 @@ A wall is a grid of cells, with `y` counting down from the top. Maps run row by 
 | `budget(substance)` | Where all the units are. |
 | `wetting()` | Each cell's raindrops, runoff and present dampness. |
 
-Time grows with the cells and the days. With the default weather, a year took about a second on a 256 by 256 wall, and half a minute and 220 MB at 1024 by 1024. A thousand bolts doubled both.
+Time grows with the cells and the days. With the default weather, a year took about a second on a 256 by 256 wall, and half a minute and 220 MB at 1024 by 1024. A thousand bolts doubled both. Each source is followed separately, so time also grows with how many of their streaks overlap: with a source for each of 2,048 bricks, the smaller wall took 40 seconds.
 
 ## What's proved
 These hold for every wall, table, weather and age, in calls that return.
@@ -68,12 +68,14 @@ These hold for every wall, table, weather and age, in calls that return.
 - **An age looks the same however you reached it,** for the same wall and weather.
 
 ## What's only tested
-The proofs say where water and units can't go. They'd still hold if no rain fell and nothing moved, so the rest is left to tests.
+The proofs say where water and units can't go. They'd still hold if no rain fell and nothing moved, or if a good table or source were refused, so the rest is left to tests.
 - How much moves: the rates, `up_to`, which rule applies on which material, soaking and drying. These are compared with a plain model (tests/model.tests), on small, flat walls that only gutters wet.
+- That a drop takes from each source by its share of the cell, even when it's nearly full, and that a cell which stayed dry loses nothing to drops.
 - That a drop leaves its load where it dries, and carries it off only where it leaves the wall.
 - That `gutters_over` names every gutter whose water crossed an area and no other, with the right counts, and that a gutter spills from all of its area.
 - That a tie goes to the first source, and that `layers()` has the same maps as `layer`.
 - That relief and materials are recorded as you set them, and that no cell is sheltered unless you said so.
+- That time keeps in step with the cells, the days, the drops and the sources (test/growth.stet).
 - The amount of rain, the seed's effect, the paths around ledges and the damp in corners. The physics is meant to look right, and isn't measured from real walls.
 
 Indexes and sums that aren't proved safe are checked at run time. So are the ranges of a rate and of a wall's size, and a number outside them panics.

@@ -5,7 +5,7 @@ import ./chemistry { Fraction }
 pub data Weather {
   seed: Int = 0,  // It picks the rainy days, the drops' paths and the wall's fine grain.
   rainy_days: Fraction = 0.3,  // The chance of rain on each day.
-  rainfall: Fraction = 0.02,  // The chance that a drop lands on an open cell, on a rainy day.
+  rainfall: Fraction = 0.02,  // The drops that land on an open cell on a rainy day, on average.
   // The water in the largest drops. A drop loses at least one unit on each cell that it crosses.
   drop_size: u16 = 600,
   size_spread: Fraction = 0.5,  // Drops are up to this much smaller, so they don't dry in a line.
