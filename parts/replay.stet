@@ -26,6 +26,7 @@ fn aged_by_way_of(wall: Wall, weather: Weather, stops: [Size], days: Size) -> We
 
   var weathering = Weathering(wall, weather)
   for stop in stops {
+    // Each stop leaves the wall as if it had come straight there.
     invariant weathering.is_replay()
 
     weathering.age_to(stop)
