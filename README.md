@@ -46,6 +46,8 @@ A wall is a grid of cells, with `y` counting down from the top. Maps run row by 
 | `add_gutter(name, area, drops)` | Spills runoff on each rainy day. |
 | `Weather { … }` | The seed, the amount of rain, the drops' size and how they treat ledges. See parts/weather.stet. |
 
+Relief is measured from the wall's own plane. A cell dries more slowly if one nearby stands further out, whether by a step or smoothly. So take any tilt out of a height map, or it makes the whole wall damper.
+
 | To read a `Weathering` | |
 |-|-|
 | `age_to(days)` | Moves to any age. Going back replays from the start. |
