@@ -114,6 +114,54 @@ test "a change needs its dampness, and no more" {
   expect dry.layer("rust").deposited == [if dampness == 0 { 5 } else { 0 }]
 }
 
+const steel = Material { name: "steel", soaks: 0, holds: 0 }
+
+// Three sheltered cells of bare iron, with a gutter on the middle one.
+fn iron_bar(units: Size, dampness: u16 = 1) -> Wall {
+  rules = [Rule.changes("iron", "rust", 0.5, dampness)]
+  var wall = Wall(Chemistry(["iron", "rust"], [steel], rules), 1, 3, "steel")
+  whole = Area { x: 0, y: 0, height: 3 }
+  wall.shelter(whole)
+  wall.add_source("bar", whole, "iron", units)
+  wall.add_gutter("leak", Area { x: 0, y: 1 }, 1)
+  wall
+}
+
+test "bare metal rusts where a drop has crossed it, though nothing soaks in" {
+  (days, rust) = each((1, 500), (2, 750))
+  weathering = aged(iron_bar(1000), days)
+  expect weathering.layer("rust").deposited == [0, rust, rust]
+  expect weathering.wetting().all(cell => cell.dampness == 0)
+}
+
+test "a passing drop isn't enough for a change that needs a dampness of 2" {
+  expect aged(iron_bar(1000, dampness: 2), 100).layer("rust").deposited == [0, 0, 0]
+}
+
+test "bare metal rusts on just the days when water runs over it" (seed: Int) {
+  var weathering = Weathering(iron_bar(1 << 40), Weather { seed, rainy_days: 0.5 })
+  for day in 1..=20 {
+    before = copy weathering
+    weathering.age_to(day)
+    for at in 0..3 {
+      expect (weathering.layer("rust").deposited[at] > before.layer("rust").deposited[at])
+        == (weathering.wetting()[at].runoff > before.wetting()[at].runoff)
+    }
+  }
+}
+
+test "a drip rusts the bare metal that it lands on, and not what it falls past" {
+  rules = [Rule.changes("iron", "rust", 0.5)]
+  var wall = Wall(Chemistry(["iron", "rust"], [steel], rules), 1, 5, "steel")
+  wall.add_source("bar", Area { x: 0, y: 0, height: 5 }, "iron", 1000)
+  wall.set_relief(Area { x: 0, y: 1, height: 2 }, -50)
+  wall.add_gutter("leak", Area { x: 0, y: 0 }, 1)
+
+  // The drop dries on the second cell that it touches.
+  weather = Weather { rainy_days: 1.0, rainfall: 0.0, drop_size: 2, size_spread: 0.0, cling: 0.0 }
+  expect aged(wall, 1, weather).layer("rust").deposited == [500, 0, 0, 500, 0]
+}
+
 test "a change that's listed for one material happens only there" {
   materials = [smooth, Material { ..smooth, name: "glass" }]
   rules = [Rule.changes("soot", "moss", 1.0, on: "stone")]
