@@ -169,16 +169,17 @@ fn Model.pass_a_day(edit self) {
     @dampness[cell] -= (@dampness[cell] * @stuff(cell).dries).ceil_div(8)
   }
 
+  earlier = @crossings.size
   for gutter in copy @plan.gutters {
     for _ in 0..gutter.drops { @run_drop(gutter) }
   }
 
   for cell in 0..cell_count {
+    was_touched = @crossings[earlier..].any(((at, _)) => at == cell)
     for row in copy @rows {
       :changes(into) = row.job else continue
-      if @row_for(cell, row.substance, row.job) != row or @dampness[cell] < row.dampness {
-        continue
-      }
+      is_wet_enough = @dampness[cell] >= row.dampness or (was_touched and row.dampness == 1)
+      if @row_for(cell, row.substance, row.job) != row or not is_wet_enough { continue }
 
       for place in [Place.untouched(cell), :deposited(cell)] {
         @move(row.share(), (place, row.substance), (:deposited(cell), into))

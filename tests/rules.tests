@@ -158,6 +158,27 @@ test "a cell that stayed dry is as it began, if every change needs dampness" (
   }
 }
 
+test "each day, a change happens on just the cells that are wet enough" (drawn: Plan, days: Days) {
+  // The coat outlasts the test, and only the change can take any of it.
+  var plan = drawn
+  needed = each(u8(1), 2, drawn.iron.dampness)
+  plan.iron = Behavior { ..drawn.iron, dissolves: 0.0, changes: 0.5, dampness: needed }
+  var wall = plan.wall()
+  wall.add_source("coat", whole, "iron", 1 << 20)
+
+  var weathering = Weathering(wall, plan.weather)
+  for day in 1..=days {
+    before = copy weathering
+    weathering.age_to(day)
+    (had, has) = (before.layer("iron").at_source, weathering.layer("iron").at_source)
+    for at, cell in weathering.wetting() {
+      earlier = before.wetting()[at]
+      was_touched = cell.raindrops > earlier.raindrops or cell.runoff > earlier.runoff
+      expect (has[at] < had[at]) == (cell.dampness >= needed or (was_touched and needed == 1))
+    }
+  }
+}
+
 test "no source is blamed for a stain above it, or for more than it had" (plan: Plan, days: Days) {
   weathering = plan.aged(days)
   var blamed = Map<Text, Int>()
