@@ -40,7 +40,7 @@ A wall is a grid of cells, with `y` counting down from the top. Maps run row by 
 | To describe a wall | |
 |-|-|
 | `Chemistry(substances, materials, rules)` | The table. A `Material` says how much water it soaks up and holds, how fast it dries and how rough it is. |
-| `Rule.dissolves`, `.settles`, `.changes` | Each has a rate from 0 to 1, and may be limited to one material with `on:`. `up_to:` limits what a drop can carry, and `dampness:` is the water that a change needs. |
+| `Rule.dissolves`, `.settles`, `.changes` | Each has a rate from 0 to 1, and may be limited to one material with `on:`. `up_to:` limits what a drop can carry, and `dampness:` is the water that a change needs to have soaked in. For the default of 1, it's enough that a drop has touched the cell that day, so bare metal rusts. |
 | `set_relief`, `set_material`, `shelter` | Shape an area. For a height map, call `set_relief` on each cell. |
 | `add_source(name, area, substance, units)` | Puts units on each cell, as a bolt or as a coat of soot. |
 | `add_gutter(name, area, drops)` | Spills runoff on each rainy day. |
@@ -55,7 +55,7 @@ Relief is measured from the wall's own plane. A cell dries more slowly if one ne
 | `source_of(area, substance)`, `origins(…)` | The main source of a deposit, or all its sources. Rust is traced to the iron that it was made from. |
 | `gutters_over(area)` | The gutters whose water has run there, for a washed or mossy streak. |
 | `budget(substance)` | Where all the units are. |
-| `wetting()` | Each cell's raindrops, runoff and present dampness. |
+| `wetting()` | Each cell's raindrops, runoff and present dampness, which is only what has soaked in. |
 
 Time grows with the cells and the days. With the default weather, a year took about a second on a 256 by 256 wall, and half a minute and 220 MB at 1024 by 1024. A thousand bolts doubled both. Each source is followed separately, so time also grows with how many of their streaks overlap: with a source for each of 2,048 bricks, the smaller wall took 40 seconds.
 
@@ -66,12 +66,13 @@ These hold for every wall, table, weather and age, in calls that return.
 - **A stain is blamed on the sources whose units are in it.** `origins` lists each of them once, with its units, largest first, and they add up to what `layer` shows as deposited in that area. `source_of` names a largest one, or none just when there's no deposit.
 - **Nothing below an area is blamed for it.** A source or a gutter is only named if some of it is in the area's lowest row or higher. Each step of a drop is level or downward.
 - **Rain never lands on a cell that you sheltered.** A cell holds water only if rain or runoff has reached it, and runoff only reaches a row that has an open cell or a gutter in it or above it.
-- **A change happens only on a cell that holds the water that its rule asks for,** so one that needs any never happens on a cell that stayed dry. Such a cell has no deposit, except of a substance that a rule makes with `dampness: 0`.
+- **A change happens only on a cell that holds the water that its rule asks for,** or, if it asks for 1, that a drop has touched that day. So one that needs any never happens on a cell that stayed dry. Such a cell has no deposit, except of a substance that a rule makes with `dampness: 0`.
 - **An age looks the same however you reached it,** for the same wall and weather.
 
 ## What's only tested
 The proofs say where water and units can't go. They'd still hold if no rain fell and nothing moved, or if a good table or source were refused, so the rest is left to tests.
 - How much moves: the rates, `up_to`, which rule applies on which material, soaking and drying. These are compared with a plain model (tests/model.tests), on small, flat walls that only gutters wet.
+- That a change does happen on every cell that's wet enough, and that a drip doesn't wet the cells that it falls past.
 - That a drop takes from each source by its share of the cell, even when it's nearly full, and that a cell which stayed dry loses nothing to drops.
 - That a drop leaves its load where it dries, and carries it off only where it leaves the wall.
 - That `gutters_over` names every gutter whose water crossed an area and no other, with the right counts, and that a gutter spills from all of its area.

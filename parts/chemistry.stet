@@ -43,7 +43,8 @@ pub fn Rule.settles(substance: Str, rate: Fraction, on: Str? = none) -> Rule {
 }
 
 // Each day, this share of the substance turns into another, unit for unit, on the cells that hold
-// at least `dampness` units of water.
+// at least `dampness` units of water. For a dampness of 1, it's enough that a drop has touched the
+// cell that day, so bare metal rusts.
 pub fn Rule.changes(
   substance: Str,
   into: Str,

@@ -71,7 +71,7 @@ pub fn react(edit ledger: Ledger, cell: Size, rules: [Size], water: Water, edit 
 
   for rule in rules {
     change = ledger.conversions[rule].change
-    if water.cells[cell].dampness < change.dampness { continue }
+    if not water.is_wet_enough(cell, change.dampness) { continue }
 
     // What's made may be a new pile, which goes in after the one that it was made from.
     var at = 0

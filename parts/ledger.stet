@@ -286,6 +286,7 @@ pub fn Ledger.carry_off(edit self) {
 pub fn Ledger.convert(edit self, cell: Size, pile: Size, rule: Size, units: Size, water: Water) {
   proved require rule < @conversions.size and cell < water.cells.size
   proved require water.cells[cell].dampness >= @conversions[rule].change.dampness
+    or (@conversions[rule].change.dampness == 1 and water.touched_today[cell])
   proved require if water.cells[cell].has_stayed_dry() { @conversions[rule].change.dampness == 0 }
   require @cells[cell][pile].substance == @conversions[rule].change.from
 

@@ -150,6 +150,11 @@ pub fn Weathering.wetting(self) -> [Wetting] {
 fn Weathering.pass_a_day(edit self) {
   claim @age == old @age + 1
 
+  // The cells that count as touched today are just those that have had a drop since yesterday.
+  claim every at, cell in old @water.cells {
+    @water.touched_today[at] == (@water.cells[at].drops() > cell.drops())
+  }
+
   @water.dry_for_a_day()
   if @rng.chance(@weather.rainy_days) {
     @rain()
