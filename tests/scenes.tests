@@ -295,6 +295,54 @@ test "each seed gives its own weather, and gives it every time" {
   }
 }
 
+const bolt = Area { x: 29, y: 20, width: 3, height: 3 }
+
+// The wall in README.md, with any more substances and rules.
+fn readme_wall(substances: [Text] = [], rules: [Rule] = []) -> Wall {
+  rusting = [
+    Rule.changes("iron", "rust", 0.01),
+    Rule.dissolves("rust", 0.05),
+    Rule.settles("rust", 0.1),
+  ]
+  concrete = Material { name: "concrete" }
+  chemistry = Chemistry(["iron", "rust"] + substances, [concrete], rusting + rules)
+  var wall = Wall(chemistry, 60, 80, "concrete")
+  wall.shelter(Area { x: 0, y: 0, width: 60, height: 5 })
+  wall.set_relief(bolt, 10)
+  wall.add_source("the old bolt", bolt, "iron", 50_000)
+  wall
+}
+
+// The days of a year on which a gutter spills on a cell.
+fn spilling_days(wall: Wall, gutter: Area, weather: Weather) -> List<Int> {
+  var weathering = Weathering(wall, weather), days = List<Int>()
+  for day in 1..=365 {
+    before = weathering.gutters_over(gutter)
+    weathering.age_to(day)
+    if weathering.gutters_over(gutter) != before { days.push(day) }
+  }
+
+  days
+}
+
+test "the gutters of two walls spill on the same days" {
+  set_time_limit(120s)
+  var wall = readme_wall()
+  leak = Area { x: 10, y: 2 }
+  wall.add_gutter("leak", leak, 5)
+  weather = Weather { seed: 1, rainy_days: 0.3 }
+  days = spilling_days(iron_bar(1000), Area { x: 0, y: 1 }, weather)
+  expect 80 < days.size < 140 and spilling_days(wall, leak, weather) == days
+}
+
+test "a coat of soot doesn't move the water" {
+  set_time_limit(120s)
+  var sooty = readme_wall(["soot"], [Rule.dissolves("soot", 0.01)])
+  sooty.add_source("coat", Area { x: 0, y: 0, width: 60, height: 80 }, "soot", 1000)
+  weather = Weather { seed: 1 }
+  expect aged(sooty, 365, weather).wetting() == aged(readme_wall(), 365, weather).wetting()
+}
+
 test "it rains as often and as hard as the weather says, all over the wall" {
   // The gutter counts the rainy days.
   var wall = stone_wall(2, 5, [])
