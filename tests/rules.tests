@@ -64,18 +64,24 @@ fn Plan.wall(self) -> Wall {
     rules.push(Rule.changes(from, into, behavior.changes, behavior.dampness))
   }
 
+  @wall_with(["iron", "rust", "moss"], rules)
+}
+
+// Leaves out the sources of any other substances.
+fn Plan.wall_with(self, substances: List<Text>, rules: [Rule]) -> Wall {
   materials = [
     Material { ..@materials[0], name: "brick" },
     Material { ..@materials[1], name: "steel" },
   ]
-  var wall = Wall(Chemistry(["iron", "rust", "moss"], materials, rules), width, height, "brick")
+  var wall = Wall(Chemistry(substances, materials, rules), width, height, "brick")
   for at, step in @steps {
     match step {
       :relief(patch, relief) => wall.set_relief(patch.area(), relief)
       :material(patch, surface) => wall.set_material(patch.area(), surface.name)
       :shelter(patch) => wall.shelter(patch.area())
-      :source(patch, substance, units) =>
+      :source(patch, substance, units) => if substances.has(substance.name) {
         wall.add_source("{at}", patch.area(), substance.name, units)
+      }
       :gutter(patch, drops) => wall.add_gutter("{at}", patch.area(), drops)
     }
   }
@@ -213,6 +219,50 @@ test "with no rain, the gutters that are named account for all the runoff" (
     named = weathering.gutters_over(Area { x: at % width, y: at / width })
     expect named.sum(origin => origin.amount) == cell.runoff
   }
+}
+
+test "the water goes where it would with no substances, rules or sources" (plan: Plan, days: Days) {
+  var stained = Weathering(plan.wall(), plan.weather)
+  var bare = Weathering(plan.wall_with([], []), plan.weather)
+  for day in 0..=days {
+    stained.age_to(day)
+    bare.age_to(day)
+    expect stained.wetting() == bare.wetting()
+    for at in 0..width * height {
+      cell = Area { x: at % width, y: at / width }
+      expect stained.gutters_over(cell) == bare.gutters_over(cell)
+    }
+  }
+}
+
+// Adds a gauge, which is a gutter of one drop, and returns whether it spilled on each day.
+fn rainy_days(take wall: Wall, weather: Weather, days: Days) -> List<Bool> {
+  corner = Area { x: 0, y: 0 }
+  wall.add_gutter("gauge", corner, 1)
+  var weathering = Weathering(wall, weather), spilled = 0, rainy = List<Bool>()
+  for day in 1..=days {
+    weathering.age_to(day)
+    gauge =
+      weathering.gutters_over(corner).first_where(each => each.source == "gauge")?.amount else 0
+    rainy.push(gauge > spilled)
+    spilled = gauge
+  }
+
+  rainy
+}
+
+test "the rainy days depend on the seed and their chance alone" (plan: Plan, days: Days) {
+  // The gauge can't count a drop that has no water.
+  chance = each(0.5, plan.weather.rainy_days)
+  weather = Weather {
+    ..plan.weather,
+    rainy_days: chance,
+    drop_size: max(plan.weather.drop_size, 1),
+  }
+
+  tile = Wall(Chemistry([], [Material { name: "tile" }], []), 1, 1, "tile")
+  expect rainy_days(plan.wall(), weather, days)
+    == rainy_days(tile, Weather { seed: weather.seed, rainy_days: chance }, days)
 }
 
 fn Plan.step_of(self, origin: stains.Origin) -> Step {
