@@ -44,7 +44,7 @@ A wall is a grid of cells, with `y` counting down from the top. Maps run row by 
 | `set_relief`, `set_material`, `shelter` | Shape an area. For a height map, call `set_relief` on each cell. |
 | `add_source(name, area, substance, units)` | Puts units on each cell, as a bolt or as a coat of soot. |
 | `add_gutter(name, area, drops)` | Spills runoff on each rainy day. |
-| `Weather { … }` | The seed, the amount of rain, the drops' size and how they treat ledges. See parts/weather.stet. |
+| `Weather { … }` | The seed, the amount of rain, the drops' size and how they treat ledges. See parts/weather.stet. Walls with the same `seed` and `rainy_days` have rain on the same days. Substances, rules and sources never affect where the water goes. |
 
 Relief is measured from the wall's own plane. A cell dries more slowly if one nearby stands further out, whether by a step or smoothly. So take any tilt out of a height map, or it makes the whole wall damper.
 
@@ -76,6 +76,7 @@ The proofs say where water and units can't go. They'd still hold if no rain fell
 - That a drop takes from each source by its share of the cell, even when it's nearly full, and that a cell which stayed dry loses nothing to drops.
 - That a drop leaves its load where it dries, and carries it off only where it leaves the wall.
 - That `gutters_over` names every gutter whose water crossed an area and no other, with the right counts, and that a gutter spills from all of its area.
+- That the rainy days depend only on `seed` and `rainy_days`, and that substances, rules and sources don't affect the water.
 - That a tie goes to the first source, and that `layers()` has the same maps as `layer`.
 - That relief and materials are recorded as you set them, and that no cell is sheltered unless you said so.
 - That time keeps in step with the cells, the days, the drops and the sources (test/growth.stet).

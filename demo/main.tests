@@ -1,7 +1,7 @@
-test "after a month, each of the facade's rust streaks is traced to its own bolt" {
+test "after two months, each of the facade's rust streaks is traced to its own bolt" {
   set_time_limit(120s)
   var weathering = Weathering(facade.build(), weather)
-  weathering.age_to(30)
+  weathering.age_to(60)
   for at, bolt in facade.bolts {
     expect weathering.source_of(Area { ..bolt, y: bolt.y + 20 }, "rust") == "bolt {at + 1}"
   }

@@ -16,6 +16,21 @@ pub data Weather {
 
 pub type Depth = Int where 1 <= it < 1 << 16
 
+// A seed has many streams of chance, and what's drawn from one never affects another. Each day has
+// its own, so these take the numbers that no day has.
+const flow_stream = -1
+const rounding_stream = -2
+
+// The first day is day 0.
+internal fn Weather.is_rainy(self, day: Size) -> Bool {
+  var rng = random.stream(@seed, day)
+  rng.chance(@rainy_days)
+}
+
+internal fn Weather.flow_rng(self) -> Rng { random.stream(@seed, flow_stream) }
+
+internal fn Weather.rounding_rng(self) -> Rng { random.stream(@seed, rounding_stream) }
+
 internal fn Weather.pick_drop_size(self, edit rng: Rng) -> u16 {
   shortfall = F64(@drop_size) * @size_spread * rng.float()
   @drop_size - u16(shortfall.to_int() else panic("a share of a drop's size is finite"))

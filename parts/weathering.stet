@@ -20,7 +20,9 @@ pub type Weathering {
   ledger: Ledger,
   // By cell and source, the drops from a gutter that have crossed it.
   spills: Map<Size, Map<Size, Int>>,
-  rng: Rng,
+  // These are apart so that substances, rules and sources can't affect where the water goes.
+  flow_rng: Rng,      // For the wall's grain, and the drops' places, sizes and paths.
+  rounding_rng: Rng,  // For rounding a share of a substance to whole units.
 }
   // No drop is ever left part of the way down, with units that no map shows.
   claim @ledger.load.is_empty()
@@ -58,11 +60,22 @@ spec fn is_clean_where_dry(water: Water, ledger: Ledger) -> Bool {
 pub fn Weathering.new(take wall: Wall, weather: Weather = Weather {}) -> Weathering {
   claim identical(result.wall, wall) and identical(result.weather, weather) and result.age == 0
 
-  var rng = random.new(weather.seed)
-  terrain = Terrain(wall, weather, edit rng)
+  var flow_rng = weather.flow_rng()
+  terrain = Terrain(wall, weather, edit flow_rng)
   water = Water(wall, weather)
   ledger = Ledger(wall)
-  Weathering { age: 0, wall, weather, terrain, water, ledger, spills: Map(), rng }
+  rounding_rng = weather.rounding_rng()
+  Weathering {
+    age: 0,
+    wall,
+    weather,
+    terrain,
+    water,
+    ledger,
+    spills: Map(),
+    flow_rng,
+    rounding_rng,
+  }
 }
 
 // Makes the wall this many days old. Going back costs as much as starting again.
@@ -156,14 +169,14 @@ fn Weathering.pass_a_day(edit self) {
   }
 
   @water.dry_for_a_day()
-  if @rng.chance(@weather.rainy_days) {
+  if @weather.is_rainy(@age) {
     @rain()
     @spill_gutters()
   }
 
   for at in 0..@wall.cells.size {
     rules = @wall.chemistry.surfaces[@wall.cells[at].material].changes
-    exchange.react(edit @ledger, at, rules, @water, edit @rng)
+    exchange.react(edit @ledger, at, rules, @water, edit @rounding_rng)
   }
 
   @age += 1
@@ -173,9 +186,9 @@ fn Weathering.pass_a_day(edit self) {
 // column at a time keeps the cells that they cross in the processor's cache.
 fn Weathering.rain(edit self) {
   for x in 0..@wall.width {
-    drops = exchange.share(@wall.height, @weather.rainfall, edit @rng)
+    drops = exchange.share(@wall.height, @weather.rainfall, edit @flow_rng)
     for _ in 0..drops {
-      at = @rng.below(@wall.height) * @wall.width + x
+      at = @flow_rng.below(@wall.height) * @wall.width + x
       if not @wall.cells[at].is_sheltered { @run_drop(at, none) }
     }
   }
@@ -184,8 +197,8 @@ fn Weathering.rain(edit self) {
 fn Weathering.spill_gutters(edit self) {
   for gutter in copy @wall.gutters {
     for _ in 0..gutter.drops {
-      x = gutter.area.x + @rng.below(gutter.area.width)
-      y = gutter.area.y + @rng.below(gutter.area.height)
+      x = gutter.area.x + @flow_rng.below(gutter.area.width)
+      y = gutter.area.y + @flow_rng.below(gutter.area.height)
       @run_drop(y * @wall.width + x, gutter.source)
     }
   }
@@ -201,7 +214,7 @@ fn Weathering.run_drop(edit self, start: Size, gutter: Size?) {
 
   var spot = Spot { x: start % @wall.width, y: start / @wall.width }
   var arrival: Arrival = if gutter is none { :rain } else { :runoff }
-  var at = start, water = @weather.pick_drop_size(edit @rng)
+  var at = start, water = @weather.pick_drop_size(edit @flow_rng)
   while water > 0 {
     decreases water
     invariant @wall.row_of(start) <= @wall.row_of(at) == spot.y
@@ -217,11 +230,11 @@ fn Weathering.run_drop(edit self, start: Size, gutter: Size?) {
     if lost == water { break }
 
     contacts = @wall.chemistry.surfaces[@wall.cells[at].material].contacts
-    exchange.settle(edit @ledger, at, contacts, F64(lost) / F64(water), edit @rng)
-    exchange.dissolve(edit @ledger, at, contacts, edit @rng)
+    exchange.settle(edit @ledger, at, contacts, F64(lost) / F64(water), edit @rounding_rng)
+    exchange.dissolve(edit @ledger, at, contacts, edit @rounding_rng)
     water -= lost
 
-    spot = @terrain.next(spot, edit @rng) else {
+    spot = @terrain.next(spot, edit @flow_rng) else {
       @ledger.carry_off()
       return
     }

@@ -69,11 +69,17 @@ test "rain washes the open wall, and leaves the soot under shelter" {
 test "runoff wets the shelter below open wall, and not the shelter above it" {
   var wall = stone_wall(1, 3, [])
   for y in [0, 2] { wall.shelter(Area { x: 0, y }) }
-  weathering = aged(wall, 100)
-  [above, open, below] = weathering.wetting() else panic("the wall has three cells")
-  expect above == stains.Wetting {}
-  expect open.raindrops > 0 and open.runoff == 0
-  expect below.raindrops == 0 and below.runoff == open.raindrops and below.dampness > 0
+  var weathering = Weathering(wall, downpour), drops = 0
+  for day in 1..=100 {
+    weathering.age_to(day)
+    [above, open, below] = weathering.wetting() else panic("the wall has three cells")
+    expect above == stains.Wetting {} and open.runoff == 0
+    expect below.raindrops == 0 and below.runoff == open.raindrops
+    if open.raindrops > drops { expect below.dampness > 0 }
+    drops = open.raindrops
+  }
+
+  expect drops > 0
 }
 
 test "iron rusts where it gets wet, and the rust runs" {
