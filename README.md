@@ -48,6 +48,10 @@ A wall is a grid of cells, with `y` counting down from the top. Maps run row by 
 
 Relief is measured from the wall's own plane. A cell dries more slowly if one nearby stands further out, whether by a step or smoothly. So take any tilt out of a height map, or it makes the whole wall damper.
 
+A drop slides along the top of a ledge, or under its lip, until it goes over or lets go. On a level ledge it goes either way. On one that slopes, from one row in four columns to two rows in one column, it goes toward the lower end, and is as likely to leave at each column as on a level one. It takes either side of a peak, and leaves at the bottom of a V.
+
+Outside that range, each tread is a level ledge of its own: one that's more than four columns wide, or has steps of more than two rows at both ends. A drop picks a side afresh on each, and leaves if it meets the step above. So a gentler or steeper ledge leads few drops far, and nor does the steep foot of a round arch.
+
 | To read a `Weathering` | |
 |-|-|
 | `age_to(days)` | Moves to any age. Going back replays from the start. |

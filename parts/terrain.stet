@@ -15,8 +15,18 @@ const spills = 0.12
 const drip_points = 0.12
 const lets_go = 0.08
 
+// On a grid, a sloping ledge is a flight of steps. It counts as a slope where its treads are at
+// most this many columns wide, and its risers at most this many rows high.
+const widest_tread = 4
+const tallest_riser = 2
+
 // `heading` is -1 or 1 while the drop slides left or right along a ledge, and otherwise 0.
-pub data Spot { x: Int, y: Int, heading: Int = 0 } where -1 <= heading <= 1
+// `is_on_riser` says that it's partway down from one tread to the next.
+pub data Spot { x: Int, y: Int, heading: Int = 0, is_on_riser: Bool = false }
+  where -1 <= heading <= 1
+
+// The two places where a drop slides: on top of a ledge, and at the lip of an overhang.
+type Edge = top | lip
 
 type Lean = i8 where -1 <= it <= 1
 
@@ -79,14 +89,18 @@ pub fn Terrain.next(self, spot: Spot, edit rng: Rng) -> Spot? {
   below = Spot { x: spot.x, y: spot.y + 1 }
   if below.y == @height { return none }
 
-  rise = @relief(below) - @relief(spot)
-  if rise >= @ledge_depth {
-    if rng.chance(spills) { below } else { @slide(spot, edit rng) else below }
-  } else if rise <= -@ledge_depth {
-    @leave_overhang(spot, edit rng)
-  } else {
-    @run_down(spot, edit rng)
+  match @edge_at(spot) {
+    some(:top) => if rng.chance(spills) { below } else { @slide(spot, edit rng) else below }
+    some(:lip) => @leave_overhang(spot, edit rng)
+    none if spot.is_on_riser => Spot { ..below, heading: spot.heading }
+    none => @run_down(spot, edit rng)
   }
+}
+
+fn Terrain.edge_at(self, spot: Spot) -> Edge? {
+  if spot.y == @height - 1 { return none }
+  rise = @relief(Spot { x: spot.x, y: spot.y + 1 }) - @relief(spot)
+  if rise >= @ledge_depth { :top } else if rise <= -@ledge_depth { :lip } else { none }
 }
 
 fn Terrain.run_down(self, spot: Spot, edit rng: Rng) -> Spot {
@@ -116,11 +130,83 @@ fn Terrain.landing(self, spot: Spot) -> Spot? {
   none
 }
 
-// Returns the next cell along a ledge, or none at a corner.
+// Returns the next cell along a ledge, or none at a corner or where the ledge starts to climb.
 fn Terrain.slide(self, spot: Spot, edit rng: Rng) -> Spot? {
-  heading = if spot.heading == 0 { either_side(edit rng) } else { spot.heading }
+  downhill = @downhill(spot)
+  var heading = spot.heading
+  if heading == 0 {
+    heading = if downhill == 0 { either_side(edit rng) } else { downhill }
+  }
+
+  if heading == -downhill { return none }
+
+  // A step between two level ledges isn't a slope, so there the drop just runs off the end.
+  if @onward(spot, heading) is some(lower)
+      and lower.y > spot.y
+      and (downhill != 0 or @downhill(lower) != 0) {
+    return Spot { x: lower.x, y: spot.y + 1, heading, is_on_riser: lower.y > spot.y + 1 }
+  }
+
   side = Spot { x: spot.x + heading, y: spot.y, heading }
   if @is_level_with(spot, side) { side } else { none }
+}
+
+// Returns -1 or 1 if a ledge slopes down to the left or the right here. It's 0 on a level ledge, at
+// a peak and at the bottom of a V.
+fn Terrain.downhill(self, spot: Spot) -> Int {
+  (left, right) = (@tread_end(spot, -1), @tread_end(spot, 1))
+  if right.x - left.x >= widest_tread { return 0 }
+  (@fall_beyond(right, 1) - @fall_beyond(left, -1)).sign()
+}
+
+// Follows a ledge for as long as it's level, or far enough to know that it's too wide for a tread.
+fn Terrain.tread_end(self, spot: Spot, heading: Int) -> Spot {
+  var end = spot
+  for _ in 0..widest_tread {
+    next = @onward(end, heading) else break
+    if next.y != end.y { break }
+    end = next
+  }
+
+  end
+}
+
+// Returns 1 if the ledge steps down from this end of a tread, -1 if it steps up, and otherwise 0.
+fn Terrain.fall_beyond(self, end: Spot, heading: Int) -> Int {
+  if @onward(end, heading) is not none { return 1 }
+  for y in max(end.y - tallest_riser, 0)..end.y {
+    upper = Spot { x: end.x + heading, y }
+    if @is_level_with(end, upper)
+        and @edge_at(upper) == @edge_at(end)
+        and @onward(upper, -heading)?.y == end.y {
+      return -1
+    }
+  }
+
+  0
+}
+
+// Returns where the same edge of a ledge is in the next column, if it's level or one step down.
+fn Terrain.onward(self, spot: Spot, heading: Int) -> Spot? {
+  x = spot.x + heading
+  if not (0 <= x < @width) { return none }
+
+  edge = @edge_at(spot)
+  side = Spot { x, y: spot.y }
+  if @is_level_with(spot, side) and @edge_at(side) == edge { return side }
+
+  // Water can't squeeze between two raised cells that meet at a corner.
+  if edge == :top and @relief(side) - @relief(spot) >= @ledge_depth { return none }
+  for y in spot.y + 1..min(spot.y + 1 + tallest_riser, @height) {
+    // The riser has to join the two treads, or they're separate ledges.
+    lower = Spot { x, y }
+    if not @is_level_with(spot, lower) or @is_level_with(spot, Spot { x: spot.x, y }) { break }
+    if @edge_at(lower) is some(found) {
+      return if found == edge { lower } else { none }
+    }
+  }
+
+  none
 }
 
 fn Terrain.is_level_with(self, spot: Spot, other: Spot) -> Bool {
