@@ -134,3 +134,150 @@ test "cling is how often a drop curls back, and a drip lands on what's less than
   curled = next.count(spot => spot == Spot { x: 4, y: 1 })
   expect 200 < curled < 300 and next.count(spot => spot == Spot { x: 4, y: 11 }) == 1000 - curled
 }
+
+const band_width = 24
+
+// A wall with a band across it, and the row where a drop meets each column's top or lip.
+data Band { wall: Wall, edge_rows: List<Int> }
+
+fn band(tops: [Int], thickness: Int, edge: Edge, roughness: Fraction) -> Band {
+  chemistry = Chemistry([], [Material { name: "stone", roughness }], [])
+  var wall = Wall(chemistry, Length(tops.size), 64, "stone")
+  for x, y in tops { wall.set_relief(Area { x, y, height: thickness }, 8) }
+  Band { wall, edge_rows: tops.map(y => if edge == :top { y - 1 } else { y + thickness - 1 }) }
+}
+
+// Puts drops on the edge in one column, and returns how many leave it in each. On the way, a drop
+// must touch the edge in every column, skip no cell, and stay on its own side of the edge.
+fn Band.leavers(self, start: Int, seeds: Int, drops: Int) -> List<Int> {
+  var counts = List.filled(@wall.width, 0)
+  for seed in 0..seeds {
+    var rng = random.new(seed)
+    terrain = Terrain(@wall, Weather { cling: 1.0 }, edit rng)
+    for _ in 0..drops {
+      var spot = Spot { x: start, y: @edge_rows[start] }
+      loop {
+        next = terrain.next(spot, edit rng) else panic("a clinging drop stays on the wall")
+        expect 0 <= next.y - spot.y <= 1
+        if next.x != spot.x { expect spot.y == @edge_rows[spot.x] }
+        if next.y > @edge_rows[next.x] {
+          expect next.x == spot.x
+          break
+        }
+
+        expect @wall.relief_at(next.x, next.y) == @wall.relief_at(spot.x, spot.y)
+        spot = next
+      }
+
+      counts[spot.x] += 1
+    }
+  }
+
+  counts
+}
+
+type Twelfths = Int where 3 <= it <= 24
+type Phase = Int where 0 <= it < 12
+type Thickness = Int where 1 <= it <= 6
+type Column = Int where 0 <= it < band_width
+
+// The top rows of a band that drops by `slope` twelfths of a row in each column.
+fn descent(slope: Twelfths, phase: Phase) -> List<Int> {
+  List.filled_by(band_width, x => 3 + (x * slope + phase) / 12)
+}
+
+// A band that's any thinner than its steps has gaps in it.
+fn unbroken(thickness: Thickness, slope: Twelfths) -> Int { max(thickness, slope.ceil_div(12)) }
+
+test "from anywhere on any slope in the range, a drop slides only toward the lower end" (
+  slope: Twelfths,
+  phase: Phase,
+  thickness: Thickness,
+  roughness: Fraction,
+  edge: Edge,
+  start: Column,
+) {
+  tops = descent(slope, phase)
+  thick = unbroken(thickness, slope)
+  to_right = band(tops, thick, edge, roughness).leavers(start, 10, 10)
+  to_left = band(tops.reversed(), thick, edge, roughness).leavers(band_width - 1 - start, 10, 10)
+  for counts in [to_right, to_left.reversed()] {
+    expect counts[..start].sum() == 0
+    expect start == band_width - 1 or counts[start] < 70
+  }
+}
+
+test "at each column, a drop is as likely to leave a slope as a level ledge" {
+  set_time_limit(120s)
+  edge = each(Edge.all)
+  slope = each(3, 5, 12, 17, 24)
+
+  // Drops go both ways on the level ledge, so its two halves are folded together.
+  level = band(List.filled(band_width, 3), 3, edge, 0.5).leavers(12, 1000, 10)
+  sloping = band(descent(slope, 0), 3, edge, 0.5).leavers(12, 1000, 10)
+  for distance in 0..8 {
+    expected = level[12 + distance] + if distance > 0 { level[12 - distance] } else { 0 }
+
+    // Drops share their wall's drip points, so counts on a lip differ by about 150 by chance.
+    expect (sloping[12 + distance] - expected).abs() < if edge == :top { 150 } else { 450 }
+  }
+}
+
+test "at a peak, either side is equally likely" {
+  (edge, slope) = (each(Edge.all), each(3, 4, 12, 24))
+  tops = List.filled_by(25, x => 3 + (x - 12).abs() * slope / 12)
+  counts = band(tops, 3, edge, 1.0).leavers(12, 200, 10)
+  (left, right) = (counts[..12].sum(), counts[13..].sum())
+  expect min(left, right) > 700 and (left - right).abs() < 150
+}
+
+test "at the bottom of a V, a drop leaves and doesn't climb the other side" (
+  slope: Twelfths,
+  phase: Phase,
+  thickness: Thickness,
+  roughness: Fraction,
+  edge: Edge,
+) {
+  arm = descent(slope, phase)
+  tops = arm + arm.reversed()[1..]
+  bottom = arm[band_width - 1]
+  counts = band(tops, unbroken(thickness, slope), edge, roughness).leavers(band_width - 6, 10, 10)
+  expect counts[band_width - 1..].sum() > 0
+  for x in band_width..tops.size {
+    if tops[x] < bottom { expect counts[x] == 0 }
+  }
+}
+
+// Says whether drops set off both ways from a spot, about equally often.
+fn goes_both_ways(wall: Wall, spot: Spot) -> Bool {
+  next = steps(wall, Weather {}, spot)
+  [-1, 1].all(side => 350 < next.count(to => to?.x == spot.x + side and to?.y == spot.y) < 500)
+}
+
+test "a tread of five columns is a level ledge, and one of four is part of a slope" {
+  columns = each(4, 5)
+  wall = band(List.filled_by(band_width, x => 3 + x / columns), 3, :top, 0.0).wall
+  expect goes_both_ways(wall, Spot { x: 2 * columns + 1, y: 4 }) == (columns == 5)
+}
+
+test "a tread between steps of three rows is a level ledge" {
+  rows = each(2, 3)
+  wall = band(List.filled_by(band_width, x => 3 + x / 3 * rows), 6, :top, 0.0).wall
+  expect goes_both_ways(wall, Spot { x: 4, y: 2 + rows }) == (rows == 3)
+}
+
+test "a short ledge is still level beside one that it doesn't touch" {
+  var wall = flat_wall(0.0)
+  wall.set_relief(Area { x: 3, y: 4, width: 3 }, 8)
+  wall.set_relief(each(Area { x: 6, y: 6 }, Area { x: 0, y: 2, width: 3 }, Area { x: 7, y: 5 }), 8)
+  expect goes_both_ways(wall, Spot { x: 4, y: 3 })
+}
+
+test "a drop doesn't squeeze through a thin band to the slope behind it" {
+  // The band climbs to the right, and the stud is under it.
+  var wall = flat_wall(0.0)
+  for x in 0..9 { wall.set_relief(Area { x, y: 9 - x }, 8) }
+  wall.set_relief(Area { x: 5, y: 6 }, 8)
+  expect steps(wall, Weather {}, Spot { x: 4, y: 4 }).all(to => to?.x != 5)
+  expect steps(wall, Weather {}, Spot { x: 4, y: 4 }).count(to => to?.x == 3) > 800
+}
