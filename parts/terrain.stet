@@ -36,6 +36,7 @@ pub type Terrain {
   pub readonly width: Length,
   height: Length,
   patches: List<Patch>,
+  downhills: List<Lean> = [],  // What `find_downhill` says of each cell.
   ledge_depth: Depth,
   cling: Fraction,
 }
@@ -53,13 +54,19 @@ pub fn Terrain.new(wall: Wall, weather: Weather, edit rng: Rng) -> Terrain {
     })
   }
 
-  Terrain {
+  var terrain = Terrain {
     width: wall.width,
     height: wall.height,
     patches,
     ledge_depth: weather.ledge_depth,
     cling: weather.cling,
   }
+
+  terrain.downhills = List.filled_by(wall.cells.size, at => {
+    i8(terrain.find_downhill(Spot { x: at % wall.width, y: at / wall.width }))
+  })
+
+  terrain
 }
 
 pub fn Terrain.index_of(self, spot: Spot) -> Size { spot.y * @width + spot.x }
@@ -89,11 +96,15 @@ pub fn Terrain.next(self, spot: Spot, edit rng: Rng) -> Spot? {
   below = Spot { x: spot.x, y: spot.y + 1 }
   if below.y == @height { return none }
 
-  match @edge_at(spot) {
-    some(:top) => if rng.chance(spills) { below } else { @slide(spot, edit rng) else below }
-    some(:lip) => @leave_overhang(spot, edit rng)
-    none if spot.is_on_riser => Spot { ..below, heading: spot.heading }
-    none => @run_down(spot, edit rng)
+  rise = @relief(below) - @relief(spot)
+  if rise >= @ledge_depth {
+    if rng.chance(spills) { below } else { @slide(spot, edit rng) else below }
+  } else if rise <= -@ledge_depth {
+    @leave_overhang(spot, edit rng)
+  } else if spot.is_on_riser {
+    Spot { ..below, heading: spot.heading }
+  } else {
+    @run_down(spot, edit rng)
   }
 }
 
@@ -103,7 +114,7 @@ fn Terrain.edge_at(self, spot: Spot) -> Edge? {
   if rise >= @ledge_depth { :top } else if rise <= -@ledge_depth { :lip } else { none }
 }
 
-fn Terrain.run_down(self, spot: Spot, edit rng: Rng) -> Spot {
+inline fn Terrain.run_down(self, spot: Spot, edit rng: Rng) -> Spot {
   patch = @patches[@index_of(spot)]
   below = Spot { x: spot.x, y: spot.y + 1 }
   lean = if rng.chance(follows_grain) { Int(patch.lean) } else { stray(patch.roughness, edit rng) }
@@ -131,7 +142,7 @@ fn Terrain.landing(self, spot: Spot) -> Spot? {
 }
 
 // Returns the next cell along a ledge, or none at a corner or where the ledge starts to climb.
-fn Terrain.slide(self, spot: Spot, edit rng: Rng) -> Spot? {
+inline fn Terrain.slide(self, spot: Spot, edit rng: Rng) -> Spot? {
   downhill = @downhill(spot)
   var heading = spot.heading
   if heading == 0 {
@@ -141,19 +152,24 @@ fn Terrain.slide(self, spot: Spot, edit rng: Rng) -> Spot? {
   if heading == -downhill { return none }
 
   // A step between two level ledges isn't a slope, so there the drop just runs off the end.
-  if @onward(spot, heading) is some(lower)
+  diagonal = Spot { x: spot.x + heading, y: spot.y + 1, heading }
+  if @is_level_with(spot, diagonal)
+      and @onward(spot, heading) is some(lower)
       and lower.y > spot.y
       and (downhill != 0 or @downhill(lower) != 0) {
-    return Spot { x: lower.x, y: spot.y + 1, heading, is_on_riser: lower.y > spot.y + 1 }
+    return Spot { ..diagonal, is_on_riser: lower.y > diagonal.y }
   }
 
   side = Spot { x: spot.x + heading, y: spot.y, heading }
   if @is_level_with(spot, side) { side } else { none }
 }
 
+fn Terrain.downhill(self, spot: Spot) -> Int { @downhills[@index_of(spot)] }
+
 // Returns -1 or 1 if a ledge slopes down to the left or the right here. It's 0 on a level ledge, at
-// a peak and at the bottom of a V.
-fn Terrain.downhill(self, spot: Spot) -> Int {
+// a peak, at the bottom of a V and on the open wall.
+fn Terrain.find_downhill(self, spot: Spot) -> Int {
+  if @edge_at(spot) is none { return 0 }
   (left, right) = (@tread_end(spot, -1), @tread_end(spot, 1))
   if right.x - left.x >= widest_tread { return 0 }
   (@fall_beyond(right, 1) - @fall_beyond(left, -1)).sign()
