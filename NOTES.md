@@ -24,10 +24,11 @@ None.
 - `up_to` limits a drop's load of one substance, from all sources together. Each source fills the room by its share of what's on the cell.
 - Raindrops land at random, so a cell may get several in a day, or none even with `rainfall: 1`. They fall a column at a time, from the left.
 - A gutter's drops are spread evenly over its area. They're runoff, even under shelter.
-- On top of a sloping ledge, or under its lip, a drop slides toward the lower end. At each column it's as likely to go over, or to let go, as on a level one.
+- A flat peak, or the flat bottom of a V, is a level ledge. So a drop may slide across it before it leaves.
+- Treads only make a slope if they touch, at least at a corner. A line of separate studs doesn't lead water.
 - A drop leaves the wall at the bottom, or by a drip that nothing catches. It never leaves by a side.
 - Shelter is only where the user puts it. An overhang doesn't keep the rain off by itself.
-- A cell that a drop has touched today is wet enough, today, for a change that needs `dampness: 1`, whatever it soaks up or holds. A drip doesn't touch the cells that it falls past.
+- A drop touches the cell where it dries, but not those that it drips past.
 - A change with `dampness: 0` happens on dry cells too.
-- Of two sources with equal amounts, the one that was added first is named.
+- Of two sources with equal amounts, the one that was added first is named. A gutter and a source with the same name count as added when the first of them was.
 - A table is refused if it repeats a name, has two rules with the same job on the same material, or changes a substance into itself.

@@ -91,6 +91,11 @@ pub fn Terrain.next(self, spot: Spot, edit rng: Rng) -> Spot? {
       and (next.y <= spot.y + 1 or (next.x == spot.x and @is_overhang(spot)))
   }
 
+  // A sliding drop never turns back, so it can't swing to and fro at the bottom of a V.
+  claim if result is some(next) and spot.heading != 0 and next.heading != 0 {
+    next.heading == spot.heading and next.x - spot.x != -spot.heading
+  }
+
   claim if result is none { spot.y == @height - 1 or @is_overhang(spot) }
 
   below = Spot { x: spot.x, y: spot.y + 1 }
