@@ -1,7 +1,7 @@
 # Notes
 
 ## Open questions
-None.
+- Should a ledge that's steeper than two rows in one column lead water too? It's outside the range that was asked for, so each of its treads is still a level ledge, and over half of the drops leave at each. The last few columns of a round arch are that steep. The alternative is to follow a riser of any height.
 
 ## Rules that must always hold
 1. No unit of a substance appears or vanishes. Each is at its source, deposited, converted by a rule that I listed, or carried off the wall.

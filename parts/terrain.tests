@@ -199,8 +199,8 @@ test "from anywhere on any slope in the range, a drop slides only toward the low
 ) {
   tops = descent(slope, phase)
   thick = unbroken(thickness, slope)
-  to_right = band(tops, thick, edge, roughness).leavers(start, 10, 10)
-  to_left = band(tops.reversed(), thick, edge, roughness).leavers(band_width - 1 - start, 10, 10)
+  to_right = band(tops, thick, edge, roughness).leavers(start, 50, 2)
+  to_left = band(tops.reversed(), thick, edge, roughness).leavers(band_width - 1 - start, 50, 2)
   for counts in [to_right, to_left.reversed()] {
     expect counts[..start].sum() == 0
     expect start == band_width - 1 or counts[start] < 70
@@ -241,7 +241,7 @@ test "at the bottom of a V, a drop leaves and doesn't climb the other side" (
   arm = descent(slope, phase)
   tops = arm + arm.reversed()[1..]
   bottom = arm[band_width - 1]
-  counts = band(tops, unbroken(thickness, slope), edge, roughness).leavers(band_width - 6, 10, 10)
+  counts = band(tops, unbroken(thickness, slope), edge, roughness).leavers(band_width - 6, 50, 2)
   expect counts[band_width - 1..].sum() > 0
   for x in band_width..tops.size {
     if tops[x] < bottom { expect counts[x] == 0 }
