@@ -175,6 +175,9 @@ fn Weathering.pass_a_day(edit self) {
   }
 
   for at in 0..@wall.cells.size {
+    // The changes see today's touches, and not yesterday's.
+    invariant @water.at_dawn == old @water.cells
+
     rules = @wall.chemistry.surfaces[@wall.cells[at].material].changes
     exchange.react(edit @ledger, at, rules, @water, edit @rounding_rng)
   }
