@@ -68,7 +68,7 @@ These hold for every wall, table, weather and age, in calls that return.
 - **No unit appears or vanishes.** For each substance, what was supplied or made equals what's at its source, deposited, converted or carried off. What was supplied is what you gave `add_source`. The units at the source and deposited are the sums of the maps that `layer` gives you, and a unit only counts as at its source on a cell of that source. Only your rules convert anything, unit for unit.
 - **A unit keeps its source** when it's dissolved, deposited or changed. Each source's units, on the wall or carried off, always add up to what it supplied.
 - **A stain is blamed on the sources whose units are in it.** `origins` lists each of them once, with its units, largest first, and they add up to what `layer` shows as deposited in that area. `source_of` names a largest one, or none just when there's no deposit.
-- **Nothing below an area is blamed for it.** A source or a gutter is only named if some of it is in the area's lowest row or higher. Each step of a drop is level or downward, on any ledge, and a drop never turns back while it slides.
+- **Nothing below an area is blamed for it.** A source or a gutter is only named if some of it is in the area's lowest row or higher. Each step of a drop is level or downward, on any ledge.
 - **Rain never lands on a cell that you sheltered.** A cell holds water only if rain or runoff has reached it, and runoff only reaches a row that has an open cell or a gutter in it or above it.
 - **A change happens only on a cell that holds the water that its rule asks for,** or, if it asks for 1, that a drop has touched that day. So one that needs any never happens on a cell that stayed dry. Such a cell has no deposit, except of a substance that a rule makes with `dampness: 0`.
 - **An age looks the same however you reached it,** for the same wall and weather.

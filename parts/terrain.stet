@@ -92,6 +92,7 @@ pub fn Terrain.next(self, spot: Spot, edit rng: Rng) -> Spot? {
   }
 
   // A sliding drop never turns back, so it can't swing to and fro at the bottom of a V.
+  claim if result is some(next) and next.y == spot.y { next.heading == next.x - spot.x }
   claim if result is some(next) and spot.heading != 0 and next.heading != 0 {
     next.heading == spot.heading and next.x - spot.x != -spot.heading
   }
