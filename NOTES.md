@@ -1,24 +1,28 @@
 # Notes
 
 ## Open questions
-- Should a ledge that's steeper than two rows in one column lead water too? It's outside the range that was asked for, so each of its treads is still a level ledge, and over half of the drops leave at each. The last few columns of a round arch are that steep. The alternative is to follow a riser of any height.
+None.
 
 ## Rules that must always hold
-1. No unit of a substance appears or vanishes. Each is at its source, deposited, converted by a rule that I listed, or carried off the wall.
+1. No unit of a substance appears or vanishes. At every age, each one that has arrived is at its source, deposited, converted by a rule that I listed, or carried off the wall.
 2. A sheltered cell gets wet only from runoff, and never from rain.
 3. A change that needs dampness never happens on a cell that stayed dry.
 4. Water never runs uphill, on any ledge, so a streak is never blamed on a bolt or gutter that's below it.
 5. The same wall, weather and seed give the same maps at the same age, however I got to that age.
 6. A unit keeps its source as it moves and changes, so a streak is blamed on the sources whose units are in it.
-7. Changing only the substances, rules or sources never changes where the water goes.
+7. Changing only the substances, rules, sources, fallout or cleanings never changes where the water goes.
 8. Which days are rainy depends on the seed and `rainy_days` alone, whatever the wall.
+9. The future never changes the past. If I add anything dated N, or starting at N, to a finished wall, every answer at an age before N stays exactly the same.
 
 ## Other rules
-- A day goes in this order: the wall dries, rain may fall, the gutters spill if it did, and then the changes happen.
+- A day goes in this order: fallout lands, the wall dries, rain may fall, the gutters spill if it did, and the changes happen. Then come the new age's cleanings, and last its sources.
+- Gutters spill, and one age's cleanings happen, in the order that they were added.
 - A day's drying is rounded up to a whole unit. So a damp cell loses at least one a day, unless `dries` is 0.
 - Changes happen in the table's order, each on what the earlier ones left. So a unit can go through two in a day.
 - What a change makes counts as deposited, even on its source's own cell. So does a unit that's carried and put back.
-- Sources are finite, and nothing is added as the wall ages. Together they may hold up to 2^56 units.
+- Sources and fallout may supply up to 2^56 units together. All that will ever arrive counts when it's added, and a cleaning makes no room for more.
+- Fallout with no end given stops at age 1,000,000, so it's refused if it starts then or later. A gutter with no end given never stops.
+- A cleaning rounds each source's units on a cell separately, as a change does, and those at the source apart from those deposited.
 - A drop leaves the same share of its load as it loses of its water, and all of it where it dries, even with no `settles` rule.
 - A drop picks nothing up from the cell where it dries, but its gutter is still named for that cell.
 - `up_to` limits a drop's load of one substance, from all sources together. Each source fills the room by its share of what's on the cell.
@@ -30,5 +34,5 @@
 - Shelter is only where the user puts it. An overhang doesn't keep the rain off by itself.
 - A drop touches the cell where it dries, but not those that it drips past.
 - A change with `dampness: 0` happens on dry cells too.
-- Of two sources with equal amounts, the one that was added first is named. A gutter and a source with the same name count as added when the first of them was.
+- Of two sources with equal amounts, the one that was added first is named, whatever its date. A gutter and a source with the same name count as added when the first of them was.
 - A table is refused if it repeats a name, has two rules with the same job on the same material, or changes a substance into itself.
