@@ -341,6 +341,17 @@ test "the gutters of two walls spill on the same days" {
   expect 80 < days.size < 140 and spilling_days(wall, leak, weather) == days
 }
 
+test "two seeds have different rainy days" {
+  (first, second) = each((1, 2), (0, 1), (1, -1), (0, 1 << 32))
+  [one, other] = [first, second].map(seed => {
+    spilling_days(iron_bar(1000), Area { x: 0, y: 1 }, Weather { seed, rainy_days: 0.5 })
+      .filter(day => day <= 100)
+  }) else panic("there are two seeds")
+
+  // Unrelated weather differs on about half of the days.
+  expect 30 < List.filled_by(100, at => at + 1).count(day => one.has(day) != other.has(day)) < 70
+}
+
 test "a coat of soot doesn't move the water" {
   set_time_limit(120s)
   var sooty = readme_wall(["soot"], [Rule.dissolves("soot", 0.01)])
