@@ -3,7 +3,7 @@ part of weathering
 
 // Says that this is what a new wall becomes after `age` days, one after another.
 spec fn Weathering.is_replay(self) -> Bool {
-  replay(@wall, @weather, @age) is some(replayed) and identical(replayed, self)
+  replay(@wall, @scene.weather, @age) is some(replayed) and identical(replayed, self)
 }
 
 spec fn replay(wall: Wall, weather: Weather, days: Int) -> Weathering? {

@@ -42,10 +42,14 @@ pub fn Weathering.origins(self, area: Area, substance: Str) -> List<Origin>
   @wall.check_inside(area)
   wanted = @wall.chemistry.find_substance(substance)
   cells = @wall.cells_in(area)
-  spec map = @ledger.cells.map(piles => deposits_in(piles, wanted))
-  proof sum_same(cells, at => deposits_in(@ledger.piles_on(at), wanted), at => map.get(at) else 0)
-  prove total_on(cells, map) == cells.sum(at => deposits_in(@ledger.piles_on(at), wanted))
-  @ranked(@ledger.deposits_by_source(cells, wanted, @wall.source_names.size))
+  spec map = @scene.ledger.cells.map(piles => deposits_in(piles, wanted))
+  proof sum_same(
+    cells,
+    at => deposits_in(@scene.ledger.piles_on(at), wanted),
+    at => map.get(at) else 0,
+  )
+  prove total_on(cells, map) == cells.sum(at => deposits_in(@scene.ledger.piles_on(at), wanted))
+  @ranked(@scene.ledger.deposits_by_source(cells, wanted, @wall.source_names.size))
 }
 
 // Lists the gutters whose water has crossed an area, wettest first. A drop counts once for each
@@ -59,7 +63,7 @@ pub fn Weathering.gutters_over(self, area: Area) -> List<Origin> fails WallError
   @wall.check_inside(area)
   var amounts = List.filled(@wall.source_names.size, 0)
   for at in @wall.cells_in(area) {
-    by_source = @spills.get(at) else continue
+    by_source = @scene.spills.get(at) else continue
     for source, drops in by_source {
       invariant every each, amount in amounts {
         if amount > 0 { @wall.has_gutter_above(each, area.y + area.height - 1) }
@@ -100,7 +104,7 @@ fn Weathering.ranked(self, amounts: [Int]) -> List<Origin> {
 // For each source, its units of a substance that are deposited on some cells.
 spec fn Weathering.deposits(self, cells: [Size], substance: Int) -> [Int] {
   range_list(0, @wall.source_names.size)
-    .map(source => @ledger.deposited_from(source, cells, substance))
+    .map(source => @scene.ledger.deposited_from(source, cells, substance))
 }
 
 spec fn total_on(cells: [Size], map: [Int]) -> Int { cells.sum(at => map.get(at) else 0) }

@@ -1,0 +1,157 @@
+// The water and the substances on a wall, at any moment of a day.
+import random { Rng }
+import ./exchange
+import ./ledger { Ledger, needs_no_water }
+import ./terrain { Spot, Terrain }
+import ./wall { Wall }
+import ./water { Arrival, Water }
+import ./weather { Weather }
+
+// Its claims hold between any two drops. Those that only hold once a day is over are Weathering's.
+pub type Scene {
+  pub readonly weather: Weather,
+  terrain: Terrain,
+  pub readonly water: Water,
+  pub readonly ledger: Ledger,
+  // By cell and source, the drops from a gutter that have crossed it.
+  pub readonly spills: Map<Size, Map<Size, Int>>,
+  // These are apart so that substances, rules and sources can't affect where the water goes.
+  flow_rng: Rng,      // For the wall's grain, and the drops' places, sizes and paths.
+  rounding_rng: Rng,  // For rounding a share of a substance to whole units.
+}
+  // No drop is ever left part of the way down, with units that no map shows.
+  claim @ledger.load.is_empty()
+  claim @water.shelters_like(@ledger.wall)
+  claim @ledger.converts_by(@ledger.wall.chemistry.changes)
+  claim is_fed_from_above(@water, @ledger.wall)
+  claim is_clean_where_dry(@water, @ledger)
+  claim @terrain.width == @ledger.wall.width
+  claim is_spilled_from_above(@spills, @ledger.wall)
+  claim every method {
+    identical(@ledger.wall, old @ledger.wall) and identical(@weather, old @weather)
+  }
+
+pub spec fn Scene.is_of(self, wall: Wall) -> Bool { identical(@ledger.wall, wall) }
+
+// Says that water has only reached the rows that rain or a gutter could have run down to.
+spec fn is_fed_from_above(water: Water, wall: Wall) -> Bool {
+  every at, cell in water.cells {
+    cell.has_stayed_dry() or wall.has_water_above(wall.row_of(at))
+  }
+}
+
+spec fn is_spilled_from_above(spills: Map<Size, Map<Size, Int>>, wall: Wall) -> Bool {
+  every at, by_source in spills {
+    every source, _ in by_source { wall.has_gutter_above(source, wall.row_of(at)) }
+  }
+}
+
+spec fn is_clean_where_dry(water: Water, ledger: Ledger) -> Bool {
+  water.cells.size == ledger.cells.size and every at, cell in water.cells {
+    if cell.has_stayed_dry() { needs_no_water(ledger.cells[at], ledger.wall) }
+  }
+}
+
+pub fn Scene.new(wall: Wall, weather: Weather) -> Scene {
+  claim result.is_of(wall) and identical(result.weather, weather)
+
+  var flow_rng = weather.flow_rng()
+  terrain = Terrain(wall, weather, edit flow_rng)
+  water = Water(wall, weather)
+  ledger = Ledger(wall)
+  rounding_rng = weather.rounding_rng()
+  Scene { weather, terrain, water, ledger, spills: Map(), flow_rng, rounding_rng }
+}
+
+// Dries the wall, runs the day's drops, and then lets the changes happen.
+pub fn Scene.weather_a_day(edit self, wall: Wall, day: Size) {
+  proved require @is_of(wall)
+
+  // The cells that count as touched today are just those that have had a drop since yesterday.
+  claim every at, cell in old @water.cells {
+    @water.touched_today[at] == (@water.cells[at].drops() > cell.drops())
+  }
+
+  @water.dry_for_a_day()
+  if @weather.is_rainy(day) {
+    @rain(wall)
+    @spill_gutters(wall)
+  }
+
+  for at in 0..wall.cells.size {
+    // The changes see today's touches, and not yesterday's.
+    invariant @water.at_dawn == old @water.cells
+
+    rules = wall.chemistry.surfaces[wall.cells[at].material].changes
+    exchange.react(edit @ledger, at, rules, @water, edit @rounding_rng)
+  }
+}
+
+// Drops are aimed at the whole wall, and shelter stops those that it's in the way of. Going a
+// column at a time keeps the cells that they cross in the processor's cache.
+fn Scene.rain(edit self, wall: Wall) {
+  proved require @is_of(wall)
+
+  for x in 0..wall.width {
+    drops = exchange.share(wall.height, @weather.rainfall, edit @flow_rng)
+    for _ in 0..drops {
+      at = @flow_rng.below(wall.height) * wall.width + x
+      if not wall.cells[at].is_sheltered { @run_drop(wall, at, none) }
+    }
+  }
+}
+
+fn Scene.spill_gutters(edit self, wall: Wall) {
+  proved require @is_of(wall)
+
+  for gutter in wall.gutters {
+    for _ in 0..gutter.drops {
+      x = gutter.area.x + @flow_rng.below(gutter.area.width)
+      y = gutter.area.y + @flow_rng.below(gutter.area.height)
+      @run_drop(wall, y * wall.width + x, gutter.source)
+    }
+  }
+}
+
+// Follows one drop until it dries or leaves the wall. If no gutter spilled it, it's a raindrop.
+fn Scene.run_drop(edit self, wall: Wall, start: Size, gutter: Size?) {
+  proved require @is_of(wall)
+  proved require if gutter is none {
+    start < wall.cells.size and not wall.cells[start].is_sheltered
+  }
+
+  proved require if gutter is some(source) { wall.has_gutter_above(source, wall.row_of(start)) }
+
+  var spot = Spot { x: start % wall.width, y: start / wall.width }
+  var arrival: Arrival = if gutter is none { :rain } else { :runoff }
+  var at = start, water = @weather.pick_drop_size(edit @flow_rng)
+  while water > 0 {
+    decreases water
+    invariant wall.row_of(start) <= wall.row_of(at) == spot.y
+    invariant @ledger.can_reach(at)
+    invariant water > 0 or @ledger.load.is_empty()
+    invariant is_clean_where_dry(@water, @ledger)
+    invariant is_fed_from_above(@water, wall)
+    invariant is_spilled_from_above(@spills, wall)
+
+    // Besides what soaks in, one unit is lost to the air.
+    lost = @water.wet(at, arrival, water - 1) + 1
+    if gutter is some(source) { @spills.get_or_insert(at, Map()).increment(source) }
+    if lost == water { break }
+
+    contacts = wall.chemistry.surfaces[wall.cells[at].material].contacts
+    exchange.settle(edit @ledger, at, contacts, F64(lost) / F64(water), edit @rounding_rng)
+    exchange.dissolve(edit @ledger, at, contacts, edit @rounding_rng)
+    water -= lost
+
+    spot = @terrain.next(spot, edit @flow_rng) else {
+      @ledger.carry_off()
+      return
+    }
+
+    at = @terrain.index_of(spot)
+    arrival = :runoff
+  }
+
+  @ledger.deposit_all(at)
+}
