@@ -1,7 +1,7 @@
 // Keeps track of where every unit is. Other modules decide how much should move, and only this one
 // can move it, so no slip in the physics can make or lose a unit.
 import ./chemistry { Change }
-import ./wall { Wall, supplied_by, supplied_of }
+import ./wall { Supply, Wall }
 import ./water { Water }
 
 // Units of one substance that came from one source. They keep that label wherever they go.
@@ -16,7 +16,7 @@ pub data Layer {
 // Where all the units of one substance are. Rules that undo each other can convert a unit any
 // number of times, so `made` and `converted` are wider than the rest.
 pub data Budget {
-  supplied: Int,  // What the sources started with.
+  supplied: Int,  // What has arrived from sources so far.
   made: i128,     // What rules have made from other substances.
   at_source: Int,
   deposited: Int,
@@ -31,6 +31,9 @@ pub spec fn Budget.is_balanced(self) -> Bool {
 // A listed rule, and the units that it has converted.
 pub data Conversion { change: Change, units: i128 = 0 }
 
+// The units that have arrived from one of the wall's supplies.
+pub spec data Receipt { source: Int, substance: Int, units: Int }
+
 pub type Ledger {
   pub readonly cells: List<List<Pile>>,
   pub readonly load: List<Pile>,         // What the drop that's running now is carrying.
@@ -38,6 +41,7 @@ pub type Ledger {
   pub readonly carried_off: List<Size>,  // By substance.
   pub readonly conversions: List<Conversion>,
   pub readonly wall: ProofOnly<Wall>,
+  pub readonly receipts: ProofOnly<List<Receipt>>,      // One for each of the wall's supplies.
   washed_away: ProofOnly<List<Pile>> = proof_only([]),  // What's been carried off, with its labels.
 }
   claim @cells.size == @wall.cells.size
@@ -49,10 +53,14 @@ pub type Ledger {
         + converted(@conversions, substance)
         + @carried_off[substance]
   }
-  claim every substance, units in @supplied { units == supplied_of(@wall.supplies, substance) }
-  // A source has all the units that it started with, whatever they've turned into, and no others.
+  claim @receipts.size == @wall.supplies.size
+  claim every at, supply in @wall.supplies {
+    @receipts[at].source == supply.source and @receipts[at].substance == supply.substance
+  }
+  claim every substance, units in @supplied { units == received_of(@receipts, substance) }
+  // A source has all the units that it has supplied, whatever they've turned into, and no others.
   claim every source: Int {
-    supplied_by(@wall.supplies, source)
+    received_from(@receipts, source)
       == on_wall_from(@cells, source) + units_from(@load, source) + units_from(@washed_away, source)
   }
   claim every substance, units in @carried_off { units == units_in(@washed_away, substance) }
@@ -61,7 +69,8 @@ pub type Ledger {
   // What counts as at its source is on a cell where that source put that substance.
   claim every cell, piles in @cells { are_in_place(piles, @wall, cell) }
   claim every pile in @load { not pile.is_at_source }
-  claim every method { @supplied == old @supplied and identical(@wall, old @wall) }
+  claim every method { identical(@wall, old @wall) }
+  claim every method except [receive] { @supplied == old @supplied and @receipts == old @receipts }
   claim every method {
     @conversions.size == old @conversions.size
       and every at, each in @conversions { identical(each.change, (old @conversions)[at].change) }
@@ -70,6 +79,19 @@ pub type Ledger {
 pub spec fn Ledger.converts_by(self, changes: [Change]) -> Bool {
   @conversions.size == changes.size
     and every at, change in changes { identical(@conversions[at].change, change) }
+}
+
+// Says that each supply has put in just what it should have by an age.
+pub spec fn Ledger.is_supplied_to(self, age: Int) -> Bool {
+  every at, supply in @wall.supplies { @receipts[at].units == supply.arrived_by(age) }
+}
+
+spec fn received_of(receipts: [Receipt], substance: Int) -> Int {
+  receipts.sum(receipt => if receipt.substance == substance { receipt.units } else { 0 })
+}
+
+spec fn received_from(receipts: [Receipt], source: Int) -> Int {
+  receipts.sum(receipt => if receipt.source == source { receipt.units } else { 0 })
 }
 
 spec fn are_from_above(piles: [Pile], wall: Wall, row: Int) -> Bool {
@@ -161,64 +183,61 @@ spec fn holds_same(one: [Pile], other: [Pile]) -> Bool {
   }
 }
 
-spec fn are_untouched(cells: [List<Pile>], wall: Wall) -> Bool {
-  every cell, piles in cells {
-    piles.all(pile => pile.is_at_source)
-      and are_in_place(piles, wall, cell)
-      and are_from_above(piles, wall, wall.row_of(cell))
-  }
+spec fn are_untouched(cells: [List<Pile>]) -> Bool {
+  every piles in cells { piles.all(pile => pile.is_at_source) }
 }
 
-// Starts with every unit at its source.
+spec fn receipt_for(supply: Supply, units: Int) -> Receipt {
+  Receipt { source: supply.source, substance: supply.substance, units }
+}
+
+// Starts with the sources of age 0, and every unit at its source.
 pub fn Ledger.new(wall: Wall) -> Ledger {
-  claim are_untouched(result.cells, wall)
+  claim are_untouched(result.cells) and result.is_supplied_to(0)
   claim result.load.is_empty() and identical(result.wall, wall)
   claim result.converts_by(wall.chemistry.changes)
 
-  substance_count = wall.chemistry.substances.size
-  var cells = List.filled(wall.cells.size, List<Pile>())
-  var supplied = List.filled(substance_count, Size(0))
-  for done, supply in wall.supplies {
-    invariant supplied.size == substance_count and are_untouched(cells, wall)
-    invariant every substance, units in supplied {
-      units == supplied_of(wall.supplies[..done], substance)
-    }
-
-    invariant every source: Int {
-      on_wall_from(cells, source) == supplied_by(wall.supplies[..done], source)
-    }
-
-    pile = Pile {
-      source: supply.source,
-      substance: supply.substance,
-      units: supply.units,
-      is_at_source: true,
-    }
-
-    for count, cell in wall.cells_in(supply.area) {
-      invariant supplied.size == substance_count and are_untouched(cells, wall)
-      invariant every substance in 0..substance_count {
-        supplied[substance] == on_wall(cells, substance)
-      }
-
-      invariant every substance, units in supplied {
-        units - supplied_of(wall.supplies[..done], substance)
-          == if supply.substance == substance { supply.units * count } else { 0 }
-      }
-
-      invariant every source: Int {
-        on_wall_from(cells, source) - supplied_by(wall.supplies[..done], source)
-          == if supply.source == source { supply.units * count } else { 0 }
-      }
-
-      add(edit cells[cell], pile)
-      supplied[pile.substance] += pile.units
-    }
+  zeros = List.filled(wall.chemistry.substances.size, Size(0))
+  var ledger = Ledger {
+    cells: List.filled(wall.cells.size, List<Pile>()),
+    load: [],
+    supplied: zeros,
+    carried_off: zeros,
+    conversions: wall.chemistry.changes.map(change => Conversion { change }),
+    wall: proof_only(wall),
+    receipts: proof_only(wall.supplies.map(supply => receipt_for(supply, 0))),
   }
 
-  carried_off = List.filled(substance_count, Size(0))
-  conversions = wall.chemistry.changes.map(change => Conversion { change })
-  Ledger { cells, load: [], supplied, carried_off, conversions, wall: proof_only(wall) }
+  for entry, supply in wall.supplies {
+    if supply.at == 0 { ledger.receive(wall, entry) }
+  }
+
+  ledger
+}
+
+// Puts a batch of one of the wall's supplies on its cells. Nothing else adds any units.
+pub fn Ledger.receive(edit self, wall: Wall, entry: Size) {
+  proved require identical(wall, @wall) and entry < wall.supplies.size
+
+  claim @receipts == (old @receipts).with_item_at(
+    entry,
+    receipt_for(wall.supplies[entry], (old @receipts)[entry].units + wall.supplies[entry].batch()),
+  )
+
+  supply = wall.supplies[entry]
+  pile = Pile {
+    source: supply.source,
+    substance: supply.substance,
+    units: supply.units,
+    is_at_source: true,
+  }
+
+  cells = wall.cells_in(supply.area)
+  for cell in cells { add(edit @cells[cell], pile) }
+  @supplied[pile.substance] += pile.units * cells.size
+  @receipts = proof_only(
+    @receipts.with_item_at(entry, receipt_for(supply, @receipts[entry].units + supply.batch()))
+  )
 }
 
 // Moves units from one of a cell's piles into the drop.

@@ -63,6 +63,12 @@ pub fn Scene.new(wall: Wall, weather: Weather) -> Scene {
   Scene { weather, terrain, water, ledger, spills: Map(), flow_rng, rounding_rng }
 }
 
+pub fn Scene.receive(edit self, wall: Wall, entry: Size) {
+  proved require @is_of(wall) and entry < wall.supplies.size
+
+  @ledger.receive(wall, entry)
+}
+
 // Dries the wall, runs the day's drops, and then lets the changes happen.
 pub fn Scene.weather_a_day(edit self, wall: Wall, day: Size) {
   proved require @is_of(wall)

@@ -1,4 +1,4 @@
-// A wall as the user describes it, before any rain has fallen on it.
+// A wall as the user describes it, with all that will ever be done to it.
 import ./chemistry { Chemistry, TableError }
 
 // A list can't hold more cells than the square of this.
@@ -23,19 +23,19 @@ WallError is Shown {
 
 pub data Cell { relief: i16 = 0, material: Size, is_sheltered: Bool = false }
 
-// The units that a source starts with on each cell of an area.
-pub data Supply { source: Size, substance: Size, area: Area, units: Size }
+// The units that a source puts on each cell of an area, at one age.
+pub data Supply { source: Size, substance: Size, area: Area, units: Size, at: Size }
 
-pub spec fn Supply.total(self) -> Int { @units * (@area.width * @area.height) }
+// The units that arrive at one time, on all the cells together.
+pub spec fn Supply.batch(self) -> Int { @units * (@area.width * @area.height) }
 
-// The units of all substances that a source starts with.
-pub spec fn supplied_by(supplies: [Supply], source: Int) -> Int {
-  supplies.sum(supply => if supply.source == source { supply.total() } else { 0 })
+pub spec fn Supply.arrived_by(self, age: Int) -> Int {
+  if @at <= age { @batch() } else { 0 }
 }
 
-// The units of a substance that all the sources start with.
-pub spec fn supplied_of(supplies: [Supply], substance: Int) -> Int {
-  supplies.sum(supply => if supply.substance == substance { supply.total() } else { 0 })
+// The units of a substance that have arrived by an age, from all sources.
+pub spec fn supplied_of(supplies: [Supply], substance: Int, age: Int) -> Int {
+  supplies.sum(supply => if supply.substance == substance { supply.arrived_by(age) } else { 0 })
 }
 
 pub data Gutter { source: Size, area: Area, drops: Size }
@@ -105,10 +105,10 @@ internal spec fn Wall.is_supplied(self, at: Int, substance: Int) -> Bool {
   any supply in @supplies { supply.substance == substance and @covers(supply.area, at) }
 }
 
-// Says whether some of a source's units start in this row or a higher one.
+// Says whether some of a source's units arrive in this row or a higher one.
 internal spec fn Wall.has_supply_above(self, source: Int, row: Int) -> Bool {
   any supply in @supplies {
-    supply.source == source and supply.total() > 0 and supply.area.y <= row
+    supply.source == source and supply.batch() > 0 and supply.area.y <= row
   }
 }
 
@@ -162,8 +162,8 @@ pub fn Wall.shelter(edit self, area: Area) fails WallError {
 
 // Puts `units` of a substance on each cell of an area, such as the iron in a bolt or a coat of
 // soot. Calls with the same name add to one source, so it can have any shape and several
-// substances.
-pub fn Wall.add_source(edit self, name: Str, area: Area, substance: Str, units: Size)
+// substances. The units are put in at age `at`, after all else that happens at that age.
+pub fn Wall.add_source(edit self, name: Str, area: Area, substance: Str, units: Size, at: Size = 0)
     fails WallError | TableError {
   claim if fails { identical(self, old self) }
   claim if succeeds {
@@ -173,6 +173,7 @@ pub fn Wall.add_source(edit self, name: Str, area: Area, substance: Str, units: 
       and @chemistry.substances.get(added.substance) == substance
       and added.area == area
       and added.units == units
+      and added.at == at
   }
 
   @check_inside(area)
@@ -182,7 +183,7 @@ pub fn Wall.add_source(edit self, name: Str, area: Area, substance: Str, units: 
 
   @total_units = Size(total)
   source = @source_named(name)
-  @supplies.push(Supply { source, substance: found, area, units })
+  @supplies.push(Supply { source, substance: found, area, units, at })
 }
 
 // Spills this many drops of runoff from an area on each rainy day, even under shelter. To have the

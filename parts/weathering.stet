@@ -1,6 +1,7 @@
 // Ages a wall, a day at a time.
 part replay, tracing
 
+import ./agenda { Agenda, day_before }
 import ./chemistry { TableError }
 import ./ledger { Budget, Layer, converted, deposits_in, made }
 import ./scene { Scene }
@@ -13,8 +14,10 @@ pub type Weathering {
   pub readonly age: Size,  // In days.
   pub readonly wall: Wall,
   scene: Scene,
+  supplies: Agenda,
 }
   claim @scene.is_of(@wall)
+  claim @scene.ledger.is_supplied_to(@age)
   claim every method {
     identical(@wall, old @wall) and identical(@scene.weather, old @scene.weather)
   }
@@ -26,7 +29,8 @@ pub fn Weathering.new(take wall: Wall, weather: Weather = Weather {}) -> Weather
     and result.age == 0
 
   scene = Scene(wall, weather)
-  Weathering { age: 0, wall, scene }
+  supplies = Agenda(wall.supplies.map(supply => day_before(supply.at)))
+  Weathering { age: 0, wall, scene, supplies }
 }
 
 // Makes the wall this many days old. Going back costs as much as starting again.
@@ -78,7 +82,7 @@ pub fn Weathering.budget(self, substance: Str) -> Budget fails TableError {
   claim succeeds == @wall.chemistry.substances.any(name => name == substance)
   claim if succeeds { result.is_balanced() }
   claim if succeeds {
-    result.supplied == supplied_of(@wall.supplies, @wall.chemistry.find_substance(substance))
+    result.supplied == supplied_of(@wall.supplies, @wall.chemistry.find_substance(substance), @age)
   }
 
   claim if succeeds {
@@ -117,6 +121,8 @@ pub fn Weathering.wetting(self) -> [Wetting] {
 fn Weathering.pass_a_day(edit self) {
   claim @age == old @age + 1
 
+  @supplies.turn_to(@age)
   @scene.weather_a_day(@wall, @age)
+  for entry in @supplies.due { @scene.receive(@wall, entry) }
   @age += 1
 }

@@ -15,6 +15,7 @@ type Cell = Int where 0 <= it < cell_count
 type Eighths = Int where 0 <= it <= 8  // These are exact as floats.
 type Few = Int where 1 <= it <= 4
 type Little = Int where 0 <= it <= 12
+type Age = Int where 0 <= it <= 4
 
 type Job = dissolves | settles | changes(Substance)
 
@@ -37,6 +38,7 @@ data Plan {
   surfaces: [Surface; cell_count],
   supplies: [Supply; 10],
   gutters: [Gutter; 3],
+  later: [(Supply, Age); 3],
   drop_size: Little,
   seed: Int,
 }
@@ -95,6 +97,11 @@ fn Plan.weathering(self) -> Weathering {
     )
   }
 
+  for (each, at) in @later {
+    units = each.billions * billion
+    wall.add_source(each.source.name, area_of(each.cell), each.substance.name, units, at)
+  }
+
   for each in @gutters {
     wall.add_gutter(each.source.name, area_of(each.cell), each.drops)
   }
@@ -120,16 +127,27 @@ type Model {
   dampness: [Int; cell_count] = [0; cell_count],
   crossings: List<(Int, Source)> = [],
   moves: Int = 0,
+  age: Int = 0,
+  supplied: [Int; 3] = [0; 3],  // By substance.
 }
 
 fn Model.new(plan: Plan) -> Model {
   var model = Model { plan, rows: plan.table() }
-  for each in plan.supplies {
-    lot = Lot { place: :untouched(each.cell), source: each.source, substance: each.substance }
-    model.amounts.get_or_insert(lot, 0.0) += F64(each.billions * billion)
-  }
-
+  for each in plan.supplies { model.put(each) }
+  model.reach_age()
   model
+}
+
+fn Model.put(edit self, supply: Supply) {
+  lot = Lot { place: :untouched(supply.cell), source: supply.source, substance: supply.substance }
+  @amounts.get_or_insert(lot, 0.0) += F64(supply.billions * billion)
+  @supplied[Int(supply.substance)] += supply.billions * billion
+}
+
+fn Model.reach_age(edit self) {
+  for (supply, at) in copy @plan.later {
+    if at == @age { @put(supply) }
+  }
 }
 
 fn Model.amount(self, place: Place, source: Source, substance: Substance) -> F64 {
@@ -186,6 +204,9 @@ fn Model.pass_a_day(edit self) {
       }
     }
   }
+
+  @age += 1
+  @reach_age()
 }
 
 fn Model.run_drop(edit self, gutter: Gutter) {
@@ -249,6 +270,7 @@ test "the water, the maps and the sources agree with a plain model" (plan: Plan,
   layers = weathering.layers()
   for substance in Substance.all {
     budget = weathering.budget(substance.name)
+    expect budget.supplied == model.supplied[Int(substance)]
     expect model.is_near(budget.carried_off, model.total(:carried_off, substance))
 
     layer = layers[substance.name]
