@@ -18,6 +18,7 @@ pub type Rule = chemistry.Rule
 pub type TableError = chemistry.TableError
 
 pub type Area = wall.Area
+pub type DateError = wall.DateError
 pub type Length = wall.Length
 pub type Wall = wall.Wall
 pub type WallError = wall.WallError

@@ -209,7 +209,7 @@ pub fn Ledger.new(wall: Wall) -> Ledger {
   }
 
   for entry, supply in wall.supplies {
-    if supply.at == 0 { ledger.receive(wall, entry) }
+    if supply.timing is :once(0) { ledger.receive(wall, entry) }
   }
 
   ledger

@@ -1,4 +1,5 @@
 // A wall as the user describes it, with all that will ever be done to it.
+import ./agenda { Period, day_before }
 import ./chemistry { Chemistry, TableError }
 
 // A list can't hold more cells than the square of this.
@@ -21,16 +22,39 @@ WallError is Shown {
   }
 }
 
+// This isn't a case of WallError, since one more would break each program that matches on those.
+pub type DateError = empty_period(Size, Size)
+
+DateError is Shown {
+  fn text(self) -> Text {
+    :empty_period(from, until) = self
+    "the end, at age {until}, isn't after the start, at age {from}"
+  }
+}
+
 pub data Cell { relief: i16 = 0, material: Size, is_sheltered: Bool = false }
 
-// The units that a source puts on each cell of an area, at one age.
-pub data Supply { source: Size, substance: Size, area: Area, units: Size, at: Size }
+// The units that a source puts on each cell of an area, each time that it arrives.
+pub data Supply { source: Size, substance: Size, area: Area, units: Size, timing: Timing }
+
+// A source is put in once, at an age. Fallout lands on each day of a period.
+pub type Timing = once(Size) | daily(Period)
+
+pub fn Timing.days(self) -> Period {
+  match self {
+    :once(age) => day_before(age)
+    :daily(period) => period
+  }
+}
 
 // The units that arrive at one time, on all the cells together.
 pub spec fn Supply.batch(self) -> Int { @units * (@area.width * @area.height) }
 
 pub spec fn Supply.arrived_by(self, age: Int) -> Int {
-  if @at <= age { @batch() } else { 0 }
+  match @timing {
+    :once(at) => if at <= age { @batch() } else { 0 }
+    :daily(period) => @batch() * max(0, min(age, period.until) - period.from)
+  }
 }
 
 // The units of a substance that have arrived by an age, from all sources.
@@ -167,23 +191,67 @@ pub fn Wall.add_source(edit self, name: Str, area: Area, substance: Str, units: 
     fails WallError | TableError {
   claim if fails { identical(self, old self) }
   claim if succeeds {
-    @supplies.last() is some(added)
-      and @supplies == old @supplies + [added]
-      and @source_names.get(added.source) == name
-      and @chemistry.substances.get(added.substance) == substance
-      and added.area == area
-      and added.units == units
-      and added.at == at
+    @has_added(old @supplies, name, area, substance, units, :once(at))
   }
 
+  @add_supply(name, area, substance, units, :once(at))
+}
+
+// Puts `units` of a substance on each cell of an area on every day from one age until another, as
+// soot or spores arrive. They land first thing in the day, even under shelter, and wet nothing.
+pub fn Wall.add_fallout(
+  edit self,
+  name: Str,
+  area: Area,
+  substance: Str,
+  units: Size,
+  from: Size = 0,
+  until: Size = 1_000_000,
+) fails WallError | TableError | DateError {
+  claim if fails { identical(self, old self) }
+  claim if succeeds {
+    from < until
+      and @has_added(old @supplies, name, area, substance, units, :daily(Period { from, until }))
+  }
+
+  @add_supply(name, area, substance, units, :daily(checked_period(from, until)))
+}
+
+// Says that the wall has one more supply than those it had, and that it's this one.
+spec fn Wall.has_added(
+  self,
+  earlier: [Supply],
+  name: Str,
+  area: Area,
+  substance: Str,
+  units: Int,
+  timing: Timing,
+) -> Bool {
+  @supplies.last() is some(added)
+    and @supplies == earlier + [added]
+    and @source_names.get(added.source) == name
+    and @chemistry.substances.get(added.substance) == substance
+    and added.area == area
+    and added.units == units
+    and added.timing == timing
+}
+
+fn Wall.add_supply(edit self, name: Str, area: Area, substance: Str, units: Size, timing: Timing) {
   @check_inside(area)
   found = @chemistry.find_substance(substance)
-  total = i128(@total_units) + i128(units) * (area.width * area.height)
-  if total > 1 << 56 { fail WallError.too_many_units }
+  batches = match timing {
+    :once(_) => 1
+    :daily(period) => period.until - period.from
+  }
 
-  @total_units = Size(total)
+  // A batch is tested by itself first, since all of them together could overflow even an i128.
+  room = (1 << 56) - @total_units
+  batch = i128(units) * (area.width * area.height)
+  if batch > room or batch * batches > room { fail WallError.too_many_units }
+
+  @total_units += Size(batch * batches)
   source = @source_named(name)
-  @supplies.push(Supply { source, substance: found, area, units, at })
+  @supplies.push(Supply { source, substance: found, area, units, timing })
 }
 
 // Spills this many drops of runoff from an area on each rainy day, even under shelter. To have the
@@ -253,6 +321,11 @@ internal fn Wall.check_inside(self, area: Area) {
   if not fits(area.x, area.width, @width) or not fits(area.y, area.height, @height) {
     fail WallError.outside_wall(area)
   }
+}
+
+fn checked_period(from: Size, until: Size) -> Period {
+  if until <= from { fail DateError.empty_period(from, until) }
+  Period { from, until }
 }
 
 fn fits(start: Int, length: Int, limit: Length) -> Bool {

@@ -30,6 +30,7 @@ test "an area is accepted exactly when it's inside the wall" (area: Area) {
     expect wall.set_relief(area, 1) fails WallError.outside_wall(area)
     expect wall.set_material(area, "steel") fails WallError.outside_wall(area)
     expect wall.add_source("bolt", area, "iron", 1) fails WallError.outside_wall(area)
+    expect wall.add_fallout("air", area, "soot", 1) fails WallError.outside_wall(area)
   }
 }
 
@@ -68,3 +69,37 @@ test "a cell that's past any edge has no place in a map" {
   (x, y) = each((-1, 1), (3, 0), (0, -1), (0, 2))
   expect small_wall().index_of(x, y) fails WallError.outside_wall(_)
 }
+
+test "fallout that's refused leaves nothing behind" {
+  var wall = small_wall()
+  cell = Area { x: 0, y: 0 }
+  expect wall.add_fallout("air", cell, "tin", 1) fails TableError.unknown_substance("tin")
+  expect wall.add_fallout("air", cell, "soot", 1, from: 1_000_000) fails DateError.empty_period(
+    _, _,
+  )
+  expect wall.add_fallout("air", cell, "soot", 1 << 37) fails WallError.too_many_units
+  expect wall.source_names.is_empty() and wall.supplies.is_empty() and wall.total_units == 0
+}
+
+test "fallout and sources share the limit, to the unit" {
+  var wall = small_wall()
+  pair = Area { x: 0, y: 0, width: 2 }
+  wall.add_source("bolt", pair, "iron", 1 << 54)
+  expect wall.add_fallout("air", pair, "soot", 1 << 52, 5, 10) fails WallError.too_many_units
+  wall.add_fallout("air", pair, "soot", 1 << 52, 5, 9)
+  expect wall.add_source("nail", Area { x: 0, y: 0 }, "iron", 1) fails WallError.too_many_units
+}
+
+test "fallout of more units than an i128 holds is refused" {
+  var wall = Wall(Chemistry(["soot"], [Material { name: "brick" }], []), 256, 256, "brick")
+  whole = Area { x: 0, y: 0, width: 256, height: 256 }
+  expect wall.add_fallout(
+    "air",
+    whole,
+    "soot",
+    1 << 56,
+    until: 1 << 56,
+  ) fails WallError.too_many_units
+}
+
+expect "{DateError.empty_period(5, 3)}" == "the end, at age 3, isn't after the start, at age 5"

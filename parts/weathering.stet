@@ -1,7 +1,7 @@
 // Ages a wall, a day at a time.
 part replay, tracing
 
-import ./agenda { Agenda, day_before }
+import ./agenda { Agenda }
 import ./chemistry { TableError }
 import ./ledger { Budget, Layer, converted, deposits_in, made }
 import ./scene { Scene }
@@ -29,7 +29,7 @@ pub fn Weathering.new(take wall: Wall, weather: Weather = Weather {}) -> Weather
     and result.age == 0
 
   scene = Scene(wall, weather)
-  supplies = Agenda(wall.supplies.map(supply => day_before(supply.at)))
+  supplies = Agenda(wall.supplies.map(supply => supply.timing.days()))
   Weathering { age: 0, wall, scene, supplies }
 }
 
@@ -122,7 +122,14 @@ fn Weathering.pass_a_day(edit self) {
   claim @age == old @age + 1
 
   @supplies.turn_to(@age)
+  for entry in @supplies.due {
+    if @wall.supplies[entry].timing is :daily(_) { @scene.receive(@wall, entry) }
+  }
+
   @scene.weather_a_day(@wall, @age)
-  for entry in @supplies.due { @scene.receive(@wall, entry) }
+  for entry in @supplies.due {
+    if @wall.supplies[entry].timing is :once(_) { @scene.receive(@wall, entry) }
+  }
+
   @age += 1
 }

@@ -41,3 +41,67 @@ test "a later source counts toward the limit when it's added" {
   wall.add_source("bolt", corner, "iron", 1 << 56, at: 1 << 56)
   expect wall.add_source("nail", corner, "iron", 1) fails stains.WallError.too_many_units
 }
+
+// Gets 5 soot a day on each of its four cells, from age 10 until 30.
+fn sooty_square() -> Wall {
+  var wall = stone_wall(2, 2)
+  wall.shelter(Area { ..corner, width: 2 })
+  wall.add_fallout("air", Area { ..corner, width: 2, height: 2 }, "soot", 5, from: 10, until: 30)
+  wall
+}
+
+test "fallout lands on each of its days, sheltered or not, and wets nothing" {
+  var weathering = Weathering(sooty_square(), drought)
+  for (age, units, supplied) in [
+    (10, 0, 0),
+    (11, 5, 20),
+    (30, 100, 400),
+    (500, 100, 400),
+    (11, 5, 20),
+  ] {
+    weathering.age_to(age)
+    expect weathering.layer("soot")
+      == stains.Layer { at_source: List.filled(4, units), deposited: [0, 0, 0, 0] }
+    expect weathering.budget("soot").supplied == supplied
+    expect weathering.wetting().all(cell => cell.has_stayed_dry())
+  }
+}
+
+test "an old wall is dirtier than a new one, and dirtiest under shelter" {
+  set_time_limit(120s)
+  var wall = stone_wall(10, 40, [Rule.dissolves("soot", 0.004), Rule.settles("soot", 0.002)])
+  wall.shelter(Area { ..corner, width: 10, height: 5 })
+  wall.add_fallout("air", Area { ..corner, width: 10, height: 40 }, "soot", 10)
+  young = aged(wall, 365, Weather {}).layer("soot")
+  expect young.at_source[50..].sum() + young.deposited[50..].sum() < 3650 * 350
+
+  soot = aged(wall, 7300, Weather {}).layer("soot")
+  expect soot.at_source[..50].all(units => units == 73_000) and soot.deposited[..50].sum() == 0
+  expect 30_000 * 350 < soot.at_source[50..].sum() + soot.deposited[50..].sum() < 42_000 * 350
+}
+
+test "fallout with no dates lands from age 0 until 1,000,000" {
+  set_time_limit(120s)
+  var wall = stone_wall(1, 1)
+  wall.add_fallout("air", corner, "soot", 1)
+  expect aged(wall, 1).budget("soot").supplied == 1
+  expect aged(wall, 1_000_001).budget("soot").supplied == 1_000_000
+}
+
+test "all the fallout that will ever land counts toward the limit" {
+  var wall = stone_wall(1, 1)
+  expect wall.add_fallout(
+    "air",
+    corner,
+    "soot",
+    1,
+    from: 30,
+    until: 30,
+  ) fails stains.DateError.empty_period(30, 30)
+  expect wall.add_fallout("air", corner, "soot", 1 << 37) fails stains.WallError.too_many_units
+  wall.add_fallout("air", corner, "soot", 1 << 36)
+  expect aged(wall, 2).budget("soot").supplied == 1 << 37
+
+  var other = stone_wall(1, 1)
+  expect other.add_fallout("air", corner, "soot", 1 << 37, until: 100) succeeds
+}

@@ -31,6 +31,7 @@ data Row {
 data Stuff { soaks: Little, holds: Little, dries: Eighths }
 data Supply { source: Source, cell: Cell, substance: Substance, billions: Few }
 data Gutter { source: Source, cell: Cell, drops: Few }
+data Dates { from: Age, days: Few }
 
 data Plan {
   rows: [Row; 12],
@@ -39,11 +40,14 @@ data Plan {
   supplies: [Supply; 10],
   gutters: [Gutter; 3],
   later: [(Supply, Age); 3],
+  fallout: [(Supply, Dates); 3],
   drop_size: Little,
   seed: Int,
 }
 
 fn area_of(cell: Int) -> Area { Area { x: cell % width, y: cell / width } }
+
+fn Dates.until(self) -> Size { @from + @days }
 
 fn Row.share(self) -> F64 { F64(@rate) / 8.0 }
 
@@ -100,6 +104,11 @@ fn Plan.weathering(self) -> Weathering {
   for (each, at) in @later {
     units = each.billions * billion
     wall.add_source(each.source.name, area_of(each.cell), each.substance.name, units, at)
+  }
+
+  for (each, dates) in @fallout {
+    (name, area, units) = (each.source.name, area_of(each.cell), each.billions * billion)
+    wall.add_fallout(name, area, each.substance.name, units, dates.from, dates.until())
   }
 
   for each in @gutters {
@@ -183,6 +192,10 @@ fn Model.row_for(self, cell: Int, substance: Substance, job: Job) -> Row? {
 fn Model.stuff(self, cell: Int) -> Stuff { @plan.stuffs[Int(@plan.surfaces[cell])] }
 
 fn Model.pass_a_day(edit self) {
+  for (supply, dates) in copy @plan.fallout {
+    if dates.from <= @age < dates.until() { @put(supply) }
+  }
+
   for cell in 0..cell_count {
     @dampness[cell] -= (@dampness[cell] * @stuff(cell).dries).ceil_div(8)
   }
