@@ -1,5 +1,6 @@
 // The water and the substances on a wall, at any moment of a day.
 import random { Rng }
+import ./agenda { Agenda }
 import ./exchange
 import ./ledger { Ledger, needs_no_water }
 import ./terrain { Spot, Terrain }
@@ -70,8 +71,8 @@ pub fn Scene.receive(edit self, wall: Wall, entry: Size) {
 }
 
 // Dries the wall, runs the day's drops, and then lets the changes happen.
-pub fn Scene.weather_a_day(edit self, wall: Wall, day: Size) {
-  proved require @is_of(wall)
+pub fn Scene.weather_a_day(edit self, wall: Wall, day: Size, edit gutters: Agenda) {
+  proved require @is_of(wall) and gutters.periods == wall.gutters.map(gutter => gutter.days)
 
   // The cells that count as touched today are just those that have had a drop since yesterday.
   claim every at, cell in old @water.cells {
@@ -81,7 +82,8 @@ pub fn Scene.weather_a_day(edit self, wall: Wall, day: Size) {
   @water.dry_for_a_day()
   if @weather.is_rainy(day) {
     @rain(wall)
-    @spill_gutters(wall)
+    gutters.turn_to(day)
+    for entry in gutters.due { @spill(wall, entry) }
   }
 
   for at in 0..wall.cells.size {
@@ -107,15 +109,14 @@ fn Scene.rain(edit self, wall: Wall) {
   }
 }
 
-fn Scene.spill_gutters(edit self, wall: Wall) {
-  proved require @is_of(wall)
+fn Scene.spill(edit self, wall: Wall, entry: Size) {
+  proved require @is_of(wall) and entry < wall.gutters.size
 
-  for gutter in wall.gutters {
-    for _ in 0..gutter.drops {
-      x = gutter.area.x + @flow_rng.below(gutter.area.width)
-      y = gutter.area.y + @flow_rng.below(gutter.area.height)
-      @run_drop(wall, y * wall.width + x, gutter.source)
-    }
+  gutter = wall.gutters[entry]
+  for _ in 0..gutter.drops {
+    x = gutter.area.x + @flow_rng.below(gutter.area.width)
+    y = gutter.area.y + @flow_rng.below(gutter.area.height)
+    @run_drop(wall, y * wall.width + x, gutter.source)
   }
 }
 

@@ -62,7 +62,10 @@ pub spec fn supplied_of(supplies: [Supply], substance: Int, age: Int) -> Int {
   supplies.sum(supply => if supply.substance == substance { supply.arrived_by(age) } else { 0 })
 }
 
-pub data Gutter { source: Size, area: Area, drops: Size }
+pub data Gutter { source: Size, area: Area, drops: Size, days: Period }
+
+// No wall can be older than this.
+const last_age: Size = 1 << 56
 
 pub type Wall {
   pub readonly width: Length,
@@ -191,7 +194,7 @@ pub fn Wall.add_source(edit self, name: Str, area: Area, substance: Str, units: 
     fails WallError | TableError {
   claim if fails { identical(self, old self) }
   claim if succeeds {
-    @has_added(old @supplies, name, area, substance, units, :once(at))
+    @has_added_supply(old @supplies, name, area, substance, units, :once(at))
   }
 
   @add_supply(name, area, substance, units, :once(at))
@@ -210,15 +213,17 @@ pub fn Wall.add_fallout(
 ) fails WallError | TableError | DateError {
   claim if fails { identical(self, old self) }
   claim if succeeds {
-    from < until
-      and @has_added(old @supplies, name, area, substance, units, :daily(Period { from, until }))
+    from < until and @has_added_supply(old @supplies, name, area, substance, units, :daily(Period {
+      from,
+      until,
+    }))
   }
 
   @add_supply(name, area, substance, units, :daily(checked_period(from, until)))
 }
 
 // Says that the wall has one more supply than those it had, and that it's this one.
-spec fn Wall.has_added(
+spec fn Wall.has_added_supply(
   self,
   earlier: [Supply],
   name: Str,
@@ -259,18 +264,52 @@ fn Wall.add_supply(edit self, name: Str, area: Area, substance: Str, units: Size
 pub fn Wall.add_gutter(edit self, name: Str, area: Area, drops: Size) fails WallError {
   claim if fails { identical(self, old self) }
   claim if succeeds {
-    @gutters.last() is some(added)
-      and @gutters == old @gutters + [added]
-      and @source_names.get(added.source) == name
-      and added.area == area
-      and added.drops == drops
+    @has_added_gutter(old @gutters, name, area, drops, Period { from: 0, until: last_age })
   }
 
+  @add_spill(name, area, drops, Period { from: 0, until: last_age })
+}
+
+// Adds a gutter that spills only from one age until another, when it's mended. It has a call of its
+// own so that programs which use `add_gutter` don't have to handle a DateError.
+pub fn Wall.add_leak(
+  edit self,
+  name: Str,
+  area: Area,
+  drops: Size,
+  from: Size = 0,
+  until: Size = last_age,
+) fails WallError | DateError {
+  claim if fails { identical(self, old self) }
+  claim if succeeds {
+    from < until and @has_added_gutter(old @gutters, name, area, drops, Period { from, until })
+  }
+
+  @add_spill(name, area, drops, checked_period(from, until))
+}
+
+spec fn Wall.has_added_gutter(
+  self,
+  earlier: [Gutter],
+  name: Str,
+  area: Area,
+  drops: Int,
+  days: Period,
+) -> Bool {
+  @gutters.last() is some(added)
+    and @gutters == earlier + [added]
+    and @source_names.get(added.source) == name
+    and added.area == area
+    and added.drops == drops
+    and added.days == days
+}
+
+fn Wall.add_spill(edit self, name: Str, area: Area, drops: Size, days: Period) {
   @check_inside(area)
   if area.width == 0 or area.height == 0 { fail WallError.empty_gutter }
 
   source = @source_named(name)
-  @gutters.push(Gutter { source, area, drops })
+  @gutters.push(Gutter { source, area, drops, days })
 }
 
 pub fn Wall.relief_at(self, x: Int, y: Int) -> i16 fails WallError {

@@ -50,11 +50,14 @@ test "a source that's refused leaves nothing behind" {
   expect wall.source_names == ["bolt"] and wall.supplies.size == 1
 }
 
-test "a gutter needs a place on the wall" {
+test "a gutter needs a place on the wall, and a day to spill on" {
   var wall = small_wall()
   expect wall.add_gutter("leak", Area { x: 0, y: 0, width: 0 }, 1) fails WallError.empty_gutter
   expect wall.add_gutter("leak", Area { x: 0, y: 0, height: 0 }, 1) fails WallError.empty_gutter
   expect wall.add_gutter("leak", Area { x: 0, y: 2 }, 1) fails WallError.outside_wall(_)
+  expect wall.add_leak("leak", Area { x: 0, y: 0, width: 0 }, 1) fails WallError.empty_gutter
+  expect wall.add_leak("leak", Area { x: 0, y: 2 }, 1) fails WallError.outside_wall(_)
+  expect wall.add_leak("leak", Area { x: 0, y: 0 }, 1, until: 0) fails DateError.empty_period(0, 0)
   expect wall.gutters.is_empty() and wall.source_names.is_empty()
 }
 

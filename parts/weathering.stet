@@ -15,9 +15,12 @@ pub type Weathering {
   pub readonly wall: Wall,
   scene: Scene,
   supplies: Agenda,
+  gutters: Agenda,
 }
   claim @scene.is_of(@wall)
   claim @scene.ledger.is_supplied_to(@age)
+  claim @supplies.periods == @wall.supplies.map(supply => supply.timing.days())
+  claim @gutters.periods == @wall.gutters.map(gutter => gutter.days)
   claim every method {
     identical(@wall, old @wall) and identical(@scene.weather, old @scene.weather)
   }
@@ -30,7 +33,8 @@ pub fn Weathering.new(take wall: Wall, weather: Weather = Weather {}) -> Weather
 
   scene = Scene(wall, weather)
   supplies = Agenda(wall.supplies.map(supply => supply.timing.days()))
-  Weathering { age: 0, wall, scene, supplies }
+  gutters = Agenda(wall.gutters.map(gutter => gutter.days))
+  Weathering { age: 0, wall, scene, supplies, gutters }
 }
 
 // Makes the wall this many days old. Going back costs as much as starting again.
@@ -126,7 +130,7 @@ fn Weathering.pass_a_day(edit self) {
     if @wall.supplies[entry].timing is :daily(_) { @scene.receive(@wall, entry) }
   }
 
-  @scene.weather_a_day(@wall, @age)
+  @scene.weather_a_day(@wall, @age, edit @gutters)
   for entry in @supplies.due {
     if @wall.supplies[entry].timing is :once(_) { @scene.receive(@wall, entry) }
   }

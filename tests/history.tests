@@ -88,7 +88,7 @@ test "fallout with no dates lands from age 0 until 1,000,000" {
   expect aged(wall, 1_000_001).budget("soot").supplied == 1_000_000
 }
 
-test "all the fallout that will ever land counts toward the limit" {
+test "an end has to be after its start, and all the fallout that will land counts toward the limit" {
   var wall = stone_wall(1, 1)
   expect wall.add_fallout(
     "air",
@@ -98,10 +98,42 @@ test "all the fallout that will ever land counts toward the limit" {
     from: 30,
     until: 30,
   ) fails stains.DateError.empty_period(30, 30)
+  expect wall.add_leak("leak", corner, 1, from: 5, until: 3) fails stains.DateError.empty_period(
+    5,
+    3,
+  )
   expect wall.add_fallout("air", corner, "soot", 1 << 37) fails stains.WallError.too_many_units
   wall.add_fallout("air", corner, "soot", 1 << 36)
   expect aged(wall, 2).budget("soot").supplied == 1 << 37
 
   var other = stone_wall(1, 1)
   expect other.add_fallout("air", corner, "soot", 1 << 37, until: 100) succeeds
+}
+
+test "a leak spills on just its days, and is still named once it's mended" {
+  chemistry =
+    Chemistry(["soot"], [Material { name: "tile", soaks: 0 }], [Rule.dissolves("soot", 1.0)])
+  var wall = Wall(chemistry, 1, 3, "tile")
+  wall.shelter(Area { ..corner, height: 3 })
+  wall.add_fallout("air", corner, "soot", 8)
+  wall.add_leak("leak", corner, 2, from: 3, until: 5)
+  weather = Weather { rainy_days: 1.0 }
+  for (age, runoff, soot) in [(3, 0, 24), (4, 2, 0), (5, 4, 0), (6, 4, 8)] {
+    weathering = aged(wall, age, weather)
+    expect weathering.wetting().all(cell => cell.runoff == runoff)
+    expect weathering.layer("soot").at_source[0] == soot
+  }
+
+  foot = Area { x: 0, y: 2 }
+  expect aged(wall, 3, weather).gutters_over(foot) == []
+  expect aged(wall, 100, weather).gutters_over(foot) == [Origin { source: "leak", amount: 4 }]
+}
+
+test "a gutter with no end given outlasts fallout" {
+  set_time_limit(120s)
+  var wall = stone_wall(1, 1)
+  wall.add_gutter("gutter", corner, 1)
+  wall.add_leak("leak", corner, 1, from: 1_000_000)
+  weathering = aged(wall, 1_000_002, Weather { rainy_days: 1.0, rainfall: 0.0, drop_size: 1 })
+  expect weathering.gutters_over(corner).map(each => each.amount) == [1_000_002, 2]
 }

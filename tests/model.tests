@@ -41,6 +41,7 @@ data Plan {
   gutters: [Gutter; 3],
   later: [(Supply, Age); 3],
   fallout: [(Supply, Dates); 3],
+  leaks: [(Gutter, Dates); 3],
   drop_size: Little,
   seed: Int,
 }
@@ -48,6 +49,9 @@ data Plan {
 fn area_of(cell: Int) -> Area { Area { x: cell % width, y: cell / width } }
 
 fn Dates.until(self) -> Size { @from + @days }
+
+// Says whether they include the day that starts at an age.
+fn Dates.have(self, age: Int) -> Bool { @from <= age < @until() }
 
 fn Row.share(self) -> F64 { F64(@rate) / 8.0 }
 
@@ -113,6 +117,10 @@ fn Plan.weathering(self) -> Weathering {
 
   for each in @gutters {
     wall.add_gutter(each.source.name, area_of(each.cell), each.drops)
+  }
+
+  for (each, dates) in @leaks {
+    wall.add_leak(each.source.name, area_of(each.cell), each.drops, dates.from, dates.until())
   }
 
   drop_size = u16(3 * @drop_size)
@@ -193,7 +201,7 @@ fn Model.stuff(self, cell: Int) -> Stuff { @plan.stuffs[Int(@plan.surfaces[cell]
 
 fn Model.pass_a_day(edit self) {
   for (supply, dates) in copy @plan.fallout {
-    if dates.from <= @age < dates.until() { @put(supply) }
+    if dates.have(@age) { @put(supply) }
   }
 
   for cell in 0..cell_count {
@@ -202,6 +210,11 @@ fn Model.pass_a_day(edit self) {
 
   earlier = @crossings.size
   for gutter in copy @plan.gutters {
+    for _ in 0..gutter.drops { @run_drop(gutter) }
+  }
+
+  for (gutter, dates) in copy @plan.leaks {
+    if not dates.have(@age) { continue }
     for _ in 0..gutter.drops { @run_drop(gutter) }
   }
 
