@@ -87,6 +87,24 @@ pub fn react(edit ledger: Ledger, cell: Size, rules: [Size], water: Water, edit 
   }
 }
 
+// Takes a share of each pile of a substance off a cell, and off the wall.
+pub fn clean(edit ledger: Ledger, cell: Size, substance: Size, rate: F64, edit rng: Rng) {
+  claim ledger.load.is_empty()
+  claim changes_only(cell, old ledger, ledger)
+  claim if cell < ledger.cells.size and needs_no_water(old ledger.cells[cell], ledger.wall) {
+    needs_no_water(ledger.cells[cell], ledger.wall)
+  }
+
+  for at in 0..ledger.cells[cell].size {
+    pile = ledger.cells[cell][at]
+    if pile.substance != substance { continue }
+    units = share(pile.units, rate, edit rng)
+    if units > 0 { ledger.dissolve(cell, at, units) }
+  }
+
+  ledger.carry_off()
+}
+
 // Returns a whole number of units that's right on average. Always rounding down would freeze small
 // piles and slow rules.
 pub fn share(units: Size, rate: F64, edit rng: Rng) -> Size {

@@ -20,8 +20,8 @@ pub data Budget {
   made: i128,     // What rules have made from other substances.
   at_source: Int,
   deposited: Int,
-  converted: i128,  // What rules have turned into other substances.
-  carried_off: Int,
+  converted: i128,   // What rules have turned into other substances.
+  carried_off: Int,  // By drops or by cleanings.
 }
 
 pub spec fn Budget.is_balanced(self) -> Bool {
@@ -36,7 +36,7 @@ pub spec data Receipt { source: Int, substance: Int, units: Int }
 
 pub type Ledger {
   pub readonly cells: List<List<Pile>>,
-  pub readonly load: List<Pile>,         // What the drop that's running now is carrying.
+  pub readonly load: List<Pile>,         // What's in the running drop, or on a cleaner's brush.
   pub readonly supplied: List<Size>,     // By substance.
   pub readonly carried_off: List<Size>,  // By substance.
   pub readonly conversions: List<Conversion>,
@@ -290,7 +290,7 @@ pub fn Ledger.deposit_all(edit self, cell: Size) {
   }
 }
 
-// Records that the drop has left the wall with its load.
+// Records that the load has left the wall.
 pub fn Ledger.carry_off(edit self) {
   claim @load.is_empty() and @cells == old @cells
 

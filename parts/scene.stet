@@ -70,6 +70,15 @@ pub fn Scene.receive(edit self, wall: Wall, entry: Size) {
   @ledger.receive(wall, entry)
 }
 
+pub fn Scene.clean(edit self, wall: Wall, entry: Size) {
+  proved require @is_of(wall) and entry < wall.cleanings.size
+
+  cleaning = wall.cleanings[entry]
+  for at in wall.cells_in(cleaning.area) {
+    exchange.clean(edit @ledger, at, cleaning.substance, cleaning.share, edit @rounding_rng)
+  }
+}
+
 // Dries the wall, runs the day's drops, and then lets the changes happen.
 pub fn Scene.weather_a_day(edit self, wall: Wall, day: Size, edit gutters: Agenda) {
   proved require @is_of(wall) and gutters.periods == wall.gutters.map(gutter => gutter.days)

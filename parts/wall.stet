@@ -1,6 +1,6 @@
 // A wall as the user describes it, with all that will ever be done to it.
 import ./agenda { Period, day_before }
-import ./chemistry { Chemistry, TableError }
+import ./chemistry { Chemistry, Fraction, TableError }
 
 // A list can't hold more cells than the square of this.
 pub type Length = Int where 1 <= it <= 1 << 24
@@ -64,6 +64,8 @@ pub spec fn supplied_of(supplies: [Supply], substance: Int, age: Int) -> Int {
 
 pub data Gutter { source: Size, area: Area, drops: Size, days: Period }
 
+pub data Cleaning { substance: Size, area: Area, share: Fraction, at: Size }
+
 // No wall can be older than this.
 const last_age: Size = 1 << 56
 
@@ -75,6 +77,7 @@ pub type Wall {
   internal readonly source_names: List<Text> = [],
   internal readonly supplies: List<Supply> = [],
   internal readonly gutters: List<Gutter> = [],
+  internal readonly cleanings: List<Cleaning> = [],
   source_by_name: Map<Text, Size> = Map(),
   total_units: Size = 0,
 }
@@ -91,6 +94,9 @@ pub type Wall {
       and gutter.area.width > 0
       and gutter.area.height > 0
   }
+  claim every cleaning in @cleanings {
+    @holds(cleaning.area) and cleaning.substance < @chemistry.substances.size
+  }
   claim every at, name in @source_names {
     every earlier in 0..at { @source_names[earlier] != name }
   }
@@ -99,7 +105,7 @@ pub type Wall {
   claim every method {
     @width == old @width and @height == old @height and identical(@chemistry, old @chemistry)
   }
-  // No later call takes away a shelter, a source or a gutter, or renames one.
+  // No later call takes away a shelter, a source, a gutter or a cleaning, or renames one.
   claim every method {
     every at, cell in old @cells {
       if cell.is_sheltered { @cells[at].is_sheltered }
@@ -108,6 +114,7 @@ pub type Wall {
   claim every method {
     (old @supplies).is_prefix_of(@supplies)
       and (old @gutters).is_prefix_of(@gutters)
+      and (old @cleanings).is_prefix_of(@cleanings)
       and (old @source_names).is_prefix_of(@source_names)
   }
 
@@ -158,7 +165,9 @@ pub fn Wall.new(take chemistry: Chemistry, width: Length, height: Length, materi
     result.width == width and result.height == height and identical(result.chemistry, chemistry)
   }
 
-  claim if succeeds { result.supplies.is_empty() and result.gutters.is_empty() }
+  claim if succeeds {
+    result.supplies.is_empty() and result.gutters.is_empty() and result.cleanings.is_empty()
+  }
 
   cells = List.filled(width * height, Cell { material: chemistry.find_material(material) })
   Wall { width, height, chemistry, cells }
@@ -310,6 +319,18 @@ fn Wall.add_spill(edit self, name: Str, area: Area, drops: Size, days: Period) {
 
   source = @source_named(name)
   @gutters.push(Gutter { source, area, drops, days })
+}
+
+// Removes a share of a substance from each cell of an area, at an age. That's after the changes of
+// the day before, and before that age's sources are put in.
+pub fn Wall.add_cleaning(edit self, area: Area, substance: Str, share: Fraction, at: Size)
+    fails WallError | TableError {
+  claim succeeds == (@holds(area) and @chemistry.substances.has(substance))
+  claim if fails { identical(self, old self) }
+
+  @check_inside(area)
+  found = @chemistry.find_substance(substance)
+  @cleanings.push(Cleaning { substance: found, area, share, at })
 }
 
 pub fn Wall.relief_at(self, x: Int, y: Int) -> i16 fails WallError {

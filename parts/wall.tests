@@ -31,6 +31,7 @@ test "an area is accepted exactly when it's inside the wall" (area: Area) {
     expect wall.set_material(area, "steel") fails WallError.outside_wall(area)
     expect wall.add_source("bolt", area, "iron", 1) fails WallError.outside_wall(area)
     expect wall.add_fallout("air", area, "soot", 1) fails WallError.outside_wall(area)
+    expect wall.add_cleaning(area, "soot", 1.0, 1) fails WallError.outside_wall(area)
   }
 }
 
@@ -82,6 +83,14 @@ test "fallout that's refused leaves nothing behind" {
   )
   expect wall.add_fallout("air", cell, "soot", 1 << 37) fails WallError.too_many_units
   expect wall.source_names.is_empty() and wall.supplies.is_empty() and wall.total_units == 0
+}
+
+test "a cleaning needs a substance that's in the table" {
+  var wall = small_wall()
+  expect wall.add_cleaning(Area { x: 0, y: 0 }, "tin", 1.0, 1) fails TableError.unknown_substance(
+    "tin"
+  )
+  expect wall.cleanings.is_empty()
 }
 
 test "fallout and sources share the limit, to the unit" {

@@ -1,7 +1,7 @@
 // Ages a wall, a day at a time.
 part replay, tracing
 
-import ./agenda { Agenda }
+import ./agenda { Agenda, day_before }
 import ./chemistry { TableError }
 import ./ledger { Budget, Layer, converted, deposits_in, made }
 import ./scene { Scene }
@@ -16,11 +16,13 @@ pub type Weathering {
   scene: Scene,
   supplies: Agenda,
   gutters: Agenda,
+  cleanings: Agenda,
 }
   claim @scene.is_of(@wall)
   claim @scene.ledger.is_supplied_to(@age)
   claim @supplies.periods == @wall.supplies.map(supply => supply.timing.days())
   claim @gutters.periods == @wall.gutters.map(gutter => gutter.days)
+  claim @cleanings.periods == @wall.cleanings.map(cleaning => day_before(cleaning.at))
   claim every method {
     identical(@wall, old @wall) and identical(@scene.weather, old @scene.weather)
   }
@@ -34,7 +36,8 @@ pub fn Weathering.new(take wall: Wall, weather: Weather = Weather {}) -> Weather
   scene = Scene(wall, weather)
   supplies = Agenda(wall.supplies.map(supply => supply.timing.days()))
   gutters = Agenda(wall.gutters.map(gutter => gutter.days))
-  Weathering { age: 0, wall, scene, supplies, gutters }
+  cleanings = Agenda(wall.cleanings.map(cleaning => day_before(cleaning.at)))
+  Weathering { age: 0, wall, scene, supplies, gutters, cleanings }
 }
 
 // Makes the wall this many days old. Going back costs as much as starting again.
@@ -131,6 +134,8 @@ fn Weathering.pass_a_day(edit self) {
   }
 
   @scene.weather_a_day(@wall, @age, edit @gutters)
+  @cleanings.turn_to(@age)
+  for entry in @cleanings.due { @scene.clean(@wall, entry) }
   for entry in @supplies.due {
     if @wall.supplies[entry].timing is :once(_) { @scene.receive(@wall, entry) }
   }

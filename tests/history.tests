@@ -137,3 +137,86 @@ test "a gutter with no end given outlasts fallout" {
   weathering = aged(wall, 1_000_002, Weather { rainy_days: 1.0, rainfall: 0.0, drop_size: 1 })
   expect weathering.gutters_over(corner).map(each => each.amount) == [1_000_002, 2]
 }
+
+test "a cleaning takes its share from its area, and that counts as carried off" {
+  var wall = sooty_square()
+  wall.add_cleaning(Area { ..corner, height: 2 }, "soot", 0.5, at: 20)
+  for (age, left, right) in [(19, 45, 45), (20, 25, 50), (30, 75, 100)] {
+    expect aged(wall, age).layer("soot").at_source == [left, right, left, right]
+  }
+
+  weathering = aged(wall, 30)
+  expect weathering.wetting().all(cell => cell.has_stayed_dry())
+  expect weathering.budget("soot") == Budget {
+    supplied: 400,
+    made: 0,
+    at_source: 350,
+    deposited: 0,
+    converted: 0,
+    carried_off: 50,
+  }
+}
+
+test "a bolt can be replaced in a day, whatever the order of the entries" {
+  var wall = stone_wall(1, 1, [Rule.changes("iron", "rust", 0.5, dampness: 0)])
+  wall.add_source("old", corner, "iron", 1024)
+  wall.add_source("new", corner, "iron", 64, at: 2)
+  wall.add_cleaning(corner, "rust", 0.5, at: 3)
+  wall.add_cleaning(corner, "iron", 1.0, at: 2)
+  for (age, iron, rust) in [(1, 512, 512), (2, 64, 768), (3, 32, 400)] {
+    expect aged(wall, age).layer("iron").at_source == [iron]
+    expect aged(wall, age).layer("rust").deposited == [rust]
+  }
+
+  expect aged(wall, 1).budget("iron").supplied == 1024
+  expect aged(wall, 2).origins(corner, "rust") == [Origin { source: "old", amount: 768 }]
+  expect aged(wall, 2).budget("iron") == Budget {
+    supplied: 1088,
+    made: 0,
+    at_source: 64,
+    deposited: 0,
+    converted: 768,
+    carried_off: 256,
+  }
+
+  expect aged(wall, 3).origins(corner, "rust")
+    == [Origin { source: "old", amount: 384 }, Origin { source: "new", amount: 16 }]
+  expect aged(wall, 3).budget("rust") == Budget {
+    supplied: 0,
+    made: 800,
+    at_source: 0,
+    deposited: 400,
+    converted: 0,
+    carried_off: 400,
+  }
+}
+
+test "a cleaning at age 0 does nothing" {
+  var wall = stone_wall(1, 1)
+  wall.add_source("coat", corner, "soot", 9)
+  wall.add_cleaning(corner, "soot", 1.0, at: 0)
+  expect aged(wall, each(0, 1, 2)).layer("soot").at_source == [9]
+}
+
+test "a cleaning's share of less than a unit is right on average" {
+  var wall = stone_wall(50, 40)
+  whole = Area { ..corner, width: 50, height: 40 }
+  wall.add_source("coat", whole, "soot", 1)
+  wall.add_cleaning(whole, "soot", 0.25, at: 1)
+  expect 420 < aged(wall, 1).budget("soot").carried_off < 580
+}
+
+test "one age's cleanings happen in the order that they were given" (seed: Int) {
+  // Only rounding shows the order. If a cell is wiped first, half of nothing takes no chance to
+  // round, so the other cells come out as if that half hadn't been asked for.
+  var plain = stone_wall(20, 1)
+  row = Area { ..corner, width: 20 }
+  plain.add_source("coat", row, "soot", 1)
+  plain.add_cleaning(corner, "soot", 1.0, at: 1)
+  var wall = copy plain
+  wall.add_cleaning(corner, "soot", 0.5, at: 1)
+  wall.add_cleaning(row, "soot", 0.5, at: 1)
+  plain.add_cleaning(row, "soot", 0.5, at: 1)
+  weather = Weather { ..drought, seed }
+  expect aged(wall, 1, weather).layers() == aged(plain, 1, weather).layers()
+}

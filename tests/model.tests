@@ -31,6 +31,7 @@ data Row {
 data Stuff { soaks: Little, holds: Little, dries: Eighths }
 data Supply { source: Source, cell: Cell, substance: Substance, billions: Few }
 data Gutter { source: Source, cell: Cell, drops: Few }
+data Cleaning { cell: Cell, substance: Substance, share: Eighths, at: Age }
 data Dates { from: Age, days: Few }
 
 data Plan {
@@ -42,6 +43,7 @@ data Plan {
   later: [(Supply, Age); 3],
   fallout: [(Supply, Dates); 3],
   leaks: [(Gutter, Dates); 3],
+  cleanings: [Cleaning; 6],
   drop_size: Little,
   seed: Int,
 }
@@ -123,6 +125,10 @@ fn Plan.weathering(self) -> Weathering {
     wall.add_leak(each.source.name, area_of(each.cell), each.drops, dates.from, dates.until())
   }
 
+  for each in @cleanings {
+    wall.add_cleaning(area_of(each.cell), each.substance.name, F64(each.share) / 8.0, each.at)
+  }
+
   drop_size = u16(3 * @drop_size)
   Weathering(wall, Weather {
     seed: @seed,
@@ -150,8 +156,8 @@ type Model {
 
 fn Model.new(plan: Plan) -> Model {
   var model = Model { plan, rows: plan.table() }
-  for each in plan.supplies { model.put(each) }
   model.reach_age()
+  for each in plan.supplies { model.put(each) }
   model
 }
 
@@ -162,6 +168,13 @@ fn Model.put(edit self, supply: Supply) {
 }
 
 fn Model.reach_age(edit self) {
+  for each in copy @plan.cleanings {
+    if each.at != @age { continue }
+    for place in [Place.untouched(each.cell), :deposited(each.cell)] {
+      @move(F64(each.share) / 8.0, (place, each.substance), (:carried_off, each.substance))
+    }
+  }
+
   for (supply, at) in copy @plan.later {
     if at == @age { @put(supply) }
   }
