@@ -13,6 +13,8 @@ type Row = Int where 0 <= it < height
 type Days = Int where 0 <= it <= 12
 type Drops = Int where 0 <= it <= 4
 type Units = Int where 0 <= it <= 1 << 44
+type DailyUnits = Int where 0 <= it <= 1 << 40
+type Lasting = Int where 1 <= it <= 12
 
 // Two opposite corners, in any order.
 data Patch { a: (Column, Row), b: (Column, Row) }
@@ -32,13 +34,39 @@ type Step =
   | source(Patch, Substance, Units)
   | gutter(Patch, Drops)
 
+type Event =
+  | source(Substance, Units)
+  | fallout(Substance, DailyUnits, Lasting)
+  | leak(Drops, Lasting)
+  | cleaning(Substance, Fraction)
+
+data Entry { date: Days, patch: Patch, event: Event }
+
 data Plan {
   iron: Behavior,
   rust: Behavior,
   materials: [Material; 2],
   steps: List<Step>,
+  history: List<Entry>,
   weather: Weather,
+} where is_within_limit(steps, history)
+
+// A wall refuses more than 2^56 units. This leaves room for a test to add one entry of its own.
+fn is_within_limit(steps: [Step], history: [Entry]) -> Bool {
+  var total: i128 = 0
+  for step in steps {
+    if step is :source(patch, _, units) { total += units * patch.cells() }
+  }
+
+  for entry in history {
+    if entry.event is :source(_, units) { total += units * entry.patch.cells() }
+    if entry.event is :fallout(_, units, days) { total += units * days * entry.patch.cells() }
+  }
+
+  total + (1 << 44) * width * height <= 1 << 56
 }
+
+fn Patch.cells(self) -> Int { @area().width * @area().height }
 
 fn Patch.area(self) -> Area {
   Area {
@@ -55,7 +83,7 @@ fn Patch.covers(self, at: Int) -> Bool {
 }
 
 // Iron turns into rust, and rust into moss, which stays where it's made. Each step's position is
-// its source's name.
+// its source's name, and the history's entries are numbered after the steps.
 fn Plan.wall(self) -> Wall {
   var rules = List<Rule>()
   for (from, into, behavior) in [("iron", "rust", @iron), ("rust", "moss", @rust)] {
@@ -67,7 +95,7 @@ fn Plan.wall(self) -> Wall {
   @wall_with(["iron", "rust", "moss"], rules)
 }
 
-// Leaves out the sources of any other substances.
+// Leaves out the sources and the cleanings of any other substances.
 fn Plan.wall_with(self, substances: List<Text>, rules: [Rule]) -> Wall {
   materials = [
     Material { ..@materials[0], name: "brick" },
@@ -86,7 +114,51 @@ fn Plan.wall_with(self, substances: List<Text>, rules: [Rule]) -> Wall {
     }
   }
 
+  for at, entry in @history {
+    is_known = match entry.event {
+      :source(each, _) | :fallout(each, _, _) | :cleaning(each, _) => substances.has(each.name)
+      :leak(_, _) => true
+    }
+
+    if is_known { entry.add_to(edit wall, "{@steps.size + at}") }
+  }
+
   wall
+}
+
+fn Entry.add_to(self, edit wall: Wall, name: Str) {
+  area = @patch.area()
+  match @event {
+    :source(substance, units) => wall.add_source(name, area, substance.name, units, @date)
+    :fallout(substance, units, days) => {
+      wall.add_fallout(name, area, substance.name, units, @date, @date + days)
+    }
+    :leak(drops, days) => wall.add_leak(name, area, drops, @date, @date + days)
+    :cleaning(substance, share) => wall.add_cleaning(area, substance.name, share, @date)
+  }
+}
+
+// The steps, and then for each entry in the history, the source or gutter that it amounts to by an
+// age, if any.
+fn Plan.steps_by(self, age: Days) -> List<Step?> {
+  @steps.map(step => some(step)) + @history.map(entry => match entry.event {
+    :source(substance, units) if entry.date <= age =>
+      some(Step.source(entry.patch, substance, units))
+    :fallout(substance, units, days) if entry.date < age => {
+      some(Step.source(entry.patch, substance, units * min(days, age - entry.date)))
+    }
+    :leak(drops, _) if entry.date < age => some(Step.gutter(entry.patch, drops))
+    else => none
+  })
+}
+
+fn Plan.was_cleaned(self, at: Int, wanted: Substance, age: Days) -> Bool {
+  @history.any(entry => {
+    entry.event is :cleaning(substance, _)
+      and substance == wanted
+      and 0 < entry.date <= age
+      and entry.patch.covers(at)
+  })
 }
 
 fn Plan.aged(self, days: Days) -> Weathering {
@@ -99,15 +171,15 @@ fn Plan.is_sheltered(self, at: Int) -> Bool {
   @steps.any(step => step is :shelter(patch) and patch.covers(at))
 }
 
-fn Plan.units_on(self, at: Int, wanted: Substance) -> Int {
-  @steps.sum(step => match step {
-    :source(patch, substance, units) if substance == wanted and patch.covers(at) => Int(units)
+fn Plan.units_on(self, at: Int, wanted: Substance, age: Days) -> Int {
+  @steps_by(age).sum(step => match step {
+    some(:source(patch, substance, units)) if substance == wanted and patch.covers(at) => Int(units)
     else => 0
   })
 }
 
-fn Plan.supplied(self, substance: Substance) -> Int {
-  List.filled_by(width * height, at => @units_on(at, substance)).sum()
+fn Plan.supplied(self, substance: Substance, age: Days) -> Int {
+  List.filled_by(width * height, at => @units_on(at, substance, age)).sum()
 }
 
 test "no unit appears or vanishes" (plan: Plan, days: Days) {
@@ -116,16 +188,18 @@ test "no unit appears or vanishes" (plan: Plan, days: Days) {
   for substance in Substance.all {
     budget = weathering.budget(substance.name)
     layer = weathering.layer(substance.name)
-    expect budget.supplied == plan.supplied(substance) and budget.made == made
+    expect budget.supplied == plan.supplied(substance, days) and budget.made == made
     expect budget.at_source == layer.at_source.sum() and budget.deposited == layer.deposited.sum()
     expect budget.supplied + made
       == budget.at_source + budget.deposited + budget.converted + budget.carried_off
     expect weathering.origins(whole, substance.name).sum(each => each.amount) == budget.deposited
-    for at, units in layer.at_source { expect 0 <= units <= plan.units_on(at, substance) }
+    for at, units in layer.at_source { expect 0 <= units <= plan.units_on(at, substance, days) }
     made = budget.converted
   }
 
-  expect made == 0 and weathering.budget("moss").carried_off == 0
+  // No drop carries moss, so only a cleaning can take it.
+  was_cleaned = List.filled_by(width * height, at => plan.was_cleaned(at, :moss, days)).has(true)
+  expect made == 0 and (was_cleaned or weathering.budget("moss").carried_off == 0)
 }
 
 test "a sheltered cell stays dry unless water can come from above or beside it" (
@@ -136,7 +210,8 @@ test "a sheltered cell stays dry unless water can come from above or beside it" 
   wetting = plan.aged(days).wetting().map(cell => cell)
   for y in 0..height {
     for at in y * width..(y + 1) * width {
-      has_gutter = plan.steps.any(step => step is :gutter(patch, _) and patch.covers(at))
+      has_gutter =
+        plan.steps_by(days).any(step => step is some(:gutter(patch, _)) and patch.covers(at))
       if has_gutter or not plan.is_sheltered(at) { is_fed = true }
       if plan.is_sheltered(at) { expect wetting[at].raindrops == 0 }
     }
@@ -147,7 +222,7 @@ test "a sheltered cell stays dry unless water can come from above or beside it" 
   }
 }
 
-test "a cell that stayed dry is as it began, if every change needs dampness" (
+test "a cell that stayed dry has all that it was given, if it wasn't cleaned and every change needs dampness" (
   drawn: Plan,
   days: Days,
 ) {
@@ -159,14 +234,20 @@ test "a cell that stayed dry is as it began, if every change needs dampness" (
     layer = weathering.layer(substance.name)
     for at, cell in weathering.wetting() {
       if not cell.has_stayed_dry() { continue }
-      expect layer.at_source[at] == plan.units_on(at, substance) and layer.deposited[at] == 0
+      expect layer.deposited[at] == 0
+      if not plan.was_cleaned(at, substance, days) {
+        expect layer.at_source[at] == plan.units_on(at, substance, days)
+      }
     }
   }
 }
 
 test "each day, a change happens on just the cells that are wet enough" (drawn: Plan, days: Days) {
-  // The coat outlasts the test, and only the change can take any of it.
+  // The coat outlasts the test, and only the change can alter it.
   var plan = drawn
+  plan.history.retain(
+    entry => entry.event is not (:source(:iron, _) | :fallout(:iron, _, _) | :cleaning(:iron, _))
+  )
   needed = each(u8(1), 2, drawn.iron.dampness)
   plan.iron = Behavior { ..drawn.iron, dissolves: 0.0, changes: 0.5, dampness: needed }
   var wall = plan.wall()
@@ -192,19 +273,19 @@ test "no source is blamed for a stain above it, or for more than it had" (plan: 
     row = Area { x: 0, y, width }
     for substance in Substance.all {
       for origin in weathering.origins(row, substance.name) {
-        expect plan.step_of(origin) is :source(patch, _, _) and patch.area().y <= y
+        expect plan.step_of(origin, days) is some(:source(patch, _, _)) and patch.area().y <= y
         blamed.get_or_insert(origin.source, 0) += origin.amount
       }
     }
 
     for origin in weathering.gutters_over(row) {
-      expect plan.step_of(origin) is :gutter(patch, _) and patch.area().y <= y
+      expect plan.step_of(origin, days) is some(:gutter(patch, _)) and patch.area().y <= y
     }
   }
 
-  for at, step in plan.steps {
-    :source(patch, _, units) = step else continue
-    expect (blamed.get("{at}") else 0) <= units * patch.area().width * patch.area().height
+  for at, step in plan.steps_by(days) {
+    some(:source(patch, _, units)) = step else continue
+    expect (blamed.get("{at}") else 0) <= units * patch.cells()
   }
 }
 
@@ -221,7 +302,10 @@ test "with no rain, the gutters that are named account for all the runoff" (
   }
 }
 
-test "the water goes where it would with no substances, rules or sources" (plan: Plan, days: Days) {
+test "the water goes where it would with no substances, rules, sources or cleanings" (
+  plan: Plan,
+  days: Days,
+) {
   var stained = Weathering(plan.wall(), plan.weather)
   var bare = Weathering(plan.wall_with([], []), plan.weather)
   for day in 0..=days {
@@ -265,8 +349,8 @@ test "the rainy days depend on the seed and their chance alone" (plan: Plan, day
     == rainy_days(tile, Weather { seed: weather.seed, rainy_days: chance }, days)
 }
 
-fn Plan.step_of(self, origin: stains.Origin) -> Step {
-  @steps[origin.source.to_int() else panic("a source is named by its position")]
+fn Plan.step_of(self, origin: stains.Origin, age: Days) -> Step? {
+  @steps_by(age)[origin.source.to_int() else panic("a source is named by its position")]
 }
 
 test "an age looks the same however it was reached" (plan: Plan, first: Days, second: Days) {
@@ -274,6 +358,36 @@ test "an age looks the same however it was reached" (plan: Plan, first: Days, se
   roundabout.age_to(second)
   direct = plan.aged(second)
   expect roundabout.age == second
-  expect roundabout.layers() == direct.layers() and roundabout.wetting() == direct.wetting()
-  expect roundabout.gutters_over(whole) == direct.gutters_over(whole)
+  expect_same_answers(roundabout, direct)
+}
+
+fn expect_same_answers(one: Weathering, other: Weathering) {
+  expect one.layers() == other.layers() and one.wetting() == other.wetting()
+  for substance in Substance.all {
+    expect one.budget(substance.name) == other.budget(substance.name)
+  }
+
+  for area in [whole]
+      + List.filled_by(width * height, at => Area { x: at % width, y: at / width }) {
+    expect one.gutters_over(area) == other.gutters_over(area)
+    for substance in Substance.all {
+      expect one.origins(area, substance.name) == other.origins(area, substance.name)
+    }
+  }
+}
+
+test "the future never changes the past" (plan: Plan, future: Entry, name: u8) {
+  // The entry has a new name, or that of one of the wall's own sources.
+  var wall = plan.wall()
+  var without = Weathering(wall, plan.weather)
+  future.add_to(edit wall, "{Int(name) % (plan.steps.size + plan.history.size + 1)}")
+  var changed = Weathering(wall, plan.weather)
+
+  // What lasts from an age hasn't yet acted at that age.
+  starts_after = future.event is :fallout(_, _, _) | :leak(_, _)
+  for age in 0..future.date + Int(starts_after) {
+    without.age_to(age)
+    changed.age_to(age)
+    expect_same_answers(without, changed)
+  }
 }

@@ -360,6 +360,30 @@ test "a coat of soot doesn't move the water" {
   expect aged(sooty, 365, weather).wetting() == aged(readme_wall(), 365, weather).wetting()
 }
 
+test "what's dated 200 changes nothing before that, and only its gutter moves the water" {
+  set_time_limit(120s)
+  whole = Area { x: 0, y: 0, width: 60, height: 80 }
+  var wall = readme_wall()
+  wall.add_source("the new bolt", Area { ..bolt, x: 10 }, "iron", 50_000, at: 200)
+  wall.add_fallout("dust", whole, "rust", 3, from: 200)
+  wall.add_cleaning(whole, "rust", 1.0, at: 200)
+  var leaky = copy wall
+  leaky.add_leak("leak", Area { x: 30, y: 2 }, 5, from: 200)
+
+  weather = Weather { seed: 1 }
+  var plain = aged(readme_wall(), 199, weather)
+  early = aged(leaky, 199, weather)
+  expect early.layers() == plain.layers() and early.wetting() == plain.wetting()
+  expect early.gutters_over(whole) == []
+  for substance in ["iron", "rust"] {
+    expect early.budget(substance) == plain.budget(substance)
+    expect early.origins(whole, substance) == plain.origins(whole, substance)
+  }
+
+  plain.age_to(365)
+  expect aged(wall, 365, weather).wetting() == plain.wetting()
+}
+
 test "it rains as often and as hard as the weather says, all over the wall" {
   // The gutter counts the rainy days.
   var wall = stone_wall(2, 5, [])
