@@ -300,6 +300,14 @@ pub fn Ledger.carry_off(edit self) {
   }
 }
 
+// Forgets the piles that have no units left. Each would cost time on every later day, and a long
+// history can leave thousands on a cell.
+pub fn Ledger.sweep(edit self) {
+  claim @cells == (old @cells).map(piles => piles.filter(pile => pile.units > 0))
+
+  for edit piles in @cells { piles.retain(pile => pile.units > 0) }
+}
+
 // Converts units of one of a cell's piles by a listed rule. Nothing else changes a unit's
 // substance, so this is where every caller has to show that the cell is damp enough.
 pub fn Ledger.convert(edit self, cell: Size, pile: Size, rule: Size, units: Size, water: Water) {

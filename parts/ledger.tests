@@ -39,6 +39,15 @@ test "what a drop carries off is counted" {
   expect ledger.carried_off == [0, 9] and ledger.load.is_empty()
 }
 
+test "a sweep forgets just the empty piles" {
+  var ledger = two_bolts()
+  ledger.dissolve(0, 0, 10)
+  ledger.dissolve(0, 1, 9)
+  ledger.deposit_all(1)
+  ledger.sweep()
+  expect ledger.cells == [[Pile { ..rust(1, 1), is_at_source: true }], [rust(0, 10), rust(1, 9)]]
+}
+
 type Bolt = Int where 0 <= it < 40
 
 test "a cell has one pile for each label, in order of source, however many there are" (

@@ -8,6 +8,9 @@ import ./wall { Wall }
 import ./water { Arrival, Water }
 import ./weather { Weather }
 
+// Empty piles are swept up this often, which is seldom enough to add no time to speak of.
+const days_between_sweeps = 64
+
 // Its claims hold between any two drops. Those that only hold once a day is over are Weathering's.
 pub type Scene {
   pub readonly weather: Weather,
@@ -102,6 +105,8 @@ pub fn Scene.weather_a_day(edit self, wall: Wall, day: Size, edit gutters: Agend
     rules = wall.chemistry.surfaces[wall.cells[at].material].changes
     exchange.react(edit @ledger, at, rules, @water, edit @rounding_rng)
   }
+
+  if (day + 1) % days_between_sweeps == 0 { @ledger.sweep() }
 }
 
 // Drops are aimed at the whole wall, and shelter stops those that it's in the way of. Going a

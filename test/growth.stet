@@ -15,6 +15,7 @@ table Job | size: Int {
   coats   | 4096
   sources | 65_536
   gutters | 4096
+  history | 65_536
 }
 
 fn bare_wall(width: Length, height: Length) -> Wall {
@@ -75,6 +76,18 @@ fn Job.run(self, size: Length) {
       var wall = bare_wall(size, 8)
       for x in 0..size { wall.add_gutter("{x}", Area { x, y: 0 }, 1) }
       require_all(aged(wall, 1).gutters_over(whole(wall)), size)
+    }
+    :history => {
+      // Something starts and ends on each day, and the latest is given first.
+      var wall = bare_wall(1, 2)
+      for day in reverse 0..size {
+        wall.add_source("bolt", whole(wall), "iron", 1000, at: day)
+        wall.add_fallout("air", whole(wall), "iron", 10, day, day + 3)
+        wall.add_leak("leak", whole(wall), 1, day, day + 3)
+        wall.add_cleaning(whole(wall), "rust", 0.5, at: day)
+      }
+
+      require_all(aged(wall, size).gutters_over(whole(wall)), 1)
     }
   }
 }
