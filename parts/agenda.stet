@@ -36,6 +36,11 @@ pub fn Agenda.new(take periods: List<Period>) -> Agenda {
 
   var waiting = List<Size>()
   for entry, period in reverse periods {
+    invariant every each in waiting { each < periods.size }
+    invariant every each, its in periods {
+      waiting.count_of(each) == Int(each >= entry and its.from < its.until)
+    }
+
     if period.from < period.until { waiting.push(entry) }
   }
 
@@ -53,6 +58,23 @@ pub fn Agenda.turn_to(edit self, day: Size) {
   @due.retain(entry => day < @periods[entry].until)
   continuing = @due.size
   while @waiting.last() is some(entry) and @periods[entry].from <= day {
+    invariant @day == day and @periods == old @periods
+    invariant @due.size > continuing or (@due.size == continuing and @due.is_sorted())
+    invariant every each in @due + @waiting { each < @periods.size }
+    invariant every each, period in @periods {
+      if period.from <= day {
+        @due.count_of(each) + Int(day < period.until) * @waiting.count_of(each)
+            == Int(period.has(day))
+          and @waiting.count_of(each) <= Int(period.from < period.until)
+      } else {
+        @due.count_of(each) == 0 and @waiting.count_of(each) == Int(period.from < period.until)
+      }
+    }
+
+    invariant every at, each in @waiting {
+      every earlier in 0..at { @periods[@waiting[earlier]].from >= @periods[each].from }
+    }
+
     if day < @periods[entry].until { @due.push(entry) }
     _ = @waiting.pop()
   }

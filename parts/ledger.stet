@@ -187,6 +187,13 @@ spec fn are_untouched(cells: [List<Pile>]) -> Bool {
   every piles in cells { piles.all(pile => pile.is_at_source) }
 }
 
+// Says that each cell's deposits are ones that it already had.
+spec fn adds_no_deposit(before: [List<Pile>], after: [List<Pile>]) -> Bool {
+  after.size == before.size and every cell, piles in after {
+    every pile in piles { pile.is_at_source or before[cell].has(pile) }
+  }
+}
+
 spec fn receipt_for(supply: Supply, units: Int) -> Receipt {
   Receipt { source: supply.source, substance: supply.substance, units }
 }
@@ -209,6 +216,11 @@ pub fn Ledger.new(wall: Wall) -> Ledger {
   }
 
   for entry, supply in wall.supplies {
+    invariant identical(ledger.wall, wall) and are_untouched(ledger.cells)
+    invariant every at, each in wall.supplies {
+      ledger.receipts[at].units == if at < entry { each.arrived_by(0) } else { 0 }
+    }
+
     if supply.timing is :once(0) { ledger.receive(wall, entry) }
   }
 
@@ -219,6 +231,7 @@ pub fn Ledger.new(wall: Wall) -> Ledger {
 pub fn Ledger.receive(edit self, wall: Wall, entry: Size) {
   proved require identical(wall, @wall) and entry < wall.supplies.size
 
+  claim adds_no_deposit(old @cells, @cells)
   claim @receipts == (old @receipts).with_item_at(
     entry,
     receipt_for(wall.supplies[entry], (old @receipts)[entry].units + wall.supplies[entry].batch()),
@@ -233,7 +246,25 @@ pub fn Ledger.receive(edit self, wall: Wall, entry: Size) {
   }
 
   cells = wall.cells_in(supply.area)
-  for cell in cells { add(edit @cells[cell], pile) }
+  for done, cell in cells {
+    invariant every substance: Int {
+      on_wall(@cells, substance) - on_wall(old @cells, substance)
+        == if pile.substance == substance { pile.units * done } else { 0 }
+    }
+
+    invariant every source: Int {
+      on_wall_from(@cells, source) - on_wall_from(old @cells, source)
+        == if pile.source == source { pile.units * done } else { 0 }
+    }
+
+    invariant @cells.size == old @cells.size
+    invariant every at, piles in @cells { are_from_above(piles, wall, wall.row_of(at)) }
+    invariant every at, piles in @cells { are_in_place(piles, wall, at) }
+    invariant adds_no_deposit(old @cells, @cells)
+
+    add(edit @cells[cell], pile)
+  }
+
   @supplied[pile.substance] += pile.units * cells.size
   @receipts = proof_only(
     @receipts.with_item_at(entry, receipt_for(supply, @receipts[entry].units + supply.batch()))

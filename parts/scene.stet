@@ -4,7 +4,7 @@ import ./agenda { Agenda }
 import ./exchange
 import ./ledger { Ledger, needs_no_water }
 import ./terrain { Spot, Terrain }
-import ./wall { Wall }
+import ./wall { Hour, Wall }
 import ./water { Arrival, Water }
 import ./weather { Weather }
 
@@ -34,6 +34,7 @@ pub type Scene {
   claim every method {
     identical(@ledger.wall, old @ledger.wall) and identical(@weather, old @weather)
   }
+  claim every method except [receive] { @ledger.receipts == old @ledger.receipts }
 
 pub spec fn Scene.is_of(self, wall: Wall) -> Bool { identical(@ledger.wall, wall) }
 
@@ -67,14 +68,39 @@ pub fn Scene.new(wall: Wall, weather: Weather) -> Scene {
   Scene { weather, terrain, water, ledger, spills: Map(), flow_rng, rounding_rng }
 }
 
-pub fn Scene.receive(edit self, wall: Wall, entry: Size) {
-  proved require @is_of(wall) and entry < wall.supplies.size
+// Puts in the supplies that arrive at this hour of the agenda's day.
+pub fn Scene.receive(edit self, wall: Wall, supplies: Agenda, hour: Hour) {
+  proved require @is_of(wall) and supplies.periods == wall.supplies.map(each => each.timing.days())
 
-  @ledger.receive(wall, entry)
+  claim identical(self, Scene { ..old self, ledger: @ledger })
+  claim every at, supply in wall.supplies {
+    @ledger.receipts[at].units - (old @ledger.receipts)[at].units
+      == if supply.timing.hour() == hour and supplies.periods[at].has(supplies.day) {
+        supply.batch()
+      } else {
+        0
+      }
+  }
+
+  for done, entry in supplies.due {
+    invariant @is_of(wall) and is_clean_where_dry(@water, @ledger)
+    invariant every at, supply in wall.supplies {
+      @ledger.receipts[at].units - (old @ledger.receipts)[at].units
+        == if supply.timing.hour() == hour and supplies.due[..done].count_of(at) > 0 {
+          supply.batch()
+        } else {
+          0
+        }
+    }
+
+    if wall.supplies[entry].timing.hour() == hour { @ledger.receive(wall, entry) }
+  }
 }
 
 pub fn Scene.clean(edit self, wall: Wall, entry: Size) {
   proved require @is_of(wall) and entry < wall.cleanings.size
+
+  claim identical(self, Scene { ..old self, ledger: @ledger, rounding_rng: @rounding_rng })
 
   cleaning = wall.cleanings[entry]
   for at in wall.cells_in(cleaning.area) {

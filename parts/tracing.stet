@@ -49,7 +49,12 @@ pub fn Weathering.origins(self, area: Area, substance: Str) -> List<Origin>
     at => map.get(at) else 0,
   )
   prove total_on(cells, map) == cells.sum(at => deposits_in(@scene.ledger.piles_on(at), wanted))
-  @ranked(@scene.ledger.deposits_by_source(cells, wanted, @wall.source_names.size))
+  prove @layer(substance).deposited == map
+  prove total_on(cells, @layer(substance).deposited) == total_on(cells, map)
+  amounts = @scene.ledger.deposits_by_source(cells, wanted, @wall.source_names.size)
+  prove amounts.sum() == total_on(cells, map)
+  prove every amount in amounts { amount >= 0 }
+  @ranked(amounts)
 }
 
 // Lists the gutters whose water has crossed an area, wettest first. A drop counts once for each

@@ -40,6 +40,15 @@ pub data Supply { source: Size, substance: Size, area: Area, units: Size, timing
 // A source is put in once, at an age. Fallout lands on each day of a period.
 pub type Timing = once(Size) | daily(Period)
 
+pub type Hour = dawn | dusk
+
+pub fn Timing.hour(self) -> Hour {
+  match self {
+    :once(_) => :dusk
+    :daily(_) => :dawn
+  }
+}
+
 pub fn Timing.days(self) -> Period {
   match self {
     :once(age) => day_before(age)

@@ -64,6 +64,8 @@ pub fn Weathering.layers(self) -> Map<Text, Layer> {
 }
 
 pub fn Weathering.layer(self, substance: Str) -> Layer fails TableError {
+  claim succeeds == @wall.chemistry.substances.has(substance)
+
   // A cell that stayed dry has no stain, unless the table can make that substance without water.
   claim if succeeds
       and not @wall.chemistry.makes_when_dry(@wall.chemistry.find_substance(substance)) {
@@ -129,16 +131,10 @@ fn Weathering.pass_a_day(edit self) {
   claim @age == old @age + 1
 
   @supplies.turn_to(@age)
-  for entry in @supplies.due {
-    if @wall.supplies[entry].timing is :daily(_) { @scene.receive(@wall, entry) }
-  }
-
+  @scene.receive(@wall, @supplies, :dawn)
   @scene.weather_a_day(@wall, @age, edit @gutters)
   @cleanings.turn_to(@age)
   for entry in @cleanings.due { @scene.clean(@wall, entry) }
-  for entry in @supplies.due {
-    if @wall.supplies[entry].timing is :once(_) { @scene.receive(@wall, entry) }
-  }
-
+  @scene.receive(@wall, @supplies, :dusk)
   @age += 1
 }
