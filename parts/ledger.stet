@@ -41,6 +41,7 @@ pub type Ledger {
   pub readonly carried_off: List<Size>,  // By substance.
   pub readonly conversions: List<Conversion>,
   pub readonly wall: ProofOnly<Wall>,
+  pub readonly age: ProofOnly<Size> = proof_only(0),    // Once the day that's under way is over.
   pub readonly receipts: ProofOnly<List<Receipt>>,      // One for each of the wall's supplies.
   washed_away: ProofOnly<List<Pile>> = proof_only([]),  // What's been carried off, with its labels.
 }
@@ -65,11 +66,12 @@ pub type Ledger {
   }
   claim every substance, units in @carried_off { units == units_in(@washed_away, substance) }
   // Nothing is ever higher up than its source.
-  claim every cell, piles in @cells { are_from_above(piles, @wall, @wall.row_of(cell)) }
+  claim every cell, piles in @cells { are_from_above(piles, @wall, @wall.row_of(cell), @age) }
   // What counts as at its source is on a cell where that source put that substance.
-  claim every cell, piles in @cells { are_in_place(piles, @wall, cell) }
+  claim every cell, piles in @cells { are_in_place(piles, @wall, cell, @age) }
   claim every pile in @load { not pile.is_at_source }
   claim every method { identical(@wall, old @wall) }
+  claim every method except [start_day] { @age == old @age }
   claim every method except [receive] { @supplied == old @supplied and @receipts == old @receipts }
   claim every method {
     @conversions.size == old @conversions.size
@@ -94,13 +96,13 @@ spec fn received_from(receipts: [Receipt], source: Int) -> Int {
   receipts.sum(receipt => if receipt.source == source { receipt.units } else { 0 })
 }
 
-spec fn are_from_above(piles: [Pile], wall: Wall, row: Int) -> Bool {
-  every pile in piles { wall.has_supply_above(pile.source, row) }
+spec fn are_from_above(piles: [Pile], wall: Wall, row: Int, age: Int) -> Bool {
+  every pile in piles { wall.has_supply_above(pile.source, row, age) }
 }
 
-spec fn are_in_place(piles: [Pile], wall: Wall, cell: Int) -> Bool {
+spec fn are_in_place(piles: [Pile], wall: Wall, cell: Int, age: Int) -> Bool {
   every pile in piles {
-    if pile.is_at_source { wall.has_supply_on(cell, pile.source, pile.substance) }
+    if pile.is_at_source { wall.has_supply_on(cell, pile.source, pile.substance, age) }
   }
 }
 
@@ -113,7 +115,7 @@ pub spec fn needs_no_water(piles: [Pile], wall: Wall) -> Bool {
 
 // Says that the drop's load wouldn't have to go uphill to be on this cell.
 pub spec fn Ledger.can_reach(self, cell: Int) -> Bool {
-  are_from_above(@load, @wall, @wall.row_of(cell))
+  are_from_above(@load, @wall, @wall.row_of(cell), @age)
 }
 
 pub spec fn Ledger.piles_on(self, cell: Int) -> [Pile] {
@@ -200,7 +202,7 @@ spec fn receipt_for(supply: Supply, units: Int) -> Receipt {
 
 // Starts with the sources of age 0, and every unit at its source.
 pub fn Ledger.new(wall: Wall) -> Ledger {
-  claim are_untouched(result.cells) and result.is_supplied_to(0)
+  claim are_untouched(result.cells) and result.is_supplied_to(0) and result.age == 0
   claim result.load.is_empty() and identical(result.wall, wall)
   claim result.converts_by(wall.chemistry.changes)
 
@@ -216,7 +218,7 @@ pub fn Ledger.new(wall: Wall) -> Ledger {
   }
 
   for entry, supply in wall.supplies {
-    invariant identical(ledger.wall, wall) and are_untouched(ledger.cells)
+    invariant identical(ledger.wall, wall) and ledger.age == 0 and are_untouched(ledger.cells)
     invariant every at, each in wall.supplies {
       ledger.receipts[at].units == if at < entry { each.arrived_by(0) } else { 0 }
     }
@@ -227,9 +229,19 @@ pub fn Ledger.new(wall: Wall) -> Ledger {
   ledger
 }
 
+// Only proofs need to know the day, so that they can leave out the sources that are still to come.
+pub fn Ledger.start_day(edit self, day: Size) {
+  proved require day == @age and day < 1 << 56
+
+  claim @age == day + 1
+
+  @age = proof_only(day + 1)
+}
+
 // Puts a batch of one of the wall's supplies on its cells. Nothing else adds any units.
 pub fn Ledger.receive(edit self, wall: Wall, entry: Size) {
   proved require identical(wall, @wall) and entry < wall.supplies.size
+  proved require wall.supplies[entry].timing.has_begun_by(@age)
 
   claim adds_no_deposit(old @cells, @cells)
   claim @receipts == (old @receipts).with_item_at(
@@ -258,8 +270,8 @@ pub fn Ledger.receive(edit self, wall: Wall, entry: Size) {
     }
 
     invariant @cells.size == old @cells.size
-    invariant every at, piles in @cells { are_from_above(piles, wall, wall.row_of(at)) }
-    invariant every at, piles in @cells { are_in_place(piles, wall, at) }
+    invariant every at, piles in @cells { are_from_above(piles, wall, wall.row_of(at), @age) }
+    invariant every at, piles in @cells { are_in_place(piles, wall, at, @age) }
     invariant adds_no_deposit(old @cells, @cells)
 
     add(edit @cells[cell], pile)
@@ -416,7 +428,7 @@ pub fn Ledger.deposits_by_source(
   claim result.sum() == cells.sum(cell => deposits_in(@piles_on(cell), substance))
   claim every source, units in result {
     if units > 0 {
-      any cell in cells { @wall.has_supply_above(source, @wall.row_of(cell)) }
+      any cell in cells { @wall.has_supply_above(source, @wall.row_of(cell), @age) }
     }
   }
 

@@ -27,27 +27,28 @@ pub type Scene {
   claim @ledger.load.is_empty()
   claim @water.shelters_like(@ledger.wall)
   claim @ledger.converts_by(@ledger.wall.chemistry.changes)
-  claim is_fed_from_above(@water, @ledger.wall)
+  claim is_fed_from_above(@water, @ledger.wall, @ledger.age)
   claim is_clean_where_dry(@water, @ledger)
   claim @terrain.width == @ledger.wall.width
-  claim is_spilled_from_above(@spills, @ledger.wall)
+  claim is_spilled_from_above(@spills, @ledger.wall, @ledger.age)
   claim every method {
     identical(@ledger.wall, old @ledger.wall) and identical(@weather, old @weather)
   }
+  claim every method except [start_day] { @ledger.age == old @ledger.age }
   claim every method except [receive] { @ledger.receipts == old @ledger.receipts }
 
 pub spec fn Scene.is_of(self, wall: Wall) -> Bool { identical(@ledger.wall, wall) }
 
 // Says that water has only reached the rows that rain or a gutter could have run down to.
-spec fn is_fed_from_above(water: Water, wall: Wall) -> Bool {
+spec fn is_fed_from_above(water: Water, wall: Wall, age: Int) -> Bool {
   every at, cell in water.cells {
-    cell.has_stayed_dry() or wall.has_water_above(wall.row_of(at))
+    cell.has_stayed_dry() or wall.has_water_above(wall.row_of(at), age)
   }
 }
 
-spec fn is_spilled_from_above(spills: Map<Size, Map<Size, Int>>, wall: Wall) -> Bool {
+spec fn is_spilled_from_above(spills: Map<Size, Map<Size, Int>>, wall: Wall, age: Int) -> Bool {
   every at, by_source in spills {
-    every source, _ in by_source { wall.has_gutter_above(source, wall.row_of(at)) }
+    every source, _ in by_source { wall.has_gutter_above(source, wall.row_of(at), age) }
   }
 }
 
@@ -58,7 +59,7 @@ spec fn is_clean_where_dry(water: Water, ledger: Ledger) -> Bool {
 }
 
 pub fn Scene.new(wall: Wall, weather: Weather) -> Scene {
-  claim result.is_of(wall) and identical(result.weather, weather)
+  claim result.is_of(wall) and identical(result.weather, weather) and result.ledger.age == 0
 
   var flow_rng = weather.flow_rng()
   terrain = Terrain(wall, weather, edit flow_rng)
@@ -68,9 +69,18 @@ pub fn Scene.new(wall: Wall, weather: Weather) -> Scene {
   Scene { weather, terrain, water, ledger, spills: Map(), flow_rng, rounding_rng }
 }
 
+pub fn Scene.start_day(edit self, day: Size) {
+  proved require day == @ledger.age and day < 1 << 56
+
+  claim @ledger.age == day + 1
+
+  @ledger.start_day(day)
+}
+
 // Puts in the supplies that arrive at this hour of the agenda's day.
 pub fn Scene.receive(edit self, wall: Wall, supplies: Agenda, hour: Hour) {
   proved require @is_of(wall) and supplies.periods == wall.supplies.map(each => each.timing.days())
+  proved require supplies.day + 1 == @ledger.age
 
   claim identical(self, Scene { ..old self, ledger: @ledger })
   claim every at, supply in wall.supplies {
@@ -83,7 +93,9 @@ pub fn Scene.receive(edit self, wall: Wall, supplies: Agenda, hour: Hour) {
   }
 
   for done, entry in supplies.due {
-    invariant @is_of(wall) and is_clean_where_dry(@water, @ledger)
+    invariant @is_of(wall)
+      and @ledger.age == old @ledger.age
+      and is_clean_where_dry(@water, @ledger)
     invariant every at, supply in wall.supplies {
       @ledger.receipts[at].units - (old @ledger.receipts)[at].units
         == if supply.timing.hour() == hour and supplies.due[..done].count_of(at) > 0 {
@@ -111,6 +123,7 @@ pub fn Scene.clean(edit self, wall: Wall, entry: Size) {
 // Dries the wall, runs the day's drops, and then lets the changes happen.
 pub fn Scene.weather_a_day(edit self, wall: Wall, day: Size, edit gutters: Agenda) {
   proved require @is_of(wall) and gutters.periods == wall.gutters.map(gutter => gutter.days)
+  proved require day + 1 == @ledger.age
 
   // The cells that count as touched today are just those that have had a drop since yesterday.
   claim every at, cell in old @water.cells {
@@ -151,6 +164,7 @@ fn Scene.rain(edit self, wall: Wall) {
 
 fn Scene.spill(edit self, wall: Wall, entry: Size) {
   proved require @is_of(wall) and entry < wall.gutters.size
+  proved require wall.gutters[entry].days.has(@ledger.age - 1)
 
   gutter = wall.gutters[entry]
   for _ in 0..gutter.drops {
@@ -167,7 +181,9 @@ fn Scene.run_drop(edit self, wall: Wall, start: Size, gutter: Size?) {
     start < wall.cells.size and not wall.cells[start].is_sheltered
   }
 
-  proved require if gutter is some(source) { wall.has_gutter_above(source, wall.row_of(start)) }
+  proved require if gutter is some(source) {
+    wall.has_gutter_above(source, wall.row_of(start), @ledger.age)
+  }
 
   var spot = Spot { x: start % wall.width, y: start / wall.width }
   var arrival: Arrival = if gutter is none { :rain } else { :runoff }
@@ -178,8 +194,8 @@ fn Scene.run_drop(edit self, wall: Wall, start: Size, gutter: Size?) {
     invariant @ledger.can_reach(at)
     invariant water > 0 or @ledger.load.is_empty()
     invariant is_clean_where_dry(@water, @ledger)
-    invariant is_fed_from_above(@water, wall)
-    invariant is_spilled_from_above(@spills, wall)
+    invariant is_fed_from_above(@water, wall, @ledger.age)
+    invariant is_spilled_from_above(@spills, wall, @ledger.age)
 
     // Besides what soaks in, one unit is lost to the air.
     lost = @water.wet(at, arrival, water - 1) + 1

@@ -71,7 +71,7 @@ pub fn Weathering.gutters_over(self, area: Area) -> List<Origin> fails WallError
     by_source = @scene.spills.get(at) else continue
     for source, drops in by_source {
       invariant every each, amount in amounts {
-        if amount > 0 { @wall.has_gutter_above(each, area.y + area.height - 1) }
+        if amount > 0 { @wall.has_gutter_above(each, area.y + area.height - 1, @age) }
       }
 
       amounts[source] += drops
@@ -151,12 +151,12 @@ spec fn Weathering.names_largest(self, name: Text?, amounts: [Int]) -> Bool {
 
 spec fn Weathering.is_supply_above(self, name: Str, area: Area) -> Bool {
   any source, each in @wall.source_names {
-    each == name and @wall.has_supply_above(source, area.y + area.height - 1)
+    each == name and @wall.has_supply_above(source, area.y + area.height - 1, @age)
   }
 }
 
 spec fn Weathering.is_gutter_above(self, name: Str, area: Area) -> Bool {
   any source, each in @wall.source_names {
-    each == name and @wall.has_gutter_above(source, area.y + area.height - 1)
+    each == name and @wall.has_gutter_above(source, area.y + area.height - 1, @age)
   }
 }

@@ -49,6 +49,13 @@ pub fn Timing.hour(self) -> Hour {
   }
 }
 
+pub spec fn Timing.has_begun_by(self, age: Int) -> Bool {
+  match self {
+    :once(at) => at <= age
+    :daily(period) => period.from < age
+  }
+}
+
 pub fn Timing.days(self) -> Period {
   match self {
     :once(age) => day_before(age)
@@ -138,33 +145,44 @@ internal spec fn Wall.covers(self, area: Area, at: Int) -> Bool {
   area.x <= at % @width < area.x + area.width and area.y <= at / @width < area.y + area.height
 }
 
-internal spec fn Wall.has_supply_on(self, at: Int, source: Int, substance: Int) -> Bool {
+// These five leave out the supplies and gutters that haven't begun by an age.
+internal spec fn Wall.has_supply_on(self, at: Int, source: Int, substance: Int, age: Int) -> Bool {
   any supply in @supplies {
-    supply.source == source and supply.substance == substance and @covers(supply.area, at)
+    supply.source == source
+      and supply.substance == substance
+      and @covers(supply.area, at)
+      and supply.timing.has_begun_by(age)
   }
 }
 
-internal spec fn Wall.is_supplied(self, at: Int, substance: Int) -> Bool {
-  any supply in @supplies { supply.substance == substance and @covers(supply.area, at) }
-}
-
-// Says whether some of a source's units arrive in this row or a higher one.
-internal spec fn Wall.has_supply_above(self, source: Int, row: Int) -> Bool {
+internal spec fn Wall.is_supplied(self, at: Int, substance: Int, age: Int) -> Bool {
   any supply in @supplies {
-    supply.source == source and supply.batch() > 0 and supply.area.y <= row
+    supply.substance == substance and @covers(supply.area, at) and supply.timing.has_begun_by(age)
   }
 }
 
-internal spec fn Wall.has_gutter_above(self, source: Int, row: Int) -> Bool {
+// Says whether some of a source's units have arrived in this row or a higher one.
+internal spec fn Wall.has_supply_above(self, source: Int, row: Int, age: Int) -> Bool {
+  any supply in @supplies {
+    supply.source == source
+      and supply.batch() > 0
+      and supply.area.y <= row
+      and supply.timing.has_begun_by(age)
+  }
+}
+
+internal spec fn Wall.has_gutter_above(self, source: Int, row: Int, age: Int) -> Bool {
   any gutter in @gutters {
-    gutter.source == source and gutter.drops > 0 and gutter.area.y <= row
+    gutter.source == source and gutter.drops > 0 and gutter.area.y <= row and gutter.days.from < age
   }
 }
 
 // Says whether there's an open cell or a gutter in this row or a higher one.
-internal spec fn Wall.has_water_above(self, row: Int) -> Bool {
+internal spec fn Wall.has_water_above(self, row: Int, age: Int) -> Bool {
   (any at, cell in @cells { not cell.is_sheltered and @row_of(at) <= row })
-    or any gutter in @gutters { gutter.drops > 0 and gutter.area.y <= row }
+    or any gutter in @gutters {
+      gutter.drops > 0 and gutter.area.y <= row and gutter.days.from < age
+    }
 }
 
 // Makes a flat wall of one material, with no shelter and nothing on it.

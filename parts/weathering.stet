@@ -19,7 +19,7 @@ pub type Weathering {
   cleanings: Agenda,
 }
   claim @scene.is_of(@wall)
-  claim @scene.ledger.is_supplied_to(@age)
+  claim @scene.ledger.age == @age and @scene.ledger.is_supplied_to(@age)
   claim @supplies.periods == @wall.supplies.map(supply => supply.timing.days())
   claim @gutters.periods == @wall.gutters.map(gutter => gutter.days)
   claim @cleanings.periods == @wall.cleanings.map(cleaning => day_before(cleaning.at))
@@ -78,7 +78,7 @@ pub fn Weathering.layer(self, substance: Str) -> Layer fails TableError {
   claim if succeeds {
     every at, units in result.at_source {
       if units > 0 {
-        @wall.is_supplied(at, @wall.chemistry.find_substance(substance))
+        @wall.is_supplied(at, @wall.chemistry.find_substance(substance), @age)
       }
     }
   }
@@ -121,15 +121,18 @@ pub fn Weathering.wetting(self) -> [Wetting] {
   }
 
   claim every at, cell in result {
-    if cell.runoff > 0 { @wall.has_water_above(@wall.row_of(at)) }
+    if cell.runoff > 0 { @wall.has_water_above(@wall.row_of(at), @age) }
   }
 
   @scene.water.cells
 }
 
 fn Weathering.pass_a_day(edit self) {
+  require @age < 1 << 56
+
   claim @age == old @age + 1
 
+  @scene.start_day(@age)
   @supplies.turn_to(@age)
   @scene.receive(@wall, @supplies, :dawn)
   @scene.weather_a_day(@wall, @age, edit @gutters)
