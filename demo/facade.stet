@@ -1,4 +1,5 @@
-// The demo's wall: sooty plaster with a window, iron bolts, a copper plaque and a leaking gutter.
+// The demo's wall: new plaster with a window, iron bolts and a copper plaque. It gathers soot, its
+// gutter leaks until it's mended, and then a patch is cleaned.
 import stains { Area, Chemistry, Material, Rule, Wall }
 
 pub const whole = Area { x: 0, y: 0, width: 480, height: 320 }
@@ -9,6 +10,13 @@ pub const window = Area { x: 160, y: 70, width: 96, height: 104 }
 pub const sill = Area { x: 150, y: 174, width: 116, height: 9 }
 pub const plaque = Area { x: 52, y: 160, width: 48, height: 28 }
 pub const bolts: List<Area> = [bolt(40, 62), bolt(104, 62), bolt(298, 104)]
+const leak = Area { x: 378, y: 10, width: 14, height: 2 }
+const patch = Area { x: 130, y: 216, width: 150, height: 76 }
+
+// These are ages, in days.
+const leak_starts = 30
+const leak_mended = 540
+const patch_cleaned = 640
 
 fn bolt(x: Int, y: Int) -> Area { Area { x, y, width: 7, height: 7 } }
 
@@ -48,17 +56,20 @@ pub fn build() -> Wall {
   wall.shelter(Area { ..window, height: 30 })
   wall.shelter(Area { ..sill, y: sill.y + sill.height, height: 26 })
 
-  wall.add_source("town air", whole, "soot", 1000)
-  wall.add_source("wind", whole, "spores", 1000)
+  wall.add_fallout("town air", whole, "soot", 2)
+  wall.add_fallout("wind", whole, "spores", 3)
   wall.add_source("plaque", plaque, "copper", 9000)
   for at, area in bolts {
     add_part(edit wall, area, 15, "metal")
     wall.add_source("bolt {at + 1}", area, "iron", 150_000)
   }
 
-  leak = Area { x: 378, y: 10, width: 14, height: 2 }
-  wall.add_gutter("gutter", leak, 70)
-  wall.add_source("gutter", leak, "silt", 900_000)
+  wall.add_leak("gutter", leak, 70, from: leak_starts, until: leak_mended)
+  wall.add_fallout("gutter", leak, "silt", 1500, from: leak_starts, until: leak_mended)
+  for substance in ["soot", "spores", "moss"] {
+    wall.add_cleaning(patch, substance, 0.95, at: patch_cleaned)
+  }
+
   wall
 }
 
