@@ -20,8 +20,8 @@ None.
 - A day's drying is rounded up to a whole unit. So a damp cell loses at least one a day, unless `dries` is 0.
 - Changes happen in the table's order, each on what the earlier ones left. So a unit can go through two in a day.
 - What a change makes counts as deposited, even on its source's own cell. So does a unit that's carried and put back.
-- Sources and fallout may supply up to 2^56 units together. All that will ever arrive counts when it's added, and a cleaning makes no room for more.
-- Fallout with no end given stops at age 1,000,000, so it's refused if it starts then or later. A gutter with no end given never stops.
+- A cleaning makes no room under the limit of 2^56 units.
+- Fallout with no end given is refused if it starts at age 1,000,000 or later, since that's its end.
 - A cleaning rounds each source's units on a cell separately, as a change does, and those at the source apart from those deposited.
 - A drop leaves the same share of its load as it loses of its water, and all of it where it dries, even with no `settles` rule.
 - A drop picks nothing up from the cell where it dries, but its gutter is still named for that cell.

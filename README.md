@@ -29,22 +29,43 @@ fn main() {
 }
 ```
 
-The demo draws a facade with bolts, a window, a copper plaque and a leaking gutter. Two years take about ten seconds. To start your own wall, copy demo/facade.stet.
+The demo draws a facade with bolts, a window and a copper plaque. It starts clean and gathers soot. Its gutter leaks from day 30 until it's mended on day 540, and a patch is cleaned on day 640. Two years take about 13 seconds. To start your own wall, copy demo/facade.stet.
 
     stet build demo/main.stet -o tmp/demo
     tmp/demo 730 tmp/facade.png
 
+## A history
+Describe all that will happen along with the wall, and then look at any age. These lines go before `Weathering(wall, …)` above:
+
+```stet
+  whole = Area { x: 0, y: 0, width: 60, height: 80 }
+  wall.add_fallout("the foundry", whole, "iron", 2, until: 300)  // On each cell, every day.
+  wall.add_leak("the downpipe", Area { x: 30, y: 2 }, 5, from: 100, until: 200)
+
+  // The bolt is replaced in a day, and most of the rust is scrubbed off.
+  wall.add_cleaning(bolt, "iron", 1.0, at: 250)
+  wall.add_source("the new bolt", bolt, "iron", 50_000, at: 250)
+  wall.add_cleaning(whole, "rust", 0.9, at: 250)
+```
+
+Dates are ages, in days. What happens `at` an age shows in the maps at that age. What lasts `from` 100 `until` 200 acts on the 100 days that take the wall from the one age to the other, so it first shows at 101. At one age, that day's changes finish first, then come the cleanings in the order that you gave them, and then the sources are put in. So a cleaning at age 0 does nothing.
+
+Entries may come in any order of date, and may overlap. Those with one name are one source. Adding one never changes an answer at an age before its date.
+
 ## Calls
-A wall is a grid of cells, with `y` counting down from the top. Maps run row by row. An `Area` is a rectangle, and is one cell unless you give it a size. A name that isn't in the table fails with a `TableError`, and an area that isn't inside the wall with a `WallError`.
+A wall is a grid of cells, with `y` counting down from the top. Maps run row by row. An `Area` is a rectangle, and is one cell unless you give it a size. A name that isn't in the table fails with a `TableError`, an area that isn't inside the wall with a `WallError`, and an end that isn't after its start with a `DateError`. A wall takes up to 2^56 units, counting all that will ever arrive. A refusal leaves it as it was.
 
 | To describe a wall | |
 |-|-|
 | `Chemistry(substances, materials, rules)` | The table. A `Material` says how much water it soaks up and holds, how fast it dries and how rough it is. |
 | `Rule.dissolves`, `.settles`, `.changes` | Each has a rate from 0 to 1, and may be limited to one material with `on:`. `up_to:` limits what a drop can carry, and `dampness:` is the water that a change needs to have soaked in. For the default of 1, it's enough that a drop has touched the cell that day, so bare metal rusts. |
 | `set_relief`, `set_material`, `shelter` | Shape an area. For a height map, call `set_relief` on each cell. |
-| `add_source(name, area, substance, units)` | Puts units on each cell, as a bolt or as a coat of soot. |
+| `add_source(name, area, substance, units, at: 0)` | Puts units on each cell, as a bolt or as a coat of soot. |
+| `add_fallout(name, area, substance, units, from: 0, until: 1_000_000)` | Puts units on each cell first thing every day, rain or not, even under shelter. It wets nothing, and its units are at their source until they're moved or changed. |
 | `add_gutter(name, area, drops)` | Spills runoff on each rainy day. |
-| `Weather { … }` | The seed, the amount of rain, the drops' size and how they treat ledges. See parts/weather.stet. Walls with the same `seed` and `rainy_days` have rain on the same days. Substances, rules and sources never affect where the water goes. |
+| `add_leak(name, area, drops, from:, until:)` | A gutter with dates. Without them it starts at 0 and is never mended. Once mended, it's still named for where its water ran. |
+| `add_cleaning(area, substance, share, at)` | Removes a share, from 0 to 1, of every source's units on each cell, at their source or deposited. They count as carried off. It wets nothing, and deposits nothing. |
+| `Weather { … }` | The seed, the amount of rain, the drops' size and how they treat ledges. See parts/weather.stet. Walls with the same `seed` and `rainy_days` have rain on the same days. Substances, rules, sources, fallout and cleanings never affect where the water goes. |
 
 Relief is measured from the wall's own plane. A cell dries more slowly if one nearby stands further out, whether by a step or smoothly. So take any tilt out of a height map, or it makes the whole wall damper.
 
@@ -58,33 +79,35 @@ Outside that range, each tread is a level ledge of its own: one that's more than
 | `layers()`, `layer(substance)` | The units on each cell: those still at their source, and those deposited. |
 | `source_of(area, substance)`, `origins(…)` | The main source of a deposit, or all its sources. Rust is traced to the iron that it was made from. |
 | `gutters_over(area)` | The gutters whose water has run there, for a washed or mossy streak. |
-| `budget(substance)` | Where all the units are. |
+| `budget(substance)` | Where all the units are. What's supplied is what has arrived by this age. |
 | `wetting()` | Each cell's raindrops, runoff and present dampness, which is only what has soaked in. |
 
-Time grows with the cells and the days. With the default weather, a year took about a second on a 256 by 256 wall, and half a minute and 220 MB at 1024 by 1024. A thousand bolts doubled both. Each source is followed separately, so time also grows with how many of their streaks overlap: with a source for each of 2,048 bricks, the smaller wall took 40 seconds.
+Time grows with the cells and the days. With the default weather, a year took about a second on a 256 by 256 wall, and half a minute and 220 MB at 1024 by 1024. A thousand bolts doubled both. Each source is followed separately, so time also grows with how many of their streaks overlap: with a source for each of 2,048 bricks, the smaller wall took 40 seconds. A dated entry costs nothing on the days when it doesn't act, though any units that it left on the wall are still followed.
 
 ## What's proved
-These hold for every wall, table, weather and age, in calls that return.
-- **No unit appears or vanishes.** For each substance, what was supplied or made equals what's at its source, deposited, converted or carried off. What was supplied is what you gave `add_source`. The units at the source and deposited are the sums of the maps that `layer` gives you, and a unit only counts as at its source on a cell of that source. Only your rules convert anything, unit for unit.
-- **A unit keeps its source** when it's dissolved, deposited or changed. Each source's units, on the wall or carried off, always add up to what it supplied.
+These hold for every wall, history, table, weather and age, in calls that return.
+- **No unit appears or vanishes.** For each substance, what was supplied or made equals what's at its source, deposited, converted or carried off. What was supplied is just what the dates that you gave `add_source` and `add_fallout` have brought by that age. The units at the source and deposited are the sums of the maps that `layer` gives you, and a unit only counts as at its source on a cell where that source has arrived. Only your rules convert anything, unit for unit.
+- **A unit keeps its source** when it's dissolved, deposited or changed. Each source's units, on the wall or carried off, always add up to what it has supplied so far.
 - **A stain is blamed on the sources whose units are in it.** `origins` lists each of them once, with its units, largest first, and they add up to what `layer` shows as deposited in that area. `source_of` names a largest one, or none just when there's no deposit.
-- **Nothing below an area is blamed for it.** A source or a gutter is only named if some of it is in the area's lowest row or higher. Each step of a drop is level or downward, on any ledge.
-- **Rain never lands on a cell that you sheltered.** A cell holds water only if rain or runoff has reached it, and runoff only reaches a row that has an open cell or a gutter in it or above it.
+- **Nothing below an area is blamed for it.** A source or a gutter is only named if some of it is in the area's lowest row or higher, and that part's date has come. Each step of a drop is level or downward, on any ledge.
+- **Rain never lands on a cell that you sheltered.** A cell holds water only if rain or runoff has reached it, and runoff only reaches a row that has an open cell, or a gutter that has started, in it or above it. A leak never spills outside its dates.
 - **A change happens only on a cell that holds the water that its rule asks for,** or, if it asks for 1, that a drop has touched that day. So one that needs any never happens on a cell that stayed dry. Such a cell has no deposit, except of a substance that a rule makes with `dampness: 0`.
 - **An age looks the same however you reached it,** for the same wall and weather.
 
 ## What's only tested
-The proofs say where water and units can't go. They'd still hold if no rain fell and nothing moved, or if a good table or source were refused, so the rest is left to tests.
+The proofs say where water and units can't go. They'd still hold if no rain fell, nothing moved and nothing was cleaned, or if a good table or source were refused, so the rest is left to tests.
 - How much moves: the rates, `up_to`, which rule applies on which material, soaking and drying. These are compared with a plain model (tests/model.tests), on small, flat walls that only gutters wet.
+- That the future never changes the past, on drawn walls and histories.
+- That a cleaning takes its share, from its own area and at its own age, that a leak does spill on its rainy days, that fallout is spread evenly over its area, and the order of things within a day. These are compared with the model too.
 - That a change does happen on every cell that's wet enough, and that a drip doesn't wet the cells that it falls past.
 - That a drop takes from each source by its share of the cell, even when it's nearly full, and that a cell which stayed dry loses nothing to drops.
 - That a drop leaves its load where it dries, and carries it off only where it leaves the wall.
 - That `gutters_over` names every gutter whose water crossed an area and no other, with the right counts, and that a gutter spills from all of its area.
-- That the rainy days depend only on `seed` and `rainy_days`, and that substances, rules and sources don't affect the water.
+- That the rainy days depend only on `seed` and `rainy_days`, that they differ between seeds, and that substances, rules, sources, fallout and cleanings don't affect the water.
 - That a tie goes to the first source, and that `layers()` has the same maps as `layer`.
 - That relief and materials are recorded as you set them, and that no cell is sheltered unless you said so.
-- That time keeps in step with the cells, the days, the drops and the sources (test/growth.stet).
+- That time keeps in step with the cells, the days, the drops, the sources and the dated entries (test/growth.stet), and that 10,000 entries don't slow the days before or after them (test/idle.stet).
 - That drops slide toward the lower end of a slope, and leave it as often as they leave a level ledge.
 - The amount of rain, the seed's effect, the other paths around ledges and the damp in corners. The physics is meant to look right, and isn't measured from real walls.
 
-Indexes and sums that aren't proved safe are checked at run time. So are the ranges of a rate and of a wall's size, and a number outside them panics.
+Indexes and sums that aren't proved safe are checked at run time. So are the ranges of a rate, a share, a date and a wall's size, and a number outside them panics.
