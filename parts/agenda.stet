@@ -36,7 +36,6 @@ pub fn Agenda.new(take periods: List<Period>) -> Agenda {
 
   var waiting = List<Size>()
   for entry, period in reverse periods {
-    invariant every each in waiting { each < periods.size }
     invariant every each, its in periods {
       waiting.count_of(each) == Int(each >= entry and its.from < its.until)
     }
@@ -58,9 +57,11 @@ pub fn Agenda.turn_to(edit self, day: Size) {
   @due.retain(entry => day < @periods[entry].until)
   continuing = @due.size
   while @waiting.last() is some(entry) and @periods[entry].from <= day {
-    invariant @day == day and @periods == old @periods
     invariant @due.size > continuing or (@due.size == continuing and @due.is_sorted())
     invariant every each in @due + @waiting { each < @periods.size }
+
+    // An entry that acts today is either due or still waiting, and one that starts later is
+    // waiting.
     invariant every each, period in @periods {
       if period.from <= day {
         @due.count_of(each) + Int(day < period.until) * @waiting.count_of(each)

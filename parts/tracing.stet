@@ -43,14 +43,6 @@ pub fn Weathering.origins(self, area: Area, substance: Str) -> List<Origin>
   wanted = @wall.chemistry.find_substance(substance)
   cells = @wall.cells_in(area)
   spec map = @scene.ledger.cells.map(piles => deposits_in(piles, wanted))
-  proof sum_same(
-    cells,
-    at => deposits_in(@scene.ledger.piles_on(at), wanted),
-    at => map.get(at) else 0,
-  )
-  prove total_on(cells, map) == cells.sum(at => deposits_in(@scene.ledger.piles_on(at), wanted))
-  prove @layer(substance).deposited == map
-  prove total_on(cells, @layer(substance).deposited) == total_on(cells, map)
   amounts = @scene.ledger.deposits_by_source(cells, wanted, @wall.source_names.size)
   prove amounts.sum() == total_on(cells, map)
   prove every amount in amounts { amount >= 0 }

@@ -387,6 +387,7 @@ internal fn Wall.cells_in(self, area: Area) -> List<Size> {
 
   var found = List<Size>()
   for y in area.y..area.y + area.height {
+    // Each row that's done has given all of its cells.
     invariant found.size == area.width * (y - area.y)
 
     for x in area.x..area.x + area.width {
