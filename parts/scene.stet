@@ -4,7 +4,7 @@ import ./agenda { Agenda }
 import ./exchange
 import ./ledger { Ledger, needs_no_water }
 import ./terrain { Spot, Terrain }
-import ./wall { Hour, Wall }
+import ./wall { Cleaning, Hour, Wall }
 import ./water { Arrival, Water }
 import ./weather { Weather }
 
@@ -109,12 +109,11 @@ pub fn Scene.receive(edit self, wall: Wall, supplies: Agenda, hour: Hour) {
   }
 }
 
-pub fn Scene.clean(edit self, wall: Wall, entry: Size) {
-  proved require @is_of(wall) and entry < wall.cleanings.size
+pub fn Scene.clean(edit self, wall: Wall, cleaning: Cleaning) {
+  proved require @is_of(wall) and wall.holds(cleaning.area)
 
   claim identical(self, Scene { ..old self, ledger: @ledger, rounding_rng: @rounding_rng })
 
-  cleaning = wall.cleanings[entry]
   for at in wall.cells_in(cleaning.area) {
     exchange.clean(edit @ledger, at, cleaning.substance, cleaning.share, edit @rounding_rng)
   }

@@ -355,9 +355,18 @@ pub fn Wall.add_cleaning(edit self, area: Area, substance: Str, share: Fraction,
   claim succeeds == (@holds(area) and @chemistry.substances.has(substance))
   claim if fails { identical(self, old self) }
 
+  @cleanings.push(@checked_cleaning(area, substance, share, at))
+}
+
+internal fn Wall.checked_cleaning(
+  self,
+  area: Area,
+  substance: Str,
+  share: Fraction,
+  at: Size,
+) -> Cleaning {
   @check_inside(area)
-  found = @chemistry.find_substance(substance)
-  @cleanings.push(Cleaning { substance: found, area, share, at })
+  Cleaning { substance: @chemistry.find_substance(substance), area, share, at }
 }
 
 pub fn Wall.relief_at(self, x: Int, y: Int) -> i16 fails WallError {

@@ -2,7 +2,7 @@
 part replay, tracing
 
 import ./agenda { Agenda, day_before }
-import ./chemistry { TableError }
+import ./chemistry { Fraction, TableError }
 import ./ledger { Budget, Layer, converted, deposits_in, made }
 import ./scene { Scene }
 import ./wall { Area, Wall, WallError, supplied_of }
@@ -51,6 +51,17 @@ pub fn Weathering.age_to(edit self, days: Size) {
 
     @pass_a_day()
   }
+}
+
+// Removes a share of a substance from each cell of an area, now. It works on all that the maps
+// show, so unlike a dated cleaning, it comes after this age's sources.
+pub fn Weathering.clean(edit self, area: Area, substance: Str, share: Fraction)
+    fails WallError | TableError {
+  claim succeeds == (@wall.holds(area) and @wall.chemistry.substances.has(substance))
+  claim if fails { identical(self, old self) }
+  claim @age == old @age and @wetting() == (old self).wetting()
+
+  @scene.clean(@wall, @wall.checked_cleaning(area, substance, share, @age))
 }
 
 // Returns each substance's layer under its name, in the table's order.
@@ -137,7 +148,7 @@ fn Weathering.pass_a_day(edit self) {
   @scene.receive(@wall, @supplies, :dawn)
   @scene.weather_a_day(@wall, @age, edit @gutters)
   @cleanings.turn_to(@age)
-  for entry in @cleanings.due { @scene.clean(@wall, entry) }
+  for entry in @cleanings.due { @scene.clean(@wall, @wall.cleanings[entry]) }
   @scene.receive(@wall, @supplies, :dusk)
   @age += 1
 }

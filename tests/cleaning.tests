@@ -1,0 +1,138 @@
+// Cleans walls that are already aged, and checks the answers at that age and at others.
+import stains { Area, Budget, Chemistry, Material, Origin, Rule, Wall, Weather, Weathering }
+
+const drought = Weather { rainy_days: 0.0 }
+const corner = Area { x: 0, y: 0 }
+const pair = Area { ..corner, width: 2 }
+
+fn stone_wall(width: stains.Length, rules: [Rule] = []) -> Wall {
+  Wall(Chemistry(["iron", "rust", "soot"], [Material { name: "stone" }], rules), width, 1, "stone")
+}
+
+fn aged(wall: Wall, days: Size, weather: Weather = drought) -> Weathering {
+  var weathering = Weathering(wall, weather)
+  weathering.age_to(days)
+  weathering
+}
+
+// Gets 5 soot a day on each of its two cells.
+fn sooty_pair() -> Wall {
+  var wall = stone_wall(2)
+  wall.add_fallout("air", pair, "soot", 5)
+  wall
+}
+
+fn soot_budget(supplied: Int, at_source: Int, carried_off: Int) -> Budget {
+  Budget { supplied, made: 0, at_source, deposited: 0, converted: 0, carried_off }
+}
+
+test "a cleaning shows at once, and the wall ages on from there" {
+  var weathering = aged(sooty_pair(), 20)
+  weathering.clean(corner, "soot", 0.5)
+  expect weathering.age == 20 and weathering.layer("soot").at_source == [50, 100]
+  expect weathering.budget("soot") == soot_budget(200, 150, 50)
+
+  weathering.age_to(30)
+  expect weathering.layer("soot").at_source == [100, 150]
+}
+
+test "a cleaning that's dated later still happens on its date" {
+  var wall = sooty_pair()
+  wall.add_cleaning(pair, "soot", 0.5, at: 30)
+  var weathering = aged(wall, 20)
+  weathering.clean(corner, "soot", 0.5)
+  weathering.age_to(30)
+  expect weathering.layer("soot").at_source == [50, 75]
+  expect weathering.budget("soot") == soot_budget(300, 125, 175)
+}
+
+test "a cleaning takes from every source, even one that was put in at this age" {
+  var wall = stone_wall(1, [Rule.changes("iron", "rust", 0.5, dampness: 0)])
+  wall.add_source("old", corner, "iron", 1024)
+  wall.add_source("new", corner, "iron", 64, at: 2)
+  var weathering = aged(wall, 2)
+  expect weathering.layer("iron").at_source == [320] and weathering.layer("rust").deposited == [768]
+
+  weathering.clean(corner, "iron", 0.5)
+  expect weathering.layer("iron").at_source == [160]
+  expect weathering.budget("iron").carried_off == 160
+
+  weathering.age_to(3)
+  expect weathering.layer("iron").at_source == [80] and weathering.layer("rust").deposited == [848]
+  expect weathering.origins(corner, "rust")
+    == [Origin { source: "old", amount: 832 }, Origin { source: "new", amount: 16 }]
+
+  weathering.clean(corner, "rust", 0.25)
+  expect weathering.origins(corner, "rust")
+    == [Origin { source: "old", amount: 624 }, Origin { source: "new", amount: 12 }]
+  expect weathering.budget("rust").carried_off == 212
+}
+
+test "each cleaning works on what the last one left, even at age 0 and under shelter" {
+  var wall = stone_wall(1)
+  wall.shelter(corner)
+  wall.add_source("coat", corner, "soot", 80)
+  var weathering = Weathering(wall)
+  for (share, left) in [(0.5, 40), (0.25, 30), (0.0, 30), (1.0, 0)] {
+    weathering.clean(corner, "soot", share)
+    expect weathering.layer("soot") == stains.Layer { at_source: [left], deposited: [0] }
+  }
+
+  expect weathering.budget("soot") == soot_budget(80, 0, 80)
+  expect weathering.wetting()[0].has_stayed_dry()
+}
+
+const facade = Area { ..corner, width: 60, height: 80 }
+
+// The wall of README.md's first example, at age 365.
+fn year_old_bolt() -> Weathering {
+  chemistry = Chemistry(
+    ["iron", "rust"],
+    [Material { name: "concrete" }],
+    [Rule.changes("iron", "rust", 0.01), Rule.dissolves("rust", 0.05), Rule.settles("rust", 0.1)],
+  )
+
+  var wall = Wall(chemistry, facade.width, facade.height, "concrete")
+  wall.shelter(Area { ..facade, height: 5 })
+  bolt = Area { x: 29, y: 20, width: 3, height: 3 }
+  wall.set_relief(bolt, 10)
+  wall.add_source("the old bolt", bolt, "iron", 50_000)
+  aged(wall, 365, Weather { seed: 1 })
+}
+
+test "rust that's cleaned off comes back, and the water runs as it would have" {
+  set_time_limit(120s)
+  var untouched = year_old_bolt()
+  expect untouched.source_of(facade, "rust") == "the old bolt"
+
+  var cleaned = copy untouched
+  cleaned.clean(facade, "rust", 1.0)
+  rust = cleaned.layer("rust")
+  expect (rust.at_source + rust.deposited).all(units => units == 0)
+  expect cleaned.source_of(facade, "rust") is none
+  expect cleaned.layer("iron") == untouched.layer("iron")
+
+  cleaned.age_to(730)
+  untouched.age_to(730)
+  expect cleaned.source_of(facade, "rust") == "the old bolt"
+  expect cleaned.wetting() == untouched.wetting()
+}
+
+test "a cleaning that's refused, or has no cells, changes nothing" {
+  set_time_limit(120s)
+  var untouched = year_old_bolt()
+  var cleaned = copy untouched
+  too_wide = Area { ..facade, width: 61 }
+  expect cleaned.clean(facade, "paint", 0.5) fails stains.TableError.unknown_substance("paint")
+  expect cleaned.clean(too_wide, "rust", 0.5) fails stains.WallError.outside_wall(too_wide)
+  expect cleaned.clean(too_wide, "paint", 0.5) fails stains.WallError.outside_wall(too_wide)
+  expect cleaned.clean(Area { ..facade, width: 0 }, "rust", 0.5) succeeds
+  for age in [365, 730] {
+    cleaned.age_to(age)
+    untouched.age_to(age)
+    expect cleaned.layers() == untouched.layers() and cleaned.wetting() == untouched.wetting()
+    for substance in ["iron", "rust"] {
+      expect cleaned.budget(substance) == untouched.budget(substance)
+    }
+  }
+}
