@@ -5,7 +5,7 @@ import ./agenda { Agenda, day_before }
 import ./chemistry { Fraction, TableError }
 import ./ledger { Budget, Layer, converted, deposits_in, made }
 import ./scene { Scene }
-import ./wall { Area, Wall, WallError, supplied_of }
+import ./wall { Area, Cleaning, Wall, WallError, supplied_of }
 import ./water { Wetting }
 import ./weather { Weather }
 
@@ -17,12 +17,17 @@ pub type Weathering {
   supplies: Agenda,
   gutters: Agenda,
   cleanings: Agenda,
+  // By age, the calls of `clean`. They're kept so that going back doesn't change the wall's past.
+  hand_cleanings: Map<Size, List<Cleaning>> = Map(),
 }
   claim @scene.is_of(@wall)
   claim @scene.ledger.age == @age and @scene.ledger.is_supplied_to(@age)
   claim @supplies.periods == @wall.supplies.map(supply => supply.timing.days())
   claim @gutters.periods == @wall.gutters.map(gutter => gutter.days)
   claim @cleanings.periods == @wall.cleanings.map(cleaning => day_before(cleaning.at))
+  claim every _, made_then in @hand_cleanings {
+    every cleaning in made_then { @wall.holds(cleaning.area) }
+  }
   claim every method {
     identical(@wall, old @wall) and identical(@scene.weather, old @scene.weather)
   }
@@ -40,16 +45,22 @@ pub fn Weathering.new(take wall: Wall, weather: Weather = Weather {}) -> Weather
   Weathering { age: 0, wall, scene, supplies, gutters, cleanings }
 }
 
-// Makes the wall this many days old. Going back costs as much as starting again.
+// Makes the wall this many days old. Going back costs as much as starting again. It undoes no call
+// of `clean`, so each happens again when the wall reaches the age that it was made at.
 pub fn Weathering.age_to(edit self, days: Size) {
   claim @age == days
   claim if (old self).is_replay() { @is_replay() }
 
-  if days < @age { self = Weathering(@wall, @scene.weather) }
+  if days < @age {
+    self = Weathering { ..Weathering(@wall, @scene.weather), hand_cleanings: @hand_cleanings }
+    @repeat_hand_cleanings()
+  }
+
   while @age < days {
     invariant if (old self).is_replay() { @is_replay() }
 
     @pass_a_day()
+    @repeat_hand_cleanings()
   }
 }
 
@@ -61,7 +72,9 @@ pub fn Weathering.clean(edit self, area: Area, substance: Str, share: Fraction)
   claim if fails { identical(self, old self) }
   claim @age == old @age and @wetting() == (old self).wetting()
 
-  @scene.clean(@wall, @wall.checked_cleaning(area, substance, share, @age))
+  cleaning = @wall.checked_cleaning(area, substance, share, @age)
+  @scene.clean(@wall, cleaning)
+  @hand_cleanings.get_or_insert(@age, []).push(cleaning)
 }
 
 // Returns each substance's layer under its name, in the table's order.
@@ -151,4 +164,10 @@ fn Weathering.pass_a_day(edit self) {
   for entry in @cleanings.due { @scene.clean(@wall, @wall.cleanings[entry]) }
   @scene.receive(@wall, @supplies, :dusk)
   @age += 1
+}
+
+// Makes the cleanings that were made by hand when the wall was this old before.
+fn Weathering.repeat_hand_cleanings(edit self) {
+  made_then = @hand_cleanings.get(@age) else return
+  for cleaning in made_then { @scene.clean(@wall, cleaning) }
 }

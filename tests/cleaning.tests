@@ -136,3 +136,54 @@ test "a cleaning that's refused, or has no cells, changes nothing" {
     }
   }
 }
+
+test "going back keeps each cleaning at the age when it was made" {
+  var weathering = aged(sooty_pair(), 20)
+  weathering.clean(corner, "soot", 0.5)
+  weathering.clean(pair, "soot", 0.5)
+  for (age, left, right) in [
+    (20, 25, 50),
+    (30, 75, 100),
+    (25, 50, 75),
+    (20, 25, 50),
+    (19, 95, 95),
+    (0, 0, 0),
+    (30, 75, 100),
+  ] {
+    weathering.age_to(age)
+    expect weathering.layer("soot").at_source == [left, right]
+    expect weathering.budget("soot") == soot_budget(10 * age, left + right, 10 * age - left - right)
+  }
+}
+
+test "going back keeps a cleaning of a source that was put in at its age, even age 0" {
+  age = each(Size(0), 3)
+  var wall = stone_wall(1)
+  wall.add_source("coat", corner, "soot", 80, at: age)
+  var weathering = aged(wall, age)
+  weathering.clean(corner, "soot", 0.5)
+  for stop in [age + 2, age + 1, age] {
+    weathering.age_to(stop)
+    expect weathering.layer("soot").at_source == [40]
+  }
+}
+
+test "after going back and cleaning, a later cleaning works on what's there by then" {
+  var weathering = aged(sooty_pair(), 20)
+  weathering.clean(corner, "soot", 0.5)
+  weathering.age_to(8)
+  weathering.clean(pair, "soot", 1.0)
+  weathering.age_to(20)
+  expect weathering.layer("soot").at_source == [30, 60]
+}
+
+test "cleaning a copy leaves the original and its past alone" {
+  var original = aged(sooty_pair(), 20)
+  var trial = copy original
+  trial.clean(pair, "soot", 1.0)
+  expect trial.layer("soot").at_source == [0, 0]
+  for age in [20, 10, 20] {
+    original.age_to(age)
+    expect original.layer("soot").at_source == [5 * age, 5 * age]
+  }
+}
