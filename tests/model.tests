@@ -44,6 +44,7 @@ data Plan {
   fallout: [(Supply, Dates); 3],
   leaks: [(Gutter, Dates); 3],
   cleanings: [Cleaning; 6],
+  by_hand: [Cleaning; 4],
   drop_size: Little,
   seed: Int,
 }
@@ -158,6 +159,7 @@ fn Model.new(plan: Plan) -> Model {
   var model = Model { plan, rows: plan.table() }
   model.reach_age()
   for each in plan.supplies { model.put(each) }
+  model.clean(plan.by_hand)
   model
 }
 
@@ -167,14 +169,18 @@ fn Model.put(edit self, supply: Supply) {
   @supplied[Int(supply.substance)] += supply.billions * billion
 }
 
-fn Model.reach_age(edit self) {
-  for each in copy @plan.cleanings {
+// Makes those of the cleanings that belong to this age.
+fn Model.clean(edit self, cleanings: [Cleaning]) {
+  for each in cleanings {
     if each.at != @age { continue }
     for place in [Place.untouched(each.cell), :deposited(each.cell)] {
       @move(F64(each.share) / 8.0, (place, each.substance), (:carried_off, each.substance))
     }
   }
+}
 
+fn Model.reach_age(edit self) {
+  @clean(@plan.cleanings)
   for (supply, at) in copy @plan.later {
     if at == @age { @put(supply) }
   }
@@ -246,6 +252,7 @@ fn Model.pass_a_day(edit self) {
 
   @age += 1
   @reach_age()
+  @clean(@plan.by_hand)
 }
 
 fn Model.run_drop(edit self, gutter: Gutter) {
@@ -294,6 +301,11 @@ fn amount_from(origins: [stains.Origin], source: Source) -> Int {
 
 test "the water, the maps and the sources agree with a plain model" (plan: Plan, days: Few) {
   var weathering = plan.weathering(), model = Model(plan)
+  for each in plan.by_hand {
+    weathering.age_to(each.at)
+    weathering.clean(area_of(each.cell), each.substance.name, F64(each.share) / 8.0)
+  }
+
   weathering.age_to(days)
   for _ in 0..days { model.pass_a_day() }
 

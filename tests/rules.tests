@@ -391,3 +391,84 @@ test "the future never changes the past" (plan: Plan, future: Entry, name: u8) {
     expect_same_answers(without, changed)
   }
 }
+
+// A cleaning by hand.
+data Stroke { age: Days, patch: Patch, substance: Substance, share: Fraction }
+
+fn Stroke.make(self, edit weathering: Weathering) {
+  weathering.age_to(@age)
+  weathering.clean(@patch.area(), @substance.name, @share)
+}
+
+fn Plan.cleaned(self, strokes: [Stroke], days: Days) -> Weathering {
+  var weathering = Weathering(@wall(), @weather)
+  for stroke in strokes { stroke.make(edit weathering) }
+  weathering.age_to(days)
+  weathering
+}
+
+test "a cleaning by hand takes from just its own cells and substance, and that's carried off" (
+  plan: Plan,
+  stroke: Stroke,
+) {
+  (before, after) = (plan.aged(stroke.age), plan.cleaned([stroke], stroke.age))
+  for substance in Substance.all {
+    (had, has) = (before.layer(substance.name), after.layer(substance.name))
+    var removed = 0
+    for at in 0..width * height {
+      is_cleaned = substance == stroke.substance and stroke.patch.covers(at)
+      for (was, now) in [
+        (had.at_source[at], has.at_source[at]),
+        (had.deposited[at], has.deposited[at]),
+      ] {
+        expect if is_cleaned { 0 <= now <= was } else { now == was }
+        removed += was - now
+      }
+    }
+
+    budget = before.budget(substance.name)
+    expect after.budget(substance.name) == stains.Budget {
+      ..budget,
+      at_source: has.at_source.sum(),
+      deposited: has.deposited.sum(),
+      carried_off: budget.carried_off + removed,
+    }
+  }
+}
+
+test "a cleaning by hand takes just what a dated one would, if no source is put in at its age" (
+  drawn: Plan,
+  drawn_stroke: Stroke,
+) {
+  stroke = Stroke { ..drawn_stroke, age: max(drawn_stroke.age, 1) }
+  var plan = drawn
+  plan.history.retain(entry => entry.date != stroke.age or entry.event is not :source(_, _))
+  var wall = plan.wall()
+  wall.add_cleaning(stroke.patch.area(), stroke.substance.name, stroke.share, stroke.age)
+  var dated = Weathering(wall, plan.weather), by_hand = plan.cleaned([stroke], stroke.age)
+  for age in [Size(stroke.age), stroke.age + 3] {
+    dated.age_to(age)
+    by_hand.age_to(age)
+    expect_same_answers(dated, by_hand)
+  }
+}
+
+test "cleanings by hand never change where the water goes" (
+  plan: Plan,
+  strokes: [Stroke; 3],
+  days: Days,
+) {
+  (cleaned, untouched) = (plan.cleaned(strokes, days), plan.aged(days))
+  expect cleaned.wetting() == untouched.wetting()
+  expect cleaned.gutters_over(whole) == untouched.gutters_over(whole)
+}
+
+test "a wall that's cleaned by hand looks the same at an age, however it was reached" (
+  plan: Plan,
+  strokes: [Stroke; 4],
+  days: Days,
+) {
+  // The direct route never goes back, and never gets to the cleanings of later ages.
+  so_far = strokes.filter(stroke => stroke.age <= days).sorted_by(stroke => stroke.age)
+  expect_same_answers(plan.cleaned(strokes, days), plan.cleaned(so_far, days))
+}
