@@ -9,6 +9,9 @@ import ./wall { Area, Cleaning, Wall, WallError, supplied_of }
 import ./water { Wetting }
 import ./weather { Weather }
 
+// By age, the calls of `clean`. They're kept so that going back doesn't change the wall's past.
+type HandCleanings = Map<Size, List<Cleaning>>
+
 // A wall at some age. It has its own copy of the Wall, so later edits to that don't affect it.
 pub type Weathering {
   pub readonly age: Size,  // In days.
@@ -17,20 +20,23 @@ pub type Weathering {
   supplies: Agenda,
   gutters: Agenda,
   cleanings: Agenda,
-  // By age, the calls of `clean`. They're kept so that going back doesn't change the wall's past.
-  hand_cleanings: Map<Size, List<Cleaning>> = Map(),
+  hand_cleanings: HandCleanings = Map(),
 }
   claim @scene.is_of(@wall)
   claim @scene.ledger.age == @age and @scene.ledger.is_supplied_to(@age)
   claim @supplies.periods == @wall.supplies.map(supply => supply.timing.days())
   claim @gutters.periods == @wall.gutters.map(gutter => gutter.days)
   claim @cleanings.periods == @wall.cleanings.map(cleaning => day_before(cleaning.at))
-  claim every _, made_then in @hand_cleanings {
-    every cleaning in made_then { @wall.holds(cleaning.area) }
-  }
+  claim are_inside(@hand_cleanings, @wall)
   claim every method {
     identical(@wall, old @wall) and identical(@scene.weather, old @scene.weather)
   }
+
+spec fn are_inside(by_hand: HandCleanings, wall: Wall) -> Bool {
+  every _, cleanings in by_hand {
+    every cleaning in cleanings { wall.holds(cleaning.area) }
+  }
+}
 
 // Starts at age 0, with the wall dry and every unit at its source.
 pub fn Weathering.new(take wall: Wall, weather: Weather = Weather {}) -> Weathering {
@@ -48,20 +54,28 @@ pub fn Weathering.new(take wall: Wall, weather: Weather = Weather {}) -> Weather
 // Makes the wall this many days old. Going back costs as much as starting again. It undoes no call
 // of `clean`, so each happens again when the wall reaches the age that it was made at.
 pub fn Weathering.age_to(edit self, days: Size) {
-  claim @age == days
+  claim @age == days and identical(@hand_cleanings, old @hand_cleanings)
   claim if (old self).is_replay() { @is_replay() }
 
+  // Setting these aside keeps them through a new start, and shows that no day depends on them.
+  by_hand = replace(edit @hand_cleanings, Map())
+  prove if (old self).is_replay() { @is_replay_with(by_hand) }
   if days < @age {
-    self = Weathering { ..Weathering(@wall, @scene.weather), hand_cleanings: @hand_cleanings }
-    @repeat_hand_cleanings()
+    self = Weathering(@wall, @scene.weather)
+    prove first_day(@wall, @scene.weather) is some(first) and identical(first, self)
+    @repeat_cleanings(by_hand)
+    prove @is_replay_with(by_hand)
   }
 
   while @age < days {
-    invariant if (old self).is_replay() { @is_replay() }
+    invariant identical(@hand_cleanings, Map())
+    invariant if (old self).is_replay() { @is_replay_with(by_hand) }
 
     @pass_a_day()
-    @repeat_hand_cleanings()
+    @repeat_cleanings(by_hand)
   }
+
+  @hand_cleanings = by_hand
 }
 
 // Removes a share of a substance from each cell of an area, now. It works on all that the maps
@@ -71,10 +85,38 @@ pub fn Weathering.clean(edit self, area: Area, substance: Str, share: Fraction)
   claim succeeds == (@wall.holds(area) and @wall.chemistry.substances.has(substance))
   claim if fails { identical(self, old self) }
   claim @age == old @age and @wetting() == (old self).wetting()
+  claim if (old self).is_replay() { @is_replay() }
+
+  // It's recorded after the others of this age, and no other age's cleanings change.
+  claim if succeeds {
+    every age: Size {
+      made_at(@hand_cleanings, age)
+        == made_at(old @hand_cleanings, age)
+          + if age == @age {
+            [
+              Cleaning {
+                substance: @wall.chemistry.find_substance(substance),
+                area,
+                share,
+                at: age,
+              },
+            ]
+          } else {
+            []
+          }
+    }
+  }
 
   cleaning = @wall.checked_cleaning(area, substance, share, @age)
   @scene.clean(@wall, cleaning)
   @hand_cleanings.get_or_insert(@age, []).push(cleaning)
+  proof later_ones_are_ignored(
+    @wall,
+    @scene.weather,
+    old @hand_cleanings,
+    @hand_cleanings,
+    @age - 1,
+  )
 }
 
 // Returns each substance's layer under its name, in the table's order.
@@ -167,7 +209,16 @@ fn Weathering.pass_a_day(edit self) {
 }
 
 // Makes the cleanings that were made by hand when the wall was this old before.
-fn Weathering.repeat_hand_cleanings(edit self) {
-  made_then = @hand_cleanings.get(@age) else return
-  for cleaning in made_then { @scene.clean(@wall, cleaning) }
+fn Weathering.repeat_cleanings(edit self, by_hand: HandCleanings) {
+  proved require are_inside(by_hand, @wall)
+
+  claim identical(self, Weathering { ..old self, scene: @scene })
+  claim (old self).after(made_at(by_hand, @age)) is some(cleaned) and identical(cleaned, self)
+
+  cleanings = by_hand.get(@age) else return
+  for done, cleaning in cleanings {
+    invariant (old self).after(cleanings[..done]) is some(cleaned) and identical(cleaned, self)
+
+    @scene.clean(@wall, cleaning)
+  }
 }
