@@ -52,6 +52,19 @@ Dates are ages, in days. What happens `at` an age shows in the maps at that age.
 
 Entries may come in any order of date, and may overlap. Those with one name are one source. Adding one never changes an answer at an age before its date.
 
+## Cleaning by hand
+To see a cleaning at once, clean the aged wall that you have. These lines go after `weathering.age_to(365)` in the first example:
+
+```stet
+  streak = Area { x: 25, y: 23, width: 10, height: 30 }
+  weathering.clean(streak, "rust", 0.9)  // The maps show it now, and the age is still 365.
+  weathering.age_to(730)  // The streak grows back.
+```
+
+It takes what a dated cleaning takes, from all that the maps show now. So it works at age 0, and on a source that was put in at this very age. Clean as often as you like, and whatever is dated later still happens.
+
+Going back doesn't undo it. Earlier ages look as they did, and it happens again when the wall reaches its age. It belongs to that `Weathering`, and isn't added to any `Wall`, even `weathering.wall`. To try one that you may not keep, clean a copy: `var trial = copy weathering`.
+
 ## Calls
 A wall is a grid of cells, with `y` counting down from the top. Maps run row by row. An `Area` is a rectangle, and is one cell unless you give it a size. A name that isn't in the table fails with a `TableError`, an area that isn't inside the wall with a `WallError`, and an end that isn't after its start with a `DateError`. A wall takes up to 2^56 units, counting all that will ever arrive. A refusal leaves it as it was.
 
@@ -73,40 +86,44 @@ A drop slides along the top of a ledge, or under its lip, until it goes over or 
 
 Outside that range, each tread is a level ledge of its own: one that's more than four columns wide, or has steps of more than two rows at both ends. A drop picks a side afresh on each, and leaves if it meets the step above. So a gentler or steeper ledge leads few drops far, and nor does the steep foot of a round arch.
 
-| To read a `Weathering` | |
+| To use a `Weathering` | |
 |-|-|
-| `age_to(days)` | Moves to any age. Going back replays from the start. |
+| `age_to(days)` | Moves to any age. Going back replays from the start, with your cleanings by hand. |
+| `clean(area, substance, share)` | Cleans as `add_cleaning` does, but now. A refusal changes nothing, and an area with no cells is accepted. |
 | `layers()`, `layer(substance)` | The units on each cell: those still at their source, and those deposited. |
 | `source_of(area, substance)`, `origins(…)` | The main source of a deposit, or all its sources. Rust is traced to the iron that it was made from. |
 | `gutters_over(area)` | The gutters whose water has run there, for a washed or mossy streak. |
 | `budget(substance)` | Where all the units are. What's supplied is what has arrived by this age. |
 | `wetting()` | Each cell's raindrops, runoff and present dampness, which is only what has soaked in. |
 
-Time grows with the cells and the days. With the default weather, a year took about a second on a 256 by 256 wall, and half a minute and 220 MB at 1024 by 1024. A thousand bolts doubled both. Each source is followed separately, so time also grows with how many of their streaks overlap: with a source for each of 2,048 bricks, the smaller wall took 40 seconds. A dated entry costs nothing on the days when it doesn't act, though any units that it left on the wall are still followed.
+Time grows with the cells and the days. With the default weather, a year took about a second on a 256 by 256 wall, and half a minute and 220 MB at 1024 by 1024. A thousand bolts doubled both. Each source is followed separately, so time also grows with how many of their streaks overlap: with a source for each of 2,048 bricks, the smaller wall took 40 seconds. A dated entry costs nothing on the days when it doesn't act, though any units that it left on the wall are still followed. The time that `clean` takes depends on its area and what's on it, and not on the age: a thousand cleanings of 8 by 8 cells took about a millisecond in all.
 
 ## What's proved
-These hold for every wall, history, table, weather and age, in calls that return.
+These hold for every wall, history, table, weather and age, however it's been cleaned by hand, in calls that return.
 - **No unit appears or vanishes.** For each substance, what was supplied or made equals what's at its source, deposited, converted or carried off. What was supplied is just what the dates that you gave `add_source` and `add_fallout` have brought by that age. The units at the source and deposited are the sums of the maps that `layer` gives you, and a unit only counts as at its source on a cell where that source has arrived. Only your rules convert anything, unit for unit.
 - **A unit keeps its source** when it's dissolved, deposited or changed. Each source's units, on the wall or carried off, always add up to what it has supplied so far.
 - **A stain is blamed on the sources whose units are in it.** `origins` lists each of them once, with its units, largest first, and they add up to what `layer` shows as deposited in that area. `source_of` names a largest one, or none just when there's no deposit.
 - **Nothing below an area is blamed for it.** A source or a gutter is only named if some of it is in the area's lowest row or higher, and that part's date has come. Each step of a drop is level or downward, on any ledge.
 - **Rain never lands on a cell that you sheltered.** A cell holds water only if rain or runoff has reached it, and runoff only reaches a row that has an open cell, or a gutter that has started, in it or above it. A leak never spills outside its dates.
 - **A change happens only on a cell that holds the water that its rule asks for,** or, if it asks for 1, that a drop has touched that day. So one that needs any never happens on a cell that stayed dry. Such a cell has no deposit, except of a substance that a rule makes with `dampness: 0`.
-- **An age looks the same however you reached it,** for the same wall and weather.
+- **An age looks the same however you reached it,** for the same wall and weather, and the same cleanings by hand up to that age. So cleaning by hand never changes an earlier age.
+- **`clean` leaves the age and the wetting as they were.** It's refused just when its substance is unknown or its area isn't inside the wall, and then nothing changes.
 
 ## What's only tested
 The proofs say where water and units can't go. They'd still hold if no rain fell, nothing moved and nothing was cleaned, or if a good table or source were refused, so the rest is left to tests.
 - How much moves: the rates, `up_to`, which rule applies on which material, soaking and drying. These are compared with a plain model (tests/model.tests), on small, flat walls that only gutters wet.
-- That the future never changes the past, on drawn walls and histories.
+- That a dated entry never changes an earlier age, on drawn walls and histories.
 - That a cleaning takes its share, from its own area and at its own age, that a leak does spill on its rainy days, that fallout is spread evenly over its area, and the order of things within a day. These are compared with the model too.
+- That a cleaning by hand takes just what a dated one would, from its own area and substance, and comes after its age's sources. It's compared with the model as well.
 - That a change does happen on every cell that's wet enough, and that a drip doesn't wet the cells that it falls past.
 - That a drop takes from each source by its share of the cell, even when it's nearly full, and that a cell which stayed dry loses nothing to drops.
 - That a drop leaves its load where it dries, and carries it off only where it leaves the wall.
 - That `gutters_over` names every gutter whose water crossed an area and no other, with the right counts, and that a gutter spills from all of its area.
-- That the rainy days depend only on `seed` and `rainy_days`, that they differ between seeds, and that substances, rules, sources, fallout and cleanings don't affect the water.
+- That the rainy days depend only on `seed` and `rainy_days`, that they differ between seeds, and that substances, rules, sources, fallout and cleanings, dated or by hand, don't affect where the water goes.
 - That a tie goes to the first source, and that `layers()` has the same maps as `layer`.
 - That relief and materials are recorded as you set them, and that no cell is sheltered unless you said so.
 - That time keeps in step with the cells, the days, the drops, the sources and the dated entries (test/growth.stet), and that 10,000 entries don't slow the days before or after them (test/idle.stet).
+- That `clean` is quick on an old, a large or a much cleaned wall (test/brush.stet).
 - That drops slide toward the lower end of a slope, and leave it as often as they leave a level ledge.
 - The amount of rain, the seed's effect, the other paths around ledges and the damp in corners. The physics is meant to look right, and isn't measured from real walls.
 
