@@ -99,20 +99,21 @@ Outside that range, each tread is a level ledge of its own: one that's more than
 Time grows with the cells and the days. With the default weather, a year took about a second on a 256 by 256 wall, and half a minute and 220 MB at 1024 by 1024. A thousand bolts doubled both. Each source is followed separately, so time also grows with how many of their streaks overlap: with a source for each of 2,048 bricks, the smaller wall took 40 seconds. A dated entry costs nothing on the days when it doesn't act, though any units that it left on the wall are still followed. The time that `clean` takes depends on its area and what's on it, and not on the age: a thousand cleanings of 8 by 8 cells took about a millisecond in all.
 
 ## What's proved
-These hold for every wall, history, table, weather and age, however it's been cleaned by hand, in calls that return.
-- **No unit appears or vanishes.** For each substance, what was supplied or made equals what's at its source, deposited, converted or carried off. What was supplied is just what the dates that you gave `add_source` and `add_fallout` have brought by that age. The units at the source and deposited are the sums of the maps that `layer` gives you, and a unit only counts as at its source on a cell where that source has arrived. Only your rules convert anything, unit for unit.
+These hold for every wall, history, table, weather and age, however the wall has been cleaned by hand. It isn't proved that a call finishes, or that it doesn't panic.
+- **No unit appears or vanishes.** For each substance, what was supplied or made equals what's at its source, deposited, converted or carried off. Only your rules convert anything, unit for unit.
+- **The budget agrees with your sources and with the maps.** What it calls supplied is just what your sources and fallout have brought by that age. What it calls at source and deposited are the sums of `layer`'s two maps. A unit only counts as at its source on a cell where that source has put that substance.
 - **A unit keeps its source** when it's dissolved, deposited or changed. Each source's units, on the wall or carried off, always add up to what it has supplied so far.
-- **A stain is blamed on the sources whose units are in it.** `origins` lists each of them once, with its units, largest first, and they add up to what `layer` shows as deposited in that area. `source_of` names a largest one, or none just when there's no deposit.
-- **Nothing below an area is blamed for it.** A source or a gutter is only named if some of it is in the area's lowest row or higher, and that part's date has come. Each step of a drop is level or downward, on any ledge.
-- **Rain never lands on a cell that you sheltered.** A cell holds water only if rain or runoff has reached it, and runoff only reaches a row that has an open cell, or a gutter that has started, in it or above it. A leak never spills outside its dates.
-- **A change happens only on a cell that holds the water that its rule asks for,** or, if it asks for 1, that a drop has touched that day. So one that needs any never happens on a cell that stayed dry. Such a cell has no deposit, except of a substance that a rule makes with `dampness: 0`.
-- **An age looks the same however you reached it,** for the same wall and weather, and the same cleanings by hand up to that age. So cleaning by hand never changes an earlier age.
-- **`clean` leaves the age and the wetting as they were.** It's refused just when its substance is unknown or its area isn't inside the wall, and then nothing changes.
+- **A stain is blamed on the sources whose units are in it.** `origins` lists each of them once, with its units, largest first, and they add up to what `layer` shows as deposited in that area. `source_of` names one with the most units, and gives none only when there's no deposit.
+- **Nothing below an area is blamed for it.** A source or a gutter is only named if some part of it has started, and is in the area's lowest row or higher. Each step of a drop is level or downward, on any ledge.
+- **Rain never lands on a cell that you sheltered.** A cell holds water only if rain or runoff has reached it. Runoff never gets higher than the highest open cell, or the highest gutter that has started. A leak never spills outside its dates.
+- **A change happens only on a cell that's as damp as its rule asks.** For `dampness: 1`, a drop's touch that day is enough. So a change that needs dampness never happens on a cell that stayed dry. Such a cell has no deposit, except of a substance that a rule makes with `dampness: 0`.
+- **An age looks the same however you reached it,** for the same wall and weather. The cleanings by hand up to that age have to be the same too, and in the same order at each age, even if they don't overlap. Cleaning by hand never changes an earlier age.
+- **`clean` leaves the age and the wetting as they were.** It's refused if its substance is unknown or its area isn't inside the wall, and for no other reason. A refusal changes nothing.
 
 ## What's only tested
-The proofs say where water and units can't go. They'd still hold if no rain fell, nothing moved and nothing was cleaned, or if a good table or source were refused, so the rest is left to tests.
+The proofs say where water and units can't go. They'd still hold if no rain fell, nothing moved and nothing was cleaned. They'd also hold if a drop or a cleaning carried off too much, or if a good table or source were refused. So the rest is left to tests.
 - How much moves: the rates, `up_to`, which rule applies on which material, soaking and drying. These are compared with a plain model (tests/model.tests), on small, flat walls that only gutters wet.
-- That a dated entry never changes an earlier age, on drawn walls and histories.
+- That a dated entry never changes an earlier age, if it's added after all the others. One that's added before them can, as REVIEWS.md shows.
 - That a cleaning takes its share, from its own area and at its own age, that a leak does spill on its rainy days, that fallout is spread evenly over its area, and the order of things within a day. These are compared with the model too.
 - That a cleaning by hand takes just what a dated one would, from its own area and substance, and comes after its age's sources. It's compared with the model as well.
 - That a change does happen on every cell that's wet enough, and that a drip doesn't wet the cells that it falls past.
@@ -122,7 +123,7 @@ The proofs say where water and units can't go. They'd still hold if no rain fell
 - That the rainy days depend only on `seed` and `rainy_days`, that they differ between seeds, and that substances, rules, sources, fallout and cleanings, dated or by hand, don't affect where the water goes.
 - That a tie goes to the first source, and that `layers()` has the same maps as `layer`.
 - That relief and materials are recorded as you set them, and that no cell is sheltered unless you said so.
-- That time keeps in step with the cells, the days, the drops, the sources and the dated entries (test/growth.stet), and that 10,000 entries don't slow the days before or after them (test/idle.stet).
+- That time keeps in step with the cells, the days, the drops, the sources and the dated entries (test/growth.stet), and that 10,000 entries don't slow the days before or after them (test/idle.stet). Tracing a cell at a time is only timed with two sources, and is slow with many thousands (REVIEWS.md).
 - That `clean` is quick on an old, a large or a much cleaned wall (test/brush.stet).
 - That drops slide toward the lower end of a slope, and leave it as often as they leave a level ledge.
 - The amount of rain, the seed's effect, the other paths around ledges and the damp in corners. The physics is meant to look right, and isn't measured from real walls.
