@@ -35,3 +35,47 @@ All of it was from a separate program that added the package with `stet add`.
 - Cleaning a cell of 2^56 units, empty and odd names, and areas that are empty, negative or at an Int's limits.
 - Eleven slopes from 1 in 4 to 2 in 1, both ways, as thin bands, bands of uneven depth, and the tops and bottoms of recesses. No drop slid toward the higher end.
 - Walls of a million cells, as a square, a row and a column. 100,000 one-cell strokes took under 0.02 s, and cleaning all of one took under 0.06 s.
+
+## 2027-01-09, at b3c13ff
+I looked where the review above didn't: at whether the water's paths and the damp are what README.md describes, and at the size of the table. I found three bugs. None loses a unit. The code hasn't changed since that review, so its two are still open.
+
+### Bugs
+Bugs 3 and 4 use one material with `soaks: 0, roughness: 0.0`, and weather with `rainy_days: 1.0`. Their counts are from `wetting()` at age 1, added up over seeds 0 to 99.
+
+**3. A rounded ledge that slopes sends drops toward its higher end.**
+- Input: a wall of 121 by 200, with a half-round molding that falls one row in three columns to the right, given as a height map. For each cell let `d = (y - 100) - (x - 60) / 3.0`. Where `|d| < 6`, the relief is `50 * sqrt(1 - d * d / 36)`, rounded. One gutter spills 100 drops from a cell in column 60. The weather has `rainfall: 0.0, cling: 1.0`. Count the runoff in the bottom row.
+- Right answer: no drop ends left of column 60. README.md invites height maps, and says that on a ledge which slopes from one row in four columns to two rows in one, a drop "goes toward the lower end", on top or under the lip.
+- What it did: under the lip, more drops went toward the higher end than the lower. So a streak shows on the wrong side of its bolt or gutter.
+
+| Molding | Gutter | Toward the higher end | Toward the lower end |
+|-|-|-|-|
+| Half-round | On it, at (60, 100) | 5,421 | 3,729 |
+| Half-round | Above it, at (60, 90) | 2,292 | 7,441 |
+| Square: 50 on the same cells | On it | 0 | 8,020 |
+| Square | Above it | 0 | 9,769 |
+
+It's much the same mirrored, at slopes of 1 in 4 and 2 in 5, and with the default material and `cling`. At 1 in 2 and 1 in 1 this molding is right. A square band with softened edges goes wrong too: with a relief of `20 * clamp(6.5 - |d|, 0, 1)` at 1 in 4, half the drops from above it went toward the higher end.
+
+**4. A drip that lands on a ledge never slides along it.**
+- Input: a wall of 61 by 120, all sheltered. In each column x, a band of relief 50 covers the six rows from `30 + x`. A stud of relief 20 covers the top five cells of column 30. A gutter at (30, 0) spills 1,000 drops, and `cling` is 0, so they all drip from the stud onto the band. Count the runoff on the band's top cell in each column.
+- Right answer: most cross the band to the right of column 30. README.md says that "a drop slides along the top of a ledge", toward its lower end, and makes no exception for a drip. Without the stud, and with the default `cling`, 88% do.
+- What it did: all 100,000 crossed in column 30. With the stud and the default `cling`, 29% did, against 12% with no stud. A level band does the same. So a sloping sill or hood doesn't lead away what drips on it.
+
+**5. A cell at the corner of something that stands out dries as fast as the open wall.** This one is minor.
+- Input: a wall of 61 by 61, of the default material, with a 3 by 3 bolt of relief 10 at (29, 29). Soak it with `add_leak("soak", whole, 500_000, until: 1)`, in weather with `rainy_days: 1.0, rainfall: 0.0`. Each cell below holds 200 at age 1. Look at age 6.
+- Right answer: (32, 32), which touches the bolt's corner, is damper than the open wall. README.md says that "a cell dries more slowly if one nearby stands further out".
+- What it did: (32, 32) has 32, the same as (5, 5). Beside it, (32, 31) has 135, and (40, 31), nine cells from the bolt, has 69. So the damp around a bolt is a plus sign. The moss has that shape when averaged over 50 seeds, though it was hard to see in one picture.
+
+### For the owner to decide
+- **Editing a dry corner changes every streak.** In README.md's first example, I made the 10 by 3 area at (0, 0) a material with `roughness: 0.0`. It's sheltered, and no water reaches it. The rust on the wall at age 365 fell from 177,748 to 89,135, a larger change than seed 2 makes. A gutter of one drop at (0, 79), far below the bolt, took (30, 28) from 530 to 103. No rule forbids this, but a user can't touch up a wall and keep the streaks that they liked.
+- **In heavy rain, stains lean left.** NOTES.md says that rain falls a column at a time, from the left. I used the first example's table on a flat, open wall of 61 by 80, with its iron in the middle columns. With `rainfall: 1.0`, the left had more rust at age 30 for 296 of 400 seeds. With as many drops from a gutter over the whole wall, it was 205. With dissolving and settling both at 0.5, it was 199 of 200 at age 60. I saw no lean at the default rainfall.
+- **Time grows with nearly the square of the substances on a cell,** which README.md doesn't mention. I coated a 128 by 128 wall with each substance, and gave each a rule of each kind. A hundred days took 0.2 s with 2 substances, 1.3 s with 8, 14 s with 32 and 49 s with 64.
+- **README.md's way to read one cell is slow in a loop.** `layer("soot").deposited[wall.index_of(x, y)]` on every cell of a 256 by 256 wall took 27 s, where ageing it a year took 1 s. README.md doesn't say to keep the layer.
+
+### What I tried
+All but the demo was from a separate program that added the package with `stet add`. Besides the above, these found nothing:
+- Square bands at seven slopes from 1 in 4 to 2 in 1, with sharp edges. No drop went toward the higher end.
+- The rainy days of nine seeds, including negative ones and an Int's limits, over 10,000 days. None echoed another, even shifted by a few days.
+- A chain of two slow changes on piles of 3 units, with one rule turned off on one material. After 1,000 days it was within 1% of the worked answer.
+- Large inputs: 8,192 materials with their own rules (8 s to check the table), 8,192 named gutters (6 s for 100 days at 1024 by 1024), the longest `lee_reach` (9 s to start at that size), and a fallout entry for each of 65,536 cells (2 s for a year).
+- The demo at age 0, with bad arguments and with paths that can't be written. Its PNG's checksums are right. Two years took 25 s again, beside two other jobs, where README.md says 13.
