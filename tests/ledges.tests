@@ -1,0 +1,62 @@
+// Spills a gutter on ledges of several shapes, and adds up the runoff of a hundred seeds.
+import stains { Area, Chemistry, Length, Material, Wall, Weather, Weathering }
+
+fn glass_wall(width: Length, height: Length) -> Wall {
+  glass = Material { name: "glass", soaks: 0, roughness: 0.0 }
+  Wall(Chemistry([], [glass], []), width, height, "glass")
+}
+
+fn runoff_map(wall: Wall, cling: stains.Fraction) -> List<Int> {
+  var totals = List.filled(wall.width * wall.height, 0)
+  for seed in 0..100 {
+    var weathering = Weathering(wall, Weather { seed, rainy_days: 1.0, rainfall: 0.0, cling })
+    weathering.age_to(1)
+    for at, cell in weathering.wetting() { totals[at] += cell.runoff }
+  }
+
+  totals
+}
+
+// Each of these gives the relief at a distance below a band's middle line.
+fn half_round(rows: F64) -> F64 {
+  if rows.abs() < 6.0 { 50.0 * (1.0 - rows * rows / 36.0).sqrt() } else { 0.0 }
+}
+
+fn softened(rows: F64) -> F64 { (20.0 * (6.5 - rows.abs())).clamp(0.0, 20.0) }
+
+// Spills 10,000 drops in the middle column, and returns how many reach the bottom to its left and
+// to its right. The band falls to the right by `rows` in every `columns`.
+fn left_and_right(profile: fn(F64) -> F64, rows: Int, columns: Int, gutter_row: Int) -> (Int, Int) {
+  var wall = glass_wall(121, 200)
+  for y in 0..200 {
+    for x in 0..121 {
+      relief = profile(F64(y - 100) - F64((x - 60) * rows) / F64(columns))
+      wall.set_relief(Area { x, y }, i16(relief.round().to_int_clamped(0, 50)))
+    }
+  }
+
+  wall.add_gutter("leak", Area { x: 60, y: gutter_row }, 100)
+  bottom = copy runoff_map(wall, 1.0)[wall.index_of(0, 199)..]
+  (bottom[..60].sum(), bottom[61..].sum())
+}
+
+test "a half-round molding leads drops toward its lower end, from above it or on it" {
+  set_time_limit(120s)
+  (rows, columns) = each((1, 3), (1, 4), (2, 5))
+  (way, gutter_row) = (each(1, -1), each(100, 80))
+  (left, right) = left_and_right(half_round, way * rows, columns, gutter_row)
+  (higher, lower) = if way == 1 { (left, right) } else { (right, left) }
+  expect higher == 0 and lower > 5000
+}
+
+test "a band with softened edges leads drops toward its lower end" {
+  set_time_limit(120s)
+  (left, right) = left_and_right(softened, 1, 4, 80)
+  expect left == 0 and right > 5000
+}
+
+test "a level half-round molding sends drops both ways" {
+  set_time_limit(120s)
+  (left, right) = left_and_right(half_round, 0, 1, each(100, 80))
+  expect left >= 4000 and right >= 4000
+}
