@@ -1,3 +1,4 @@
+import math { pi }
 import ./chemistry { Chemistry, Material }
 import ./wall { Area }
 
@@ -280,4 +281,101 @@ test "a drop doesn't squeeze through a thin band to the slope behind it" {
   wall.set_relief(Area { x: 5, y: 6 }, 8)
   expect steps(wall, Weather {}, Spot { x: 4, y: 4 }).all(to => to?.x != 5)
   expect steps(wall, Weather {}, Spot { x: 4, y: 4 }).count(to => to?.x == 3) > 800
+}
+
+type Profile = square | softened | half_round | ridged | ogee | weathered | undercut
+
+// The share of its depth that a molding has at some rows below its middle line.
+fn Profile.share(self, rows: F64, radius: F64) -> F64 {
+  across = rows / radius
+  if not (-1.0 <= across < 1.0) { return 0.0 }
+  match self {
+    :square => 1.0
+    :softened => min(1.0, radius - rows.abs())
+    :half_round => (1.0 - across * across).sqrt()
+    :ridged => 1.0 - across.abs()
+    :ogee => (1.0 + (across * pi).cos()) / 2.0
+    :weathered => (1.0 + across) / 2.0
+    :undercut => (1.0 - across) / 2.0
+  }
+}
+
+type MoldingRows = Int where 4 <= it <= 14
+type MoldingDepth = Int where 1 <= it <= 400
+type Hundredths = Int where 25 <= it <= 200
+type LedgeDepth = Int where 1 <= it <= 16
+
+// A straight ledge right across a smooth wall, as a height map gives it.
+data Molding { profile: Profile, rows: MoldingRows, depth: MoldingDepth, phase: Phase }
+
+const molding_width = 13
+const molding_height = 48
+
+// `slope` is the rows that it falls in a hundred columns to the right.
+fn Molding.middle(self, x: Int, slope: Int) -> F64 {
+  23.0 + F64(@phase) / 12.0 + F64((x - molding_width / 2) * slope) / 100.0
+}
+
+// With a `sign` of -1, it's cut into the wall as a groove.
+fn Molding.wall(self, slope: Int, sign: Int = 1) -> Wall {
+  chemistry = Chemistry([], [Material { name: "stone", roughness: 0.0 }], [])
+  var wall = Wall(chemistry, molding_width, molding_height, "stone")
+  for y in 0..molding_height {
+    for x in 0..molding_width {
+      share = @profile.share(F64(y) - @middle(x, slope), F64(@rows) / 2.0)
+      relief = (F64(@depth) * share).round().to_int_clamped(0, @depth)
+      wall.set_relief(Area { x, y }, i16(sign * relief))
+    }
+  }
+
+  wall
+}
+
+test "whatever a sloping ledge's profile, no drop slides toward its higher end" (
+  molding: Molding,
+  slope: Hundredths,
+  ledge_depth: LedgeDepth,
+  seed: Int,
+) {
+  (way, sign) = (each(1, -1), each(1, -1))
+  var rng = random.new(seed)
+  terrain = Terrain(molding.wall(way * slope, sign), Weather { ledge_depth }, edit rng)
+  for at in 0..molding_width * molding_height {
+    spot = Spot { x: at % molding_width, y: at / molding_width }
+    for _ in 0..4 {
+      if terrain.next(spot, edit rng) is some(next) { expect (next.x - spot.x) * way >= 0 }
+    }
+  }
+}
+
+// Starts 400 drops in the middle column, above a molding or on it, and returns how many end to the
+// left and to the right. The molding is made deep enough to be a ledge in every column.
+fn Molding.left_and_right(self, slope: Int, is_on_it: Bool) -> (Int, Int) {
+  wall = Molding { ..self, depth: max(@depth, 120) }.wall(slope)
+  start = Spot { x: molding_width / 2, y: if is_on_it { 24 } else { 0 } }
+  var rng = random.new(1), ends = List<Int>()
+  for _ in 0..40 {
+    terrain = Terrain(wall, Weather { cling: 1.0 }, edit rng)
+    for _ in 0..10 {
+      var spot = start
+      while terrain.next(spot, edit rng) is some(next) { spot = next }
+      ends.push(spot.x)
+    }
+  }
+
+  (ends.count(x => x < start.x), ends.count(x => x > start.x))
+}
+
+test "whatever a sloping ledge's profile, most drops slide toward its lower end" (
+  molding: Molding,
+  slope: Hundredths,
+  is_on_it: Bool,
+) {
+  expect molding.left_and_right(slope, is_on_it).1 > 200
+  expect molding.left_and_right(-slope, is_on_it).0 > 200
+}
+
+test "whatever a level ledge's profile, drops slide both ways" (molding: Molding, is_on_it: Bool) {
+  (left, right) = molding.left_and_right(0, is_on_it)
+  expect min(left, right) > 100
 }
