@@ -7,7 +7,7 @@
 1. No unit of a substance appears or vanishes. At every age, each one that has arrived is at its source, deposited, converted by a rule that I listed, or carried off the wall.
 2. A sheltered cell gets wet only from runoff, and never from rain.
 3. A change that needs dampness never happens on a cell that stayed dry.
-4. Water never runs uphill, on any ledge, so a streak is never blamed on a bolt or gutter that's below it.
+4. Water never runs uphill, on any ledge, so a streak is never blamed on a bolt or gutter that's below it. Nor does it slide toward the higher end of a straight ledge that slopes within README.md's range, whatever its edges are like.
 5. The same wall, weather and seed give the same maps at the same age, however I got to that age. A cleaning by hand counts as part of that wall's history, at the age when I made it.
 6. A unit keeps its source as it moves and changes, so a streak is blamed on the sources whose units are in it.
 7. Changing only the substances, rules, sources, fallout or cleanings, dated or by hand, never changes where the water goes.
@@ -31,7 +31,7 @@
 - Raindrops land at random, so a cell may get several in a day, or none even with `rainfall: 1`. They fall a column at a time, from the left.
 - A gutter's drops are spread evenly over its area. They're runoff, even under shelter.
 - A flat peak, or the flat bottom of a V, is a level ledge. So a drop may slide across it before it leaves.
-- Treads only make a slope if they touch, at least at a corner. A line of separate studs doesn't lead water.
+- Treads only make a slope if they touch, at least at a corner, though their depths may differ. A line of separate studs doesn't lead water.
 - A drop leaves the wall at the bottom, or by a drip that nothing catches. It never leaves by a side.
 - Shelter is only where the user puts it. An overhang doesn't keep the rain off by itself.
 - A drop touches the cell where it dries, but not those that it drips past.

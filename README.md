@@ -84,7 +84,9 @@ Relief is measured from the wall's own plane. A cell dries more slowly if one ne
 
 A drop slides along the top of a ledge, or under its lip, until it goes over or lets go. On a level ledge it goes either way. On one that slopes, from one row in four columns to two rows in one column, it goes toward the lower end, and is as likely to leave at each column as on a level one. It takes either side of a peak, and leaves at the bottom of a V.
 
-Outside that range, each tread is a level ledge of its own: one that's more than four columns wide, or has steps of more than two rows at both ends. A drop picks a side afresh on each, and leaves if it meets the step above. So a gentler or steeper ledge leads few drops far, and nor does the steep foot of a round arch.
+That holds for square, rounded and softened edges. A drop slides wherever the relief changes by `ledge_depth` from one row to the next, and the slope is read from the contour line there. If that's a lone tread, as it may be near a sharp crest, the contours at the edge's foot and brow are tried, up to four rows away. If they are too, the tread is level. So a slope is only sure to be seen on a ledge or groove that's four rows across or more, or two if it's square. A thinner bead, or the sharp crease between two beads, can come out as a line of separate studs or pits, where drops go either way. Noise in a height map bends the contours, and drops follow the bends.
+
+Outside that range of slopes, each tread is a level ledge of its own: one that's more than four columns wide, or has steps of more than two rows at both ends. A drop picks a side afresh on each, and leaves if it meets the step above. So a gentler or steeper ledge leads few drops far, and nor does the steep foot of a round arch.
 
 | To use a `Weathering` | |
 |-|-|
@@ -125,7 +127,7 @@ The proofs say where water and units can't go. They'd still hold if no rain fell
 - That relief and materials are recorded as you set them, and that no cell is sheltered unless you said so.
 - That time keeps in step with the cells, the days, the drops, the sources and the dated entries (test/growth.stet), and that 10,000 entries don't slow the days before or after them (test/idle.stet). Tracing a cell at a time is only timed with two sources, and is slow with many thousands (REVIEWS.md).
 - That `clean` is quick on an old, a large or a much cleaned wall (test/brush.stet).
-- That drops slide toward the lower end of a slope, and leave it as often as they leave a level ledge.
+- That drops slide toward the lower end of a slope and never toward the higher, for seven profiles of ledge, and leave it as often as they leave a level ledge.
 - The amount of rain, the seed's effect, the other paths around ledges and the damp in corners. The physics is meant to look right, and isn't measured from real walls.
 
 Indexes and sums that aren't proved safe are checked at run time. So are the ranges of a rate, a share, a date and a wall's size, and a number outside them panics.

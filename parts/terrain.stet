@@ -20,6 +20,9 @@ const lets_go = 0.08
 const widest_tread = 4
 const tallest_riser = 2
 
+// A rounded edge is spread over several rows, its flank. This many count on each side of a step.
+const flank_rows = 4
+
 // `heading` is -1 or 1 while the drop slides left or right along a ledge, and otherwise 0.
 // `is_on_riser` says that it's partway down from one tread to the next.
 pub data Spot { x: Int, y: Int, heading: Int = 0, is_on_riser: Bool = false }
@@ -27,6 +30,10 @@ pub data Spot { x: Int, y: Int, heading: Int = 0, is_on_riser: Bool = false }
 
 // The two places where a drop slides: on top of a ledge, and at the lip of an overhang.
 type Edge = top | lip
+
+// A line along an edge, as on a map, where `across` reaches a level. Whatever a straight ledge's
+// profile, each of its contours is a flight of steps with the ledge's own slope.
+data Contour { edge: Edge, level: Int }
 
 type Lean = i8 where -1 <= it <= 1
 
@@ -104,7 +111,7 @@ pub fn Terrain.next(self, spot: Spot, edit rng: Rng) -> Spot? {
 
   rise = @relief(below) - @relief(spot)
   if rise >= @ledge_depth {
-    if rng.chance(spills) { below } else { @slide(spot, edit rng) else below }
+    if rng.chance(spills) { below } else { @slide(spot, :top, edit rng) else below }
   } else if rise <= -@ledge_depth {
     @leave_overhang(spot, edit rng)
   } else if spot.is_on_riser {
@@ -133,7 +140,7 @@ inline fn Terrain.run_down(self, spot: Spot, edit rng: Rng) -> Spot {
 // A drop creeps along the lip, and then either curls back to the wall or drips.
 fn Terrain.leave_overhang(self, spot: Spot, edit rng: Rng) -> Spot? {
   holds_on = not @patches[@index_of(spot)].is_drip_point and not rng.chance(lets_go)
-  if holds_on and @slide(spot, edit rng) is some(side) { return side }
+  if holds_on and @slide(spot, :lip, edit rng) is some(side) { return side }
   if rng.chance(@cling) { Spot { x: spot.x, y: spot.y + 1 } } else { @landing(spot) }
 }
 
@@ -148,7 +155,7 @@ fn Terrain.landing(self, spot: Spot) -> Spot? {
 }
 
 // Returns the next cell along a ledge, or none at a corner or where the ledge starts to climb.
-inline fn Terrain.slide(self, spot: Spot, edit rng: Rng) -> Spot? {
+inline fn Terrain.slide(self, spot: Spot, edge: Edge, edit rng: Rng) -> Spot? {
   downhill = @downhill(spot)
   var heading = spot.heading
   if heading == 0 {
@@ -159,15 +166,24 @@ inline fn Terrain.slide(self, spot: Spot, edit rng: Rng) -> Spot? {
 
   // A step between two level ledges isn't a slope, so there the drop just runs off the end.
   diagonal = Spot { x: spot.x + heading, y: spot.y + 1, heading }
-  if @is_level_with(spot, diagonal)
-      and @onward(spot, heading) is some(lower)
+  if @can_slide_to(spot, diagonal, edge)
+      and @onward(spot, heading, @contour_under(spot, edge)) is some(lower)
       and lower.y > spot.y
       and (downhill != 0 or @downhill(lower) != 0) {
     return Spot { ..diagonal, is_on_riser: lower.y > diagonal.y }
   }
 
   side = Spot { x: spot.x + heading, y: spot.y, heading }
-  if @is_level_with(spot, side) { side } else { none }
+  if @can_slide_to(spot, side, edge) { side } else { none }
+}
+
+// A drop doesn't cross the side of a ledge. But where a rounded edge slopes, the next column meets
+// it further up its flank, so there a cell may be level with any part of that.
+fn Terrain.can_slide_to(self, spot: Spot, other: Spot, edge: Edge) -> Bool {
+  if @is_level_with(spot, other) { return true }
+  if @downhill(spot) == 0 or not (0 <= other.x < @width) { return false }
+  first = @flank_end(spot, edge, -1)
+  @across(first, edge) - @ledge_depth < @across(other, edge) < @across(spot, edge)
 }
 
 fn Terrain.downhill(self, spot: Spot) -> Int { @downhills[@index_of(spot)] }
@@ -175,18 +191,39 @@ fn Terrain.downhill(self, spot: Spot) -> Int { @downhills[@index_of(spot)] }
 // Returns -1 or 1 if a ledge slopes down to the left or the right here. It's 0 on a level ledge, at
 // a peak, at the bottom of a V and on the open wall.
 fn Terrain.find_downhill(self, spot: Spot) -> Int {
-  if @edge_at(spot) is none { return 0 }
-  (left, right) = (@tread_end(spot, -1), @tread_end(spot, 1))
+  edge = @edge_at(spot) else return 0
+  if @downhill_along(spot, @contour_under(spot, edge)) is some(downhill) { return downhill }
+
+  // Near a sharp crest or the back of a groove, a contour breaks into pieces that show no slope.
+  // One at the other end of the flank is whole. The margin keeps it clear of the wall's texture.
+  first = @flank_end(spot, edge, -1)
+  last = @flank_end(Spot { x: spot.x, y: spot.y + 1 }, edge, 1)
+  margin = @ledge_depth.ceil_div(2)
+  for level in [@across(first, edge) + margin, @across(last, edge) + 1 - margin] {
+    contour = Contour { edge, level }
+    var start = copy first
+    while not @is_on(start, contour) { start.y += 1 }
+    if @downhill_along(start, contour) is some(downhill) { return downhill }
+  }
+
+  0
+}
+
+// Reads the slope from the tread that a spot is on, or returns none if that's short and joins no
+// other.
+fn Terrain.downhill_along(self, spot: Spot, contour: Contour) -> Int? {
+  (left, right) = (@tread_end(spot, -1, contour), @tread_end(spot, 1, contour))
   if right.x - left.x >= widest_tread { return 0 }
-  (@fall_beyond(right, 1) - @fall_beyond(left, -1)).sign()
+  (to_left, to_right) = (@fall_beyond(left, -1, contour), @fall_beyond(right, 1, contour))
+  if to_left == 0 and to_right == 0 { none } else { (to_right - to_left).sign() }
 }
 
 // Follows a ledge for as long as it's level, or far enough to know that it's too wide for a tread.
-fn Terrain.tread_end(self, spot: Spot, heading: Int) -> Spot {
+fn Terrain.tread_end(self, spot: Spot, heading: Int, contour: Contour) -> Spot {
   var end = spot
   for _ in 0..widest_tread {
-    next = @onward(end, heading) else break
-    if next.y != end.y { break }
+    next = Spot { x: end.x + heading, y: end.y }
+    if not @is_on(next, contour) { break }
     end = next
   }
 
@@ -194,41 +231,69 @@ fn Terrain.tread_end(self, spot: Spot, heading: Int) -> Spot {
 }
 
 // Returns 1 if the ledge steps down from this end of a tread, -1 if it steps up, and otherwise 0.
-fn Terrain.fall_beyond(self, end: Spot, heading: Int) -> Int {
-  if @onward(end, heading) is not none { return 1 }
+fn Terrain.fall_beyond(self, end: Spot, heading: Int, contour: Contour) -> Int {
+  if @onward(end, heading, contour) is not none { return 1 }
   for y in max(end.y - tallest_riser, 0)..end.y {
     upper = Spot { x: end.x + heading, y }
-    if @is_level_with(end, upper)
-        and @edge_at(upper) == @edge_at(end)
-        and @onward(upper, -heading)?.y == end.y {
-      return -1
-    }
+    if @is_on(upper, contour) and @onward(upper, -heading, contour)?.y == end.y { return -1 }
   }
 
   0
 }
 
-// Returns where the same edge of a ledge is in the next column, if it's level or one step down.
-fn Terrain.onward(self, spot: Spot, heading: Int) -> Spot? {
+// Returns where a contour is in the next column, if it's level or one step down.
+fn Terrain.onward(self, spot: Spot, heading: Int, contour: Contour) -> Spot? {
   x = spot.x + heading
   if not (0 <= x < @width) { return none }
 
-  edge = @edge_at(spot)
   side = Spot { x, y: spot.y }
-  if @is_level_with(spot, side) and @edge_at(side) == edge { return side }
+  if @is_on(side, contour) { return side }
 
   // Water can't squeeze between two raised cells that meet at a corner.
-  if edge == :top and @relief(side) - @relief(spot) >= @ledge_depth { return none }
+  if contour.edge == :top and @is_past(side, contour) { return none }
   for y in spot.y + 1..min(spot.y + 1 + tallest_riser, @height) {
     // The riser has to join the two treads, or they're separate ledges.
     lower = Spot { x, y }
-    if not @is_level_with(spot, lower) or @is_level_with(spot, Spot { x: spot.x, y }) { break }
-    if @edge_at(lower) is some(found) {
-      return if found == edge { lower } else { none }
-    }
+    if @is_past(lower, contour) or not @is_past(Spot { x: spot.x, y }, contour) { break }
+    if @is_on(lower, contour) { return lower }
   }
 
   none
+}
+
+// Follows an edge's flank up a column (-1) or down it (1), and stops if the relief turns back.
+fn Terrain.flank_end(self, spot: Spot, edge: Edge, way: Int) -> Spot {
+  var end = spot
+  for _ in 0..flank_rows {
+    next = Spot { x: spot.x, y: end.y + way }
+    if not (0 <= next.y < @height) or (@across(next, edge) - @across(end, edge)) * way < 0 { break }
+    end = next
+  }
+
+  end
+}
+
+// The contour that's a ledge's depth past a spot.
+fn Terrain.contour_under(self, spot: Spot, edge: Edge) -> Contour {
+  Contour { edge, level: @across(spot, edge) + @ledge_depth }
+}
+
+// Says whether a contour runs along the bottom of a cell.
+fn Terrain.is_on(self, spot: Spot, contour: Contour) -> Bool {
+  below = Spot { x: spot.x, y: spot.y + 1 }
+  0 <= spot.x < @width
+    and below.y < @height
+    and not @is_past(spot, contour)
+    and @is_past(below, contour)
+}
+
+fn Terrain.is_past(self, spot: Spot, contour: Contour) -> Bool {
+  @across(spot, contour.edge) >= contour.level
+}
+
+// The relief, with the sign that makes it grow as a drop goes down across this kind of edge.
+fn Terrain.across(self, spot: Spot, edge: Edge) -> Int {
+  if edge == :top { @relief(spot) } else { -@relief(spot) }
 }
 
 fn Terrain.is_level_with(self, spot: Spot, other: Spot) -> Bool {

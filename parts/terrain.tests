@@ -379,3 +379,19 @@ test "whatever a level ledge's profile, drops slide both ways" (molding: Molding
   (left, right) = molding.left_and_right(0, is_on_it)
   expect min(left, right) > 100
 }
+
+test "a domed bolt sheds drops to both sides" {
+  var wall = flat_wall(0.0)
+  wall.set_relief(Area { x: 3, y: 4, width: 3, height: 3 }, 10)
+  wall.set_relief(Area { x: 4, y: 5 }, 20)
+  for y in [3, 4] { expect goes_both_ways(wall, Spot { x: 4, y }) }
+}
+
+test "a drop on a sloping ledge doesn't slide across the side of a shallower pier" {
+  var wall = flat_wall(0.0)
+  wall.set_relief(Area { x: 3, y: 0, width: 3, height: 12 }, each(i16(-20), 20))
+  for x in 0..9 { wall.set_relief(Area { x, y: 5 + x / 2, height: 3 }, 50) }
+  for x in [2, 5] {
+    expect steps(wall, Weather {}, Spot { x, y: 4 + x / 2 }).all(to => to?.x == x)
+  }
+}
