@@ -60,3 +60,43 @@ test "a level half-round molding sends drops both ways" {
   (left, right) = left_and_right(half_round, 0, 1, each(100, 80))
   expect left >= 4000 and right >= 4000
 }
+
+const stud_column = 30
+
+// A gutter on a stud, over a band that starts on row 30 and falls by `slope` rows in each column.
+fn stud_over_band(stud_relief: i16, slope: Int) -> Wall {
+  var wall = glass_wall(61, 120)
+  wall.shelter(Area { x: 0, y: 0, width: 61, height: 120 })
+  for x in 0..61 {
+    wall.set_relief(Area { x, y: 30 + slope * x, height: 6 }, 50)
+  }
+
+  wall.set_relief(Area { x: stud_column, y: 0, height: 5 }, stud_relief)
+  wall.add_gutter("leak", Area { x: stud_column, y: 0 }, 1000)
+  wall
+}
+
+test "a sloping sill leads away the drips that land on it" {
+  set_time_limit(120s)
+  wall = stud_over_band(20, 1)
+  runoff = runoff_map(wall, 0.0)
+  crossings = List.filled_by(61, x => runoff[wall.index_of(x, 30 + x)])
+  expect crossings[..stud_column].sum() == 0
+  expect 85_000 <= crossings[stud_column + 1..].sum() <= 91_000
+  for y in 5..=58 { expect runoff[wall.index_of(stud_column, y)] == 0 }
+}
+
+test "a level sill leads drips both ways" {
+  set_time_limit(120s)
+  wall = stud_over_band(20, 0)
+  runoff = runoff_map(wall, 0.0)
+  crossings = List.filled_by(61, x => runoff[wall.index_of(x, 30)])
+  expect 40_000 <= crossings[..stud_column].sum() <= 48_000
+  expect 40_000 <= crossings[stud_column + 1..].sum() <= 48_000
+}
+
+test "drips from further out miss the sill" {
+  set_time_limit(120s)
+  wall = stud_over_band(58, 0)
+  expect runoff_map(wall, 0.0)[wall.index_of(0, 5)..].all(runoff => runoff == 0)
+}
