@@ -84,6 +84,12 @@ spec fn Terrain.is_overhang(self, spot: Spot) -> Bool {
     and lip.relief - under.relief >= @ledge_depth
 }
 
+spec fn Terrain.is_ledge_top(self, x: Int, y: Int) -> Bool {
+  @patches.get(y * @width + x) is some(above)
+    and @patches.get((y + 1) * @width + x) is some(ledge)
+    and ledge.relief - above.relief >= @ledge_depth
+}
+
 // Returns the next cell that a drop touches, or none if it leaves the wall.
 pub fn Terrain.next(self, spot: Spot, edit rng: Rng) -> Spot? {
   require 0 <= spot.x < @width, 0 <= spot.y < @height
@@ -97,6 +103,9 @@ pub fn Terrain.next(self, spot: Spot, edit rng: Rng) -> Spot? {
       and (next.x - spot.x).abs() <= 1
       and (next.y <= spot.y + 1 or (next.x == spot.x and @is_overhang(spot)))
   }
+
+  // No drip gets over a ledge's top without being on it, where it may slide.
+  claim if result is some(next) and next.y > spot.y + 1 { not @is_ledge_top(next.x, next.y - 1) }
 
   // A sliding drop never turns back, so it can't swing to and fro at the bottom of a V.
   claim if result is some(next) and next.y == spot.y { next.heading == next.x - spot.x }

@@ -395,3 +395,24 @@ test "a drop on a sloping ledge doesn't slide across the side of a shallower pie
     expect steps(wall, Weather {}, Spot { x, y: 4 + x / 2 }).all(to => to?.x == x)
   }
 }
+
+type AnySlope = Int where -200 <= it <= 200
+type Overhang = i16 where 8 <= it <= 420
+
+test "whatever a ledge's profile, a drip goes on from where a running drop would meet its top" (
+  molding: Molding,
+  slope: AnySlope,
+  overhang: Overhang,
+) {
+  var wall = Molding { ..molding, depth: max(molding.depth, 120) }.wall(slope)
+  x = molding_width / 2
+  wall.set_relief(Area { x, y: 0 }, overhang)
+  reliefs = List.filled_by(molding_height, y => Int(wall.relief_at(x, y)))
+  rows = List.filled_by(molding_height - 2, at => at + 1)
+  catcher = rows.first_where(y => overhang - reliefs[y] < 8)
+  top = rows.first_where(y => reliefs[y + 1] - reliefs[y] >= 8) else molding_height
+
+  var rng = random.new(1)
+  terrain = Terrain(wall, Weather { cling: 0.0 }, edit rng)
+  expect terrain.next(Spot { x, y: 0 }, edit rng) == catcher.map(y => Spot { x, y: min(y, top) })
+}
