@@ -34,6 +34,7 @@
 - Treads only make a slope if they touch, at least at a corner, though their depths may differ. A line of separate studs doesn't lead water.
 - A drop leaves the wall at the bottom, or by a drip that nothing catches. It never leaves by a side.
 - Shelter is only where the user puts it. An overhang doesn't keep the rain off by itself.
+- A drip is caught by the first cell below it that's less than a ledge's depth behind it. If the relief comes out at every row from a ledge's step down to that cell, as on a rounded or weathered sill, the drip goes on from just above the highest such step. Otherwise it goes on from that cell.
 - A drop touches the cell where it dries, but not those that it drips past.
 - A change with `dampness: 0` happens on dry cells too.
 - Of two sources with equal amounts, the one that was added first is named, whatever its date. A gutter and a source with the same name count as added when the first of them was.

@@ -153,14 +153,31 @@ fn Terrain.leave_overhang(self, spot: Spot, edit rng: Rng) -> Spot? {
   if rng.chance(@cling) { Spot { x: spot.x, y: spot.y + 1 } } else { @landing(spot) }
 }
 
-// Returns the first cell under a drip that sticks out far enough to catch it.
+// Returns where a drip goes on from. The first cell that sticks out far enough catches it.
 fn Terrain.landing(self, spot: Spot) -> Spot? {
   for y in spot.y + 1..@height {
     under = Spot { x: spot.x, y }
-    if @relief(spot) - @relief(under) < @ledge_depth { return under }
+    if @relief(spot) - @relief(under) < @ledge_depth { return @top_of(under, spot) }
   }
 
   none
+}
+
+// If the cell that caught a drip is on a ledge's top, returns where a drop running down from the
+// lip would first meet that top. On a rounded ledge, that may be several rows up.
+fn Terrain.top_of(self, catcher: Spot, lip: Spot) -> Spot {
+  claim result == Spot { ..catcher, y: result.y }
+  claim if lip.y < catcher.y { lip.y < result.y <= catcher.y }
+  claim if result.y > lip.y + 1 { not @is_ledge_top(result.x, result.y - 1) }
+
+  var top = copy catcher
+  for y in reverse lip.y + 1..catcher.y {
+    rise = @relief(Spot { x: catcher.x, y: y + 1 }) - @relief(Spot { x: catcher.x, y })
+    if rise <= 0 { break }
+    if rise >= @ledge_depth { top.y = y }
+  }
+
+  top
 }
 
 // Returns the next cell along a ledge, or none at a corner or where the ledge starts to climb.

@@ -56,7 +56,8 @@ test "a drip misses the recess, and lands on a sill or else leaves the wall" {
 
   wall.set_relief(Area { x: 0, y: 7, width: 9 }, 0)
   for cells in paths(wall, 0.0) {
-    expect cells.any(((_, y)) => y == 7) and cells.all(((_, y)) => y < 2 or y == 7)
+    expect cells.map(((_, y)) => y).filter(y => y >= 2).first() == 6
+    expect cells.any(((_, y)) => y == 7) and cells.all(((_, y)) => y < 2 or y == 6 or y == 7)
   }
 }
 
@@ -130,10 +131,11 @@ test "drops always let go at an overhang's drip points, and seldom elsewhere" {
 test "cling is how often a drop curls back, and a drip lands on what's less than a ledge behind" {
   var wall = flat_wall(0.0)
   wall.set_relief(Area { x: 4, y: 0 }, 8)
-  wall.set_relief(Area { x: 4, y: 11 }, each(i16(1), 8, 100))
+  (relief, y) = each((1, 11), (7, 11), (8, 10), (100, 10))
+  wall.set_relief(Area { x: 4, y: 11 }, i16(relief))
   next = steps(wall, Weather { cling: 0.25 }, Spot { x: 4, y: 0 })
   curled = next.count(spot => spot == Spot { x: 4, y: 1 })
-  expect 200 < curled < 300 and next.count(spot => spot == Spot { x: 4, y: 11 }) == 1000 - curled
+  expect 200 < curled < 300 and next.count(spot => spot == Spot { x: 4, y }) == 1000 - curled
 }
 
 const band_width = 24

@@ -163,9 +163,9 @@ test "a drip rusts the bare metal that it lands on, and not what it falls past" 
   wall.set_relief(Area { x: 0, y: 1, height: 2 }, -50)
   wall.add_gutter("leak", Area { x: 0, y: 0 }, 1)
 
-  // The drop dries on the second cell that it touches.
-  weather = Weather { rainy_days: 1.0, rainfall: 0.0, drop_size: 2, size_spread: 0.0, cling: 0.0 }
-  expect aged(wall, 1, weather).layer("rust").deposited == [500, 0, 0, 500, 0]
+  // The drop lands on top of the sill, and dries on the sill's face.
+  weather = Weather { rainy_days: 1.0, rainfall: 0.0, drop_size: 3, size_spread: 0.0, cling: 0.0 }
+  expect aged(wall, 1, weather).layer("rust").deposited == [500, 0, 500, 500, 0]
 }
 
 test "a change that's listed for one material happens only there" {
