@@ -16,6 +16,7 @@ table Job | size: Int {
   sources | 65_536
   gutters | 4096
   history | 65_536
+  names   | 32_768
 }
 
 fn bare_wall(width: Length, height: Length) -> Wall {
@@ -88,6 +89,26 @@ fn Job.run(self, size: Length) {
       }
 
       require_all(aged(wall, size).gutters_over(whole(wall)), 1)
+    }
+    :names => {
+      // Each cell has its own entry of every kind, and gets every call that takes an area.
+      var wall = bare_wall(size, 1)
+      cells = List.filled_by(size, x => Area { x, y: 0 })
+      for x, cell in cells {
+        wall.add_source("bolt {x}", cell, "iron", 1000)
+        wall.add_fallout("air {x}", cell, "iron", 1000)
+        wall.add_gutter("gutter {x}", cell, 1)
+        wall.add_leak("leak {x}", cell, 1)
+        wall.add_cleaning(cell, "iron", 0.5, at: 1)
+      }
+
+      var weathering = aged(wall, 1)
+      for cell in cells {
+        require_all(weathering.origins(cell, "rust"), 2)
+        require_all(weathering.gutters_over(cell), 2)
+        if weathering.source_of(cell, "rust") is none { panic("a source should have been named") }
+        weathering.clean(cell, "rust", 0.5)
+      }
     }
   }
 }

@@ -302,6 +302,36 @@ test "with no rain, the gutters that are named account for all the runoff" (
   }
 }
 
+// Adds up what's named for each cell of a patch. A plan's names are numbered as they're added.
+fn ranking(patch: Patch, named_at: fn(Area) -> List<stains.Origin>) -> List<stains.Origin> {
+  var totals = Map<Text, Int>()
+  for at in 0..width * height {
+    if not patch.covers(at) { continue }
+    for origin in named_at(Area { x: at % width, y: at / width }) {
+      totals.get_or_insert(origin.source, 0) += origin.amount
+    }
+  }
+
+  totals
+    .map((source, amount) => stains.Origin { source, amount })
+    .sorted_by(origin => origin.source.to_int() else panic("a source is named by its position"))
+    .sorted_by(origin => -origin.amount)
+}
+
+test "an area's sources and gutters are its cells', largest first and then in the order added" (
+  plan: Plan,
+  days: Days,
+  patch: Patch,
+) {
+  weathering = plan.aged(days)
+  expect weathering.gutters_over(patch.area())
+    == ranking(patch, cell => weathering.gutters_over(cell))
+  for substance in Substance.all {
+    expect weathering.origins(patch.area(), substance.name)
+      == ranking(patch, cell => weathering.origins(cell, substance.name))
+  }
+}
+
 test "the water goes where it would with no substances, rules, sources or cleanings" (
   plan: Plan,
   days: Days,

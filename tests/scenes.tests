@@ -241,6 +241,14 @@ test "a tie goes to the source that was added first" {
   expect origins == [Origin { source: "b", amount: 4 }, Origin { source: "a", amount: 4 }]
 }
 
+test "a tie goes to the gutter that was added first" {
+  var wall = stone_wall(2, 1, [])
+  wall.add_gutter("b", Area { x: 1, y: 0 }, 4)
+  wall.add_gutter("a", Area { x: 0, y: 0 }, 4)
+  gutters = aged(wall, 1).gutters_over(Area { x: 0, y: 0, width: 2 })
+  expect gutters == [Origin { source: "b", amount: 4 }, Origin { source: "a", amount: 4 }]
+}
+
 test "a gutter washes one streak and silts another, and both are traced to it" {
   rules = [Rule.dissolves("soot", 0.5), Rule.dissolves("rust", 0.001), Rule.settles("rust", 0.2)]
   var wall = stone_wall(3, 10, rules)
