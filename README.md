@@ -98,7 +98,7 @@ Outside that range of slopes, each tread is a level ledge of its own: one that's
 | `budget(substance)` | Where all the units are. What's supplied is what has arrived by this age. |
 | `wetting()` | Each cell's raindrops, runoff and present dampness, which is only what has soaked in. |
 
-Time grows with the cells and the days. With the default weather, a year took about a second on a 256 by 256 wall, and half a minute and 220 MB at 1024 by 1024. A thousand bolts doubled both. Each source is followed separately, so time also grows with how many of their streaks overlap: with a source for each of 2,048 bricks, the smaller wall took 40 seconds. A dated entry costs nothing on the days when it doesn't act, though any units that it left on the wall are still followed. The time that `clean` takes depends on its area and what's on it, and not on the age: a thousand cleanings of 8 by 8 cells took about a millisecond in all.
+Time grows with the cells and the days. With the default weather, a year took about a second on a 256 by 256 wall, and half a minute and 220 MB at 1024 by 1024. A thousand bolts doubled both. Each source is followed separately, so time also grows with how many of their streaks overlap: with a source for each of 2,048 bricks, the smaller wall took 40 seconds. A dated entry costs nothing on the days when it doesn't act, though any units that it left on the wall are still followed. The time that `clean` takes depends on its area and what's on it, and not on the age: a thousand cleanings of 8 by 8 cells took about a millisecond in all. Likewise, tracing an area depends on that area and what's on it, and not on the wall's other sources and gutters: every cell of a 1024 by 1024 wall of bricks took a tenth of a second in all.
 
 ## What's proved
 These hold for every wall, history, table, weather and age, however the wall has been cleaned by hand. It isn't proved that a call finishes, or that it doesn't panic.
@@ -124,9 +124,9 @@ The proofs say where water and units can't go. They'd still hold if no rain fell
 - That a drop leaves its load where it dries, and carries it off only where it leaves the wall.
 - That `gutters_over` names every gutter whose water crossed an area and no other, with the right counts, and that a gutter spills from all of its area.
 - That the rainy days depend only on `seed` and `rainy_days`, that they differ between seeds, and that substances, rules, sources, fallout and cleanings, dated or by hand, don't affect where the water goes.
-- That a tie goes to the first source, and that `layers()` has the same maps as `layer`.
+- That a tie goes to the first source or gutter, and that `layers()` has the same maps as `layer`.
 - That relief and materials are recorded as you set them, and that no cell is sheltered unless you said so.
-- That time keeps in step with the cells, the days, the drops, the sources and the dated entries (test/growth.stet), and that 10,000 entries don't slow the days before or after them (test/idle.stet). Tracing a cell at a time is only timed with two sources, and is slow with many thousands (REVIEWS.md).
+- That time keeps in step with the cells, the days, the drops, the sources and the dated entries (test/growth.stet), and that 10,000 entries don't slow the days before or after them (test/idle.stet). That tracing each cell of a wall of 32,768 sources is quicker than ageing it 30 days (test/tracing.stet).
 - That `clean` is quick on an old, a large or a much cleaned wall (test/brush.stet).
 - That drops slide toward the lower end of a slope and never toward the higher, for seven profiles of ledge, and leave it as often as they leave a level ledge.
 - The amount of rain, the seed's effect, the other paths around ledges and the damp in corners. The physics is meant to look right, and isn't measured from real walls.

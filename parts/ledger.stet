@@ -414,38 +414,34 @@ pub fn Ledger.budget(self, substance: Size) -> Budget {
   }
 }
 
-// Returns, for each source, its units of a substance that are deposited on some cells.
-pub fn Ledger.deposits_by_source(
-  self,
-  cells: [Size],
-  substance: Size,
-  source_count: Size,
-) -> List<Int> {
+// Returns, by source, the units of a substance that are deposited on some cells. It only has the
+// sources that those cells do, so the wall's others cost nothing.
+pub fn Ledger.deposits_by_source(self, cells: [Size], substance: Size) -> Map<Size, Int> {
   proved require every cell in cells { cell < @cells.size }
 
-  claim result.size == source_count
-  claim every source, units in result { units == @deposited_from(source, cells, substance) }
-  claim result.sum() == cells.sum(cell => deposits_in(@piles_on(cell), substance))
-  claim every source, units in result {
-    if units > 0 {
-      any cell in cells { @wall.has_supply_above(source, @wall.row_of(cell), @age) }
-    }
+  claim every source: Size {
+    (result.get(source) else 0) == @deposited_from(source, cells, substance)
   }
 
-  var amounts = List.filled(source_count, 0)
-  for cell in cells {
-    invariant amounts.size == source_count
+  claim result.values().sum() == cells.sum(cell => deposits_in(@piles_on(cell), substance))
+  claim every source, units in result {
+    units > 0 and any cell in cells { @wall.has_supply_above(source, @wall.row_of(cell), @age) }
+  }
 
+  var amounts = Map<Size, Int>()
+  for cell in cells {
     spec before = amounts
     for at, pile in @cells[cell] {
-      invariant every source, units in amounts {
-        units == before[source] + deposits_from(@cells[cell][..at], source, substance)
+      invariant every source: Size {
+        (amounts.get(source) else 0)
+          == (before.get(source) else 0) + deposits_from(@cells[cell][..at], source, substance)
       }
 
-      invariant amounts.sum() == before.sum() + deposits_in(@cells[cell][..at], substance)
+      invariant amounts.values().sum()
+        == before.values().sum() + deposits_in(@cells[cell][..at], substance)
 
-      if pile.substance == substance and not pile.is_at_source {
-        amounts[pile.source] += pile.units
+      if pile.substance == substance and not pile.is_at_source and pile.units > 0 {
+        amounts.get_or_insert(pile.source, 0) += pile.units
       }
     }
   }

@@ -48,7 +48,9 @@ spec fn is_fed_from_above(water: Water, wall: Wall, age: Int) -> Bool {
 
 spec fn is_spilled_from_above(spills: Map<Size, Map<Size, Int>>, wall: Wall, age: Int) -> Bool {
   every at, by_source in spills {
-    every source, _ in by_source { wall.has_gutter_above(source, wall.row_of(at), age) }
+    every source, drops in by_source {
+      drops > 0 and wall.has_gutter_above(source, wall.row_of(at), age)
+    }
   }
 }
 

@@ -43,9 +43,9 @@ pub fn Weathering.origins(self, area: Area, substance: Str) -> List<Origin>
   wanted = @wall.chemistry.find_substance(substance)
   cells = @wall.cells_in(area)
   spec map = @scene.ledger.cells.map(piles => deposits_in(piles, wanted))
-  amounts = @scene.ledger.deposits_by_source(cells, wanted, @wall.source_names.size)
-  prove amounts.sum() == total_on(cells, map)
-  prove every amount in amounts { amount >= 0 }
+  amounts = @scene.ledger.deposits_by_source(cells, wanted)
+  prove amounts.values().sum() == total_on(cells, map)
+  prove @by_position(amounts) == @deposits(cells, wanted)
   @ranked(amounts)
 }
 
@@ -58,44 +58,37 @@ pub fn Weathering.gutters_over(self, area: Area) -> List<Origin> fails WallError
   }
 
   @wall.check_inside(area)
-  var amounts = List.filled(@wall.source_names.size, 0)
+  var amounts = Map<Size, Int>()
   for at in @wall.cells_in(area) {
     by_source = @scene.spills.get(at) else continue
     for source, drops in by_source {
       invariant every each, amount in amounts {
-        if amount > 0 { @wall.has_gutter_above(each, area.y + area.height - 1, @age) }
+        amount > 0 and @wall.has_gutter_above(each, area.y + area.height - 1, @age)
       }
 
-      amounts[source] += drops
+      amounts.get_or_insert(source, 0) += drops
     }
   }
 
   @ranked(amounts)
 }
 
-// The sort is stable, so a tie goes to the source that was added first.
-fn Weathering.ranked(self, amounts: [Int]) -> List<Origin> {
-  proved require amounts.size == @wall.source_names.size
+// Puts the largest first. A tie goes to the source that was added first.
+fn Weathering.ranked(self, amounts: Map<Size, Int>) -> List<Origin> {
+  proved require every source, amount in amounts { source < @wall.source_names.size and amount > 0 }
 
-  claim @ranks(result, amounts)
-  claim if every amount in amounts { amount >= 0 } {
-    result.sum(origin => origin.amount) == amounts.sum()
-  }
+  claim @ranks(result, @by_position(amounts))
+  claim result.sum(origin => origin.amount) == amounts.values().sum()
 
-  var origins = List<Origin>()
-  for at, amount in amounts {
-    invariant @lists(origins, amounts[..at])
-    invariant if every each in amounts { each >= 0 } {
-      origins.sum(origin => origin.amount) == amounts[..at].sum()
-    }
+  var entries = amounts.entry_list()
+  entries.sort_by(entry => (-entry.value, entry.key))
+  entries.map(entry => Origin { source: @wall.source_names[entry.key], amount: entry.value })
+}
 
-    if amount > 0 {
-      origins.push(Origin { source: @wall.source_names[at], amount })
-    }
-  }
-
-  origins.sort_by(origin => -origin.amount)
-  origins
+// An amount for each of the wall's sources.
+spec fn Weathering.by_position(self, amounts: Map<Size, Int>) -> [Int] {
+  range_list(0, @wall.source_names.size)
+    .map(source => if Size.of(source) is some(key) { amounts.get(key) else 0 } else { 0 })
 }
 
 // For each source, its units of a substance that are deposited on some cells.
@@ -112,7 +105,7 @@ spec fn Weathering.credits(self, origin: Origin, source: Int, amount: Int) -> Bo
 
 // Says that the origins are the sources that have any amount, each once and with its own amount.
 spec fn Weathering.lists(self, origins: [Origin], amounts: [Int]) -> Bool {
-  origins.size == amounts.count(amount => amount > 0)
+  origins.all_distinct(origin => origin.source)
     and every origin in origins {
       any source, amount in amounts { amount > 0 and @credits(origin, source, amount) }
     }
