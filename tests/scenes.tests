@@ -422,3 +422,28 @@ test "the rain falls before the gutters spill" {
   weather = Weather { rainy_days: 1.0, rainfall: 1.0, drop_size: 7, size_spread: 0.0 }
   expect aged(wall, 20, weather).gutters_over(Area { x: 0, y: 1 }).size == 1
 }
+
+test "the damp around a bolt reaches out from its corners too" {
+  set_time_limit(120s)
+  var wall = Wall(Chemistry([], [Material { name: "stone" }], []), 61, 61, "stone")
+  wall.set_relief(Area { x: 29, y: 29, width: 3, height: 3 }, 10)
+  wall.add_leak("soak", Area { x: 0, y: 0, width: 61, height: 61 }, 500_000, until: 1)
+  damp = aged(wall, 6, Weather { rainy_days: 1.0, rainfall: 0.0 })
+    .wetting()
+    .map(cell => Int(cell.dampness))
+
+  expect [(32, 31), (40, 31), (5, 5)].map(((x, y)) => damp[wall.index_of(x, y)]) == [135, 69, 32]
+  corner = damp[wall.index_of(32, 32)]
+  expect 114 <= corner <= 135 and damp[wall.index_of(28, 28)] == corner
+  for y in 21..=39 {
+    for x in 21..=39 {
+      expect wall.relief_at(x, y) == 10 or damp[wall.index_of(x, y)] > 32
+    }
+  }
+
+  for (right, down) in [(1, 1), (1, -1), (-1, 1), (-1, -1)] {
+    inward =
+      List.filled_by(19, at => damp[wall.index_of(30 + right * (20 - at), 30 + down * (20 - at))])
+    expect inward.is_sorted()
+  }
+}
