@@ -18,6 +18,7 @@
 - A day goes in this order: fallout lands, the wall dries, rain may fall, the gutters spill if it did, and the changes happen. Then come the new age's dated cleanings, its sources, and last its cleanings by hand.
 - Gutters spill, and one age's cleanings happen, in the order that they were added.
 - A day's drying is rounded up to a whole unit. So a damp cell loses at least one a day, unless `dries` is 0.
+- Ledges on several sides of a cell multiply their effects. What counts is the nearest one on each of its four sides, in its row or column, or else the nearest in each of two opposite quarters of the wall around it, whichever slows it most. So two bolts that are both below a cell, and not in line with it, count as the nearer one.
 - Changes happen in the table's order, each on what the earlier ones left. So a unit can go through two in a day.
 - What a change makes counts as deposited, even on its source's own cell. So does a unit that's carried and put back.
 - If I go back and clean by hand, those that I made at later ages still happen, each on what's there by then.

@@ -80,7 +80,7 @@ A wall is a grid of cells, with `y` counting down from the top. Maps run row by 
 | `add_cleaning(area, substance, share, at)` | Removes a share, from 0 to 1, of every source's units on each cell, at their source or deposited. They count as carried off. It wets nothing, and deposits nothing. |
 | `Weather { … }` | The seed, the amount of rain, the drops' size and how they treat ledges. See parts/weather.stet. Walls with the same `seed` and `rainy_days` have rain on the same days. Substances, rules, sources, fallout and cleanings never affect where the water goes. |
 
-Relief is measured from the wall's own plane. A cell dries more slowly if one nearby stands further out, whether by a step or smoothly. So take any tilt out of a height map, or it makes the whole wall damper.
+Relief is measured from the wall's own plane. A cell dries more slowly if one nearby, in any direction, stands further out by `ledge_depth`, whether by a step or smoothly. So take any tilt out of a height map, or it makes the whole wall damper. Distance is columns apart plus rows apart, so a cell that touches at a corner is 2 away, and the damp around a bolt is a diamond. A ledge at 1 keeps off three quarters of the air. That falls evenly with distance, and is nothing beyond `lee_reach`.
 
 A drop slides along the top of a ledge, or under its lip, until it goes over or lets go. So does a drip that a ledge catches. On a level ledge it goes either way. On one that slopes, from one row in four columns to two rows in one column, it goes toward the lower end, and is as likely to leave at each column as on a level one. It takes either side of a peak, and leaves at the bottom of a V.
 
@@ -129,6 +129,7 @@ The proofs say where water and units can't go. They'd still hold if no rain fell
 - That time keeps in step with the cells, the days, the drops, the sources and the dated entries (test/growth.stet), and that 10,000 entries don't slow the days before or after them (test/idle.stet). That tracing each cell of a wall of 32,768 sources is quicker than ageing it 30 days (test/tracing.stet).
 - That `clean` is quick on an old, a large or a much cleaned wall (test/brush.stet).
 - That drops slide toward the lower end of a slope and never toward the higher, for seven profiles of ledge, and leave it as often as they leave a level ledge.
-- The amount of rain, the seed's effect, the other paths around ledges and the damp in corners. The physics is meant to look right, and isn't measured from real walls.
+- That whatever stands out slows the drying of every cell in reach and no other, and by how much beside a bolt, a straight ledge or a corner.
+- The amount of rain, the seed's effect and the other paths around ledges. The physics is meant to look right, and isn't measured from real walls.
 
 Indexes and sums that aren't proved safe are checked at run time. So are the ranges of a rate, a share, a date and a wall's size, and a number outside them panics.

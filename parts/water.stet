@@ -1,9 +1,7 @@
 // Keeps track of the water in each cell, and of how it got there.
+import ./lee
 import ./wall { Wall }
 import ./weather { Weather }
-
-// The share of the air that a ledge keeps off the cell right beside it.
-const lee_strength = 0.75
 
 // As floats, 7% of 100 is a hair over 7. Taking this share off keeps that from rounding up to 8.
 const float_error = 1e-12
@@ -46,7 +44,8 @@ pub type Water {
 pub fn Water.new(wall: Wall, weather: Weather) -> Water {
   claim result.shelters_like(wall)
 
-  pores = List.filled_by(wall.cells.size, at => pores_of(wall, at, weather))
+  airing = lee.airing(wall, weather)
+  pores = List.filled_by(wall.cells.size, at => pores_of(wall, at, airing[at]))
   cells = List.filled(wall.cells.size, Wetting {})
   Water { cells, pores, touched_today: List.filled(cells.size, false), at_dawn: proof_only(cells) }
 }
@@ -92,31 +91,10 @@ pub fn Water.dry_for_a_day(edit self) {
   }
 }
 
-fn pores_of(wall: Wall, at: Size, weather: Weather) -> Pores {
+// `air` is the share of the open wall's that the cell gets.
+fn pores_of(wall: Wall, at: Size, air: F64) -> Pores {
   cell = wall.cells[at]
   material = wall.chemistry.surfaces[cell.material].material
-
-  // Each side that's closed in slows drying further, so corners stay damp the longest.
-  var dries = material.dries
-  for direction in [(-1, 0), (1, 0), (0, -1), (0, 1)] {
-    dries *= 1.0 - lee_strength * lee(wall, at, direction, weather)
-  }
-
+  dries = material.dries * air
   Pores { is_sheltered: cell.is_sheltered, soaks: material.soaks, holds: material.holds, dries }
-}
-
-// Returns 1 if a ledge stands right beside the cell in this direction, and less if it's further
-// off.
-fn lee(wall: Wall, at: Size, direction: (Int, Int), weather: Weather) -> F64 {
-  var x = at % wall.width, y = at / wall.width
-  for gap in 0..weather.lee_reach {
-    x += direction.0
-    y += direction.1
-    if not (0 <= x < wall.width and 0 <= y < wall.height) { break }
-    if Int(wall.cells[y * wall.width + x].relief) - wall.cells[at].relief >= weather.ledge_depth {
-      return 1.0 - F64(gap) / F64(weather.lee_reach)
-    }
-  }
-
-  0.0
 }
