@@ -1,0 +1,39 @@
+// Checks that rain treats the two halves of an even wall alike.
+import stains { Area, Chemistry, Length, Material, Rule, Wall, Weather, Weathering }
+
+fn rusting_wall(width: Length, height: Length, iron: Area) -> Wall {
+  rules = [
+    Rule.changes("iron", "rust", 0.01),
+    Rule.dissolves("rust", 0.5),
+    Rule.settles("rust", 0.5),
+  ]
+  chemistry = Chemistry(["iron", "rust"], [Material { name: "stone" }], rules)
+  var wall = Wall(chemistry, width, height, "stone")
+  wall.add_source("bolt", iron, "iron", 50_000)
+  wall
+}
+
+// Adds up the left half of a map and the right half. A middle column is in neither.
+fn halves(map: [Int], width: Length) -> (Int, Int) {
+  var left = 0, right = 0
+  for at, units in map {
+    if at % width < width / 2 { left += units }
+    if at % width >= width - width / 2 { right += units }
+  }
+
+  (left, right)
+}
+
+test "in heavy rain, a stain leans left for as many seeds as it leans right" {
+  set_time_limit(120s)
+  wall = rusting_wall(21, 30, Area { x: 9, y: 10, width: 3, height: 3 })
+  rusts = List.filled_by(200, seed => {
+    var weathering = Weathering(wall, Weather { seed, rainfall: 1.0 })
+    weathering.age_to(60)
+    halves(weathering.layer("rust").deposited, wall.width)
+  })
+
+  expect 70 <= rusts.count(((left, right)) => left > right) <= 130
+  total = rusts.sum(((left, right)) => left + right)
+  expect 47 * total <= 100 * rusts.sum(((left, _)) => left) <= 53 * total
+}
