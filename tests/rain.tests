@@ -37,3 +37,32 @@ test "in heavy rain, a stain leans left for as many seeds as it leans right" {
   total = rusts.sum(((left, right)) => left + right)
   expect 47 * total <= 100 * rusts.sum(((left, _)) => left) <= 53 * total
 }
+
+type Width = Int where 4 <= it <= 70
+type Tenths = Int where 1 <= it <= 10
+type Days = Int where 2 <= it <= 3
+
+// Says whether the halves differ by no more than chance, which is five standard deviations here.
+fn is_even(pairs: [(Int, Int)]) -> Bool {
+  leans = pairs.map(((left, right)) => i128(left - right))
+  leans.sum() * leans.sum() <= 25 * leans.sum(lean => lean * lean)
+}
+
+test "however wide the wall and heavy the rain, neither side gets more rust or water" (
+  width: Width,
+  rainfall: Tenths,
+  days: Days,
+) {
+  set_time_limit(120s)
+  wall = rusting_wall(width, 8, Area { x: (width - 1) / 2, y: 0, width: 2 - width % 2, height: 3 })
+  var rusts = List<(Int, Int)>(), runoffs = List<(Int, Int)>()
+  for seed in 0..200 {
+    var weathering =
+      Weathering(wall, Weather { seed, rainy_days: 1.0, rainfall: F64(rainfall) / 10.0 })
+    weathering.age_to(days)
+    rusts.push(halves(weathering.layer("rust").deposited, width))
+    runoffs.push(halves(weathering.wetting().map(cell => cell.runoff), width))
+  }
+
+  expect is_even(rusts) and is_even(runoffs)
+}
