@@ -29,7 +29,7 @@
 - A drop leaves the same share of its load as it loses of its water, and all of it where it dries, even with no `settles` rule.
 - A drop picks nothing up from the cell where it dries, but its gutter is still named for that cell.
 - `up_to` limits a drop's load of one substance, from all sources together. Each source fills the room by its share of what's on the cell.
-- Raindrops land at random, so a cell may get several in a day, or none even with `rainfall: 1`. They fall a column at a time, from the left.
+- Raindrops land at random, so a cell may get several in a day, or none even with `rainfall: 1`. They fall a column at a time, in an order that's drawn afresh each day, so rain favors neither side.
 - A gutter's drops are spread evenly over its area. They're runoff, even under shelter.
 - A flat peak, or the flat bottom of a V, is a level ledge. So a drop may slide across it before it leaves.
 - Treads only make a slope if they touch, at least at a corner, though their depths may differ. A line of separate studs doesn't lead water.

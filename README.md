@@ -130,6 +130,7 @@ The proofs say where water and units can't go. They'd still hold if no rain fell
 - That `clean` is quick on an old, a large or a much cleaned wall (test/brush.stet).
 - That drops slide toward the lower end of a slope and never toward the higher, for seven profiles of ledge, and leave it as often as they leave a level ledge.
 - That whatever stands out slows the drying of every cell in reach and no other, and by how much beside a bolt, a straight ledge or a corner.
+- That rain favors neither side, however heavy it is.
 - The amount of rain, the seed's effect and the other paths around ledges. The physics is meant to look right, and isn't measured from real walls.
 
 Indexes and sums that aren't proved safe are checked at run time. So are the ranges of a rate, a share, a date and a wall's size, and a number outside them panics.

@@ -6,7 +6,7 @@ import ./ledger { Ledger, needs_no_water }
 import ./terrain { Spot, Terrain }
 import ./wall { Cleaning, Hour, Wall }
 import ./water { Arrival, Water }
-import ./weather { Weather }
+import ./weather { Weather, shuffled_columns }
 
 // Empty piles are swept up this often, which is seldom enough to add no time to speak of.
 const days_between_sweeps = 64
@@ -149,12 +149,11 @@ pub fn Scene.weather_a_day(edit self, wall: Wall, day: Size, edit gutters: Agend
   if (day + 1) % days_between_sweeps == 0 { @ledger.sweep() }
 }
 
-// Drops are aimed at the whole wall, and shelter stops those that it's in the way of. Going a
-// column at a time keeps the cells that they cross in the processor's cache.
+// Drops are aimed at the whole wall, and shelter stops those that it's in the way of.
 fn Scene.rain(edit self, wall: Wall) {
   proved require @is_of(wall)
 
-  for x in 0..wall.width {
+  for x in shuffled_columns(wall.width, edit @flow_rng) {
     drops = exchange.share(wall.height, @weather.rainfall, edit @flow_rng)
     for _ in 0..drops {
       at = @flow_rng.below(wall.height) * wall.width + x

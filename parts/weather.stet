@@ -1,6 +1,7 @@
 // The rain, and how its drops behave.
 import random { Rng }
 import ./chemistry { Fraction }
+import ./wall { Length }
 
 pub data Weather {
   seed: Int = 0,  // It picks the rainy days, the drops' paths and the wall's fine grain.
@@ -34,4 +35,25 @@ internal fn Weather.rounding_rng(self) -> Rng { random.stream(@seed, rounding_st
 internal fn Weather.pick_drop_size(self, edit rng: Rng) -> u16 {
   shortfall = F64(@drop_size) * @size_spread * rng.float()
   @drop_size - u16(shortfall.to_int() else panic("a share of a drop's size is finite"))
+}
+
+const strip_width = 16
+
+// Returns the order in which a day's rain takes the columns. A drop moves what earlier ones left,
+// so any fixed order would drag stains to one side. Finishing one strip of columns before the next
+// keeps the cells that the drops cross in the processor's cache.
+internal fn shuffled_columns(width: Length, edit rng: Rng) -> List<Int> {
+  // The strips' edges move each day, so that no column is special.
+  shift = rng.below(strip_width)
+  var starts = List.filled_by((width + shift).ceil_div(strip_width), at => at * strip_width - shift)
+  rng.shuffle(edit starts)
+
+  var columns = List<Int>()
+  for start in starts {
+    done = columns.size
+    for x in max(start, 0)..min(start + strip_width, width) { columns.push(x) }
+    rng.shuffle(edit columns[done..])
+  }
+
+  columns
 }
