@@ -1,7 +1,7 @@
 # Notes
 
 ## Open questions
-- Should going back in age undo a cleaning by hand, which is one made on an aged wall with no date? The ticket doesn't say. If it did, an age would depend on how it was reached, against rule 5. So the cleaning is kept, and happens again whenever the wall reaches that age.
+None.
 
 ## Rules that must always hold
 1. No unit of a substance appears or vanishes. At every age, each one that has arrived is at its source, deposited, converted by a rule that I listed, or carried off the wall.
@@ -12,7 +12,7 @@
 6. A unit keeps its source as it moves and changes, so a streak is blamed on the sources whose units are in it.
 7. Changing only the substances, rules, sources, fallout or cleanings, dated or by hand, never changes where the water goes.
 8. Which days are rainy depends on the seed and `rainy_days` alone, whatever the wall.
-9. The future never changes the past. If I add anything dated N, or starting at N, to a finished wall, or clean it by hand at age N, every answer at an age before N stays exactly the same.
+9. The future never changes the past. If I add anything dated N, or starting at N, to a finished wall, after all its other entries, or clean it by hand at age N, every answer at an age before N stays exactly the same.
 
 ## Other rules
 - A day goes in this order: fallout lands, the wall dries, rain may fall, the gutters spill if it did, and the changes happen. Then come the new age's dated cleanings, its sources, and last its cleanings by hand.
@@ -22,6 +22,7 @@
 - Changes happen in the table's order, each on what the earlier ones left. So a unit can go through two in a day.
 - What a change makes counts as deposited, even on its source's own cell. So does a unit that's carried and put back.
 - If I go back and clean by hand, those that I made at later ages still happen, each on what's there by then.
+- An edit or a cleaning may shift chance and rounding elsewhere on the wall.
 - A cleaning by hand is refused for its area before its substance, as a dated one is.
 - A cleaning makes no room under the limit of 2^56 units.
 - Fallout with no end given is refused if it starts at age 1,000,000 or later, since that's its end.

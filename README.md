@@ -50,7 +50,7 @@ Describe all that will happen along with the wall, and then look at any age. The
 
 Dates are ages, in days. What happens `at` an age shows in the maps at that age. What lasts `from` 100 `until` 200 acts on the 100 days that take the wall from the one age to the other, so it first shows at 101. At one age, that day's changes finish first, then come the cleanings in the order that you gave them, and then the sources are put in. So a cleaning at age 0 does nothing.
 
-Entries may come in any order of date, and may overlap. Those with one name are one source. Adding one never changes an answer at an age before its date.
+Entries may come in any order of date, and may overlap. Those with one name are one source. Adding one after all the others never changes an answer at an age before its date.
 
 ## Cleaning by hand
 To see a cleaning at once, clean the aged wall that you have. These lines go after `weathering.age_to(365)` in the first example:
@@ -116,7 +116,7 @@ These hold for every wall, history, table, weather and age, however the wall has
 ## What's only tested
 The proofs say where water and units can't go. They'd still hold if no rain fell, nothing moved and nothing was cleaned. They'd also hold if a drop or a cleaning carried off too much, or if a good table or source were refused. So the rest is left to tests.
 - How much moves: the rates, `up_to`, which rule applies on which material, soaking and drying. These are compared with a plain model (tests/model.tests), on small, flat walls that only gutters wet.
-- That a dated entry never changes an earlier age, if it's added after all the others. One that's added before them can, as REVIEWS.md shows.
+- That a dated entry never changes an earlier age, if it's added after all the others. One that's added before them can.
 - That a cleaning takes its share, from its own area and at its own age, that a leak does spill on its rainy days, that fallout is spread evenly over its area, and the order of things within a day. These are compared with the model too.
 - That a cleaning by hand takes just what a dated one would, from its own area and substance, and comes after its age's sources. It's compared with the model as well.
 - That a change does happen on every cell that's wet enough, what catches a drip, that it then slides as any drop does, and that it doesn't wet the cells that it falls past.

@@ -1,4 +1,5 @@
 # Reviews
+Bugs 1, 3, 4 and 5 and the lean in heavy rain have since been fixed. The owner has kept as built bug 2, the first review's three questions, and that an edit may change streaks elsewhere.
 
 ## 2027-01-09, at a7d7eb4
 I found two bugs. Neither loses a unit, and neither is in cleaning by hand.
