@@ -7,7 +7,7 @@ None.
 1. No unit of a substance appears or vanishes. At every age, each one that has arrived is at its source, deposited, converted by a rule that I listed, or carried off the wall.
 2. A sheltered cell gets wet only from runoff, and never from rain.
 3. A change that needs dampness never happens on a cell that stayed dry.
-4. Water never runs uphill, on any ledge, so a streak is never blamed on a bolt or gutter that's below it. Nor does it slide toward the higher end of a straight ledge that slopes within README.md's range, whatever its edges are like.
+4. Water never runs uphill, on any ledge, so a streak is never blamed on a bolt or gutter that's below it. Nor does it slide toward the higher end of a straight ledge that slopes within README.md's range, whether its edges are square, rounded or softened. README.md says where a height map leaves the slope unclear.
 5. The same wall, weather and seed give the same maps at the same age, however I got to that age. A cleaning by hand counts as part of that wall's history, at the age when I made it.
 6. A unit keeps its source as it moves and changes, so a streak is blamed on the sources whose units are in it.
 7. Changing only the substances, rules, sources, fallout or cleanings, dated or by hand, never changes where the water goes.

@@ -84,7 +84,7 @@ Relief is measured from the wall's own plane. A cell dries more slowly if one ne
 
 A drop slides along the top of a ledge, or under its lip, until it goes over or lets go. So does a drip that a ledge catches. On a level ledge it goes either way. On one that slopes, from one row in four columns to two rows in one column, it goes toward the lower end, and is as likely to leave at each column as on a level one. It takes either side of a peak, and leaves at the bottom of a V.
 
-That holds for square, rounded and softened edges. A drop slides wherever the relief changes by `ledge_depth` from one row to the next, and the slope is read from the contour line there. If that's a lone tread, as it may be near a sharp crest, the contours at the edge's foot and brow are tried, up to four rows away. If they are too, the tread is level. So a slope is only sure to be seen on a ledge or groove that's four rows across or more, or two if it's square. A thinner bead, or the sharp crease between two beads, can come out as a line of separate studs or pits, where drops go either way. Noise in a height map bends the contours, and drops follow the bends.
+That holds for square, rounded and softened edges. A drop slides wherever the relief changes by `ledge_depth` from one row to the next, and the slope is read from the contour line there. If that's a lone tread, as it may be near a sharp crest, the contours at the edge's foot and brow are tried, up to four rows away. If they are too, the tread is level. So a slope is only sure to be seen on a ledge or groove that's four rows across or more, or two if it's square. A thinner bead, the sharp crease between two beads, or a sharp crest that the wall's top row cuts through, can come out as separate studs or pits, where drops go either way. Noise in a height map bends the contours, and drops follow the bends.
 
 Outside that range of slopes, each tread is a level ledge of its own: one that's more than four columns wide, or has steps of more than two rows at both ends. A drop picks a side afresh on each, and leaves if it meets the step above. So a gentler or steeper ledge leads few drops far, and nor does the steep foot of a round arch.
 
@@ -107,7 +107,7 @@ These hold for every wall, history, table, weather and age, however the wall has
 - **A unit keeps its source** when it's dissolved, deposited or changed. Each source's units, on the wall or carried off, always add up to what it has supplied so far.
 - **A stain is blamed on the sources whose units are in it.** `origins` lists each of them once, with its units, largest first, and they add up to what `layer` shows as deposited in that area. `source_of` names one with the most units, and gives none only when there's no deposit.
 - **Nothing below an area is blamed for it.** A source or a gutter is only named if some part of it has started, and is in the area's lowest row or higher. Each step of a drop is level or downward, on any ledge.
-- **A drip never skips a ledge's top.** It doesn't land on the cell right under one, where it couldn't slide.
+- **A drip never lands one row past a ledge's top,** where it would miss its chance to slide. That it does slide is only tested.
 - **Rain never lands on a cell that you sheltered.** A cell holds water only if rain or runoff has reached it. Runoff never gets higher than the highest open cell, or the highest gutter that has started. A leak never spills outside its dates.
 - **A change happens only on a cell that's as damp as its rule asks.** For `dampness: 1`, a drop's touch that day is enough. So a change that needs dampness never happens on a cell that stayed dry. Such a cell has no deposit, except of a substance that a rule makes with `dampness: 0`.
 - **An age looks the same however you reached it,** for the same wall and weather. The cleanings by hand up to that age have to be the same too, and in the same order at each age, even if they don't overlap. Cleaning by hand never changes an earlier age.
