@@ -190,26 +190,27 @@ inline fn Terrain.slide(self, spot: Spot, edge: Edge, edit rng: Rng) -> Spot? {
 
   if heading == -downhill { return none }
 
+  // It follows the contour that's halfway across its step, or as near to that as its leeway allows.
+  leeway = if downhill == 0 { @ledge_depth } else { @leeway_on_slope(spot) }
+  half_step = (@relief(Spot { x: spot.x, y: spot.y + 1 }) - @relief(spot)).abs() / 2
+  contour = Contour { edge, level: @across(spot, edge) + half_step.clamp(@ledge_depth, leeway) }
+
   // A step between two level ledges isn't a slope, so there the drop just runs off the end.
-  diagonal = Spot { x: spot.x + heading, y: spot.y + 1, heading }
-  if @can_slide_to(spot, diagonal, edge)
-      and @onward(spot, heading, @contour_under(spot, edge)) is some(lower)
-      and lower.y > spot.y
-      and (downhill != 0 or @downhill(lower) != 0) {
-    return Spot { ..diagonal, is_on_riser: lower.y > diagonal.y }
+  if @onward(spot, heading, contour) is some(along) and (downhill != 0 or @downhill(along) != 0) {
+    y = if along.y > spot.y { spot.y + 1 } else { spot.y }
+    next = Spot { x: spot.x + heading, y, heading, is_on_riser: along.y > y }
+    if (@relief(next) - @relief(spot)).abs() < leeway { return next }
   }
 
   side = Spot { x: spot.x + heading, y: spot.y, heading }
-  if @can_slide_to(spot, side, edge) { side } else { none }
+  if @is_level_with(spot, side) { side } else { none }
 }
 
-// A drop doesn't cross the side of a ledge. But where a rounded edge slopes, the next column meets
-// it further up its flank, so there a cell may be level with any part of that.
-fn Terrain.can_slide_to(self, spot: Spot, other: Spot, edge: Edge) -> Bool {
-  if @is_level_with(spot, other) { return true }
-  if @downhill(spot) == 0 or not (0 <= other.x < @width) { return false }
-  first = @flank_end(spot, edge, -1)
-  @across(first, edge) - @ledge_depth < @across(other, edge) < @across(spot, edge)
+// A drop doesn't cross the side of a ledge. But where a rounded edge slopes, each column meets it
+// at another part of its curve. So the relief may also change by as much as it does in one row.
+fn Terrain.leeway_on_slope(self, spot: Spot) -> Int {
+  above = Spot { x: spot.x, y: max(spot.y - 1, 0) }
+  @ledge_depth + (@relief(spot) - @relief(above)).abs()
 }
 
 fn Terrain.downhill(self, spot: Spot) -> Int { @downhills[@index_of(spot)] }
@@ -218,7 +219,8 @@ fn Terrain.downhill(self, spot: Spot) -> Int { @downhills[@index_of(spot)] }
 // a peak, at the bottom of a V and on the open wall.
 fn Terrain.find_downhill(self, spot: Spot) -> Int {
   edge = @edge_at(spot) else return 0
-  if @downhill_along(spot, @contour_under(spot, edge)) is some(downhill) { return downhill }
+  own = Contour { edge, level: @across(spot, edge) + @ledge_depth }
+  if @downhill_along(spot, own) is some(downhill) { return downhill }
 
   // Near a sharp crest or the back of a groove, a contour breaks into pieces that show no slope.
   // One at the other end of the flank is whole. The margin keeps it clear of the wall's texture.
@@ -297,11 +299,6 @@ fn Terrain.flank_end(self, spot: Spot, edge: Edge, way: Int) -> Spot {
   }
 
   end
-}
-
-// The contour that's a ledge's depth past a spot.
-fn Terrain.contour_under(self, spot: Spot, edge: Edge) -> Contour {
-  Contour { edge, level: @across(spot, edge) + @ledge_depth }
 }
 
 // Says whether a contour runs along the bottom of a cell.

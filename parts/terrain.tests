@@ -418,3 +418,8 @@ test "whatever a ledge's profile, a drip goes on from where a running drop would
   terrain = Terrain(wall, Weather { cling: 0.0 }, edit rng)
   expect terrain.next(Spot { x, y: 0 }, edit rng) == catcher.map(y => Spot { x, y: min(y, top) })
 }
+
+test "drops slide along the lip of a steeply weathered sill, whose depth varies by column" {
+  sill = Molding { profile: :weathered, rows: 4, depth: 120, phase: 0 }
+  expect sill.left_and_right(26, true).1 > 200
+}
