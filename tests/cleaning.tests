@@ -1,23 +1,14 @@
 // Cleans walls that are already aged, and checks the answers at that age and at others.
-import stains { Area, Budget, Chemistry, Material, Origin, Rule, Wall, Weather, Weathering }
+import stains { Area, Budget, Origin, Rule, Wall, Weathering }
+import ./helpers {
+  aged, corner, drought, readme_wall, readme_weather, readme_whole, stone, wall_of,
+}
 
-const drought = Weather { rainy_days: 0.0 }
-const corner = Area { x: 0, y: 0 }
 const pair = Area { ..corner, width: 2 }
-
-fn stone_wall(width: stains.Length, rules: [Rule] = []) -> Wall {
-  Wall(Chemistry(["iron", "rust", "soot"], [Material { name: "stone" }], rules), width, 1, "stone")
-}
-
-fn aged(wall: Wall, days: Size, weather: Weather = drought) -> Weathering {
-  var weathering = Weathering(wall, weather)
-  weathering.age_to(days)
-  weathering
-}
 
 // Gets 5 soot a day on each of its two cells.
 fn sooty_pair() -> Wall {
-  var wall = stone_wall(2)
+  var wall = wall_of(stone, 2, 1)
   wall.add_fallout("air", pair, "soot", 5)
   wall
 }
@@ -27,7 +18,7 @@ fn soot_budget(supplied: Int, at_source: Int, carried_off: Int) -> Budget {
 }
 
 test "a cleaning shows at once, and the wall ages on from there" {
-  var weathering = aged(sooty_pair(), 20)
+  var weathering = aged(sooty_pair(), 20, drought)
   weathering.clean(corner, "soot", 0.5)
   expect weathering.age == 20 and weathering.layer("soot").at_source == [50, 100]
   expect weathering.budget("soot") == soot_budget(200, 150, 50)
@@ -39,7 +30,7 @@ test "a cleaning shows at once, and the wall ages on from there" {
 test "a cleaning that's dated later still happens on its date" {
   var wall = sooty_pair()
   wall.add_cleaning(pair, "soot", 0.5, at: 30)
-  var weathering = aged(wall, 20)
+  var weathering = aged(wall, 20, drought)
   weathering.clean(corner, "soot", 0.5)
   weathering.age_to(30)
   expect weathering.layer("soot").at_source == [50, 75]
@@ -47,10 +38,10 @@ test "a cleaning that's dated later still happens on its date" {
 }
 
 test "a cleaning takes from every source, even one that was put in at this age" {
-  var wall = stone_wall(1, [Rule.changes("iron", "rust", 0.5, dampness: 0)])
+  var wall = wall_of(stone, 1, 1, [Rule.changes("iron", "rust", 0.5, dampness: 0)])
   wall.add_source("old", corner, "iron", 1024)
   wall.add_source("new", corner, "iron", 64, at: 2)
-  var weathering = aged(wall, 2)
+  var weathering = aged(wall, 2, drought)
   expect weathering.layer("iron").at_source == [320] and weathering.layer("rust").deposited == [768]
 
   weathering.clean(corner, "iron", 0.5)
@@ -69,7 +60,7 @@ test "a cleaning takes from every source, even one that was put in at this age" 
 }
 
 test "each cleaning works on what the last one left, even at age 0 and under shelter" {
-  var wall = stone_wall(1)
+  var wall = wall_of(stone, 1, 1)
   wall.shelter(corner)
   wall.add_source("coat", corner, "soot", 80)
   var weathering = Weathering(wall)
@@ -82,51 +73,35 @@ test "each cleaning works on what the last one left, even at age 0 and under she
   expect weathering.wetting()[0].has_stayed_dry()
 }
 
-const facade = Area { ..corner, width: 60, height: 80 }
-
-// The wall of README.md's first example, at age 365.
-fn year_old_bolt() -> Weathering {
-  chemistry = Chemistry(
-    ["iron", "rust"],
-    [Material { name: "concrete" }],
-    [Rule.changes("iron", "rust", 0.01), Rule.dissolves("rust", 0.05), Rule.settles("rust", 0.1)],
-  )
-
-  var wall = Wall(chemistry, facade.width, facade.height, "concrete")
-  wall.shelter(Area { ..facade, height: 5 })
-  bolt = Area { x: 29, y: 20, width: 3, height: 3 }
-  wall.set_relief(bolt, 10)
-  wall.add_source("the old bolt", bolt, "iron", 50_000)
-  aged(wall, 365, Weather { seed: 1 })
-}
-
 test "rust that's cleaned off comes back, and the water runs as it would have" {
   set_time_limit(120s)
-  var untouched = year_old_bolt()
-  expect untouched.source_of(facade, "rust") == "the old bolt"
+  var untouched = aged(readme_wall(), 365, readme_weather)
+  expect untouched.source_of(readme_whole, "rust") == "the old bolt"
 
   var cleaned = copy untouched
-  cleaned.clean(facade, "rust", 1.0)
+  cleaned.clean(readme_whole, "rust", 1.0)
   rust = cleaned.layer("rust")
   expect (rust.at_source + rust.deposited).all(units => units == 0)
-  expect cleaned.source_of(facade, "rust") is none
+  expect cleaned.source_of(readme_whole, "rust") is none
   expect cleaned.layer("iron") == untouched.layer("iron")
 
   cleaned.age_to(730)
   untouched.age_to(730)
-  expect cleaned.source_of(facade, "rust") == "the old bolt"
+  expect cleaned.source_of(readme_whole, "rust") == "the old bolt"
   expect cleaned.wetting() == untouched.wetting()
 }
 
 test "a cleaning that's refused, or has no cells, changes nothing" {
   set_time_limit(120s)
-  var untouched = year_old_bolt()
+  var untouched = aged(readme_wall(), 365, readme_weather)
   var cleaned = copy untouched
-  too_wide = Area { ..facade, width: 61 }
-  expect cleaned.clean(facade, "paint", 0.5) fails stains.TableError.unknown_substance("paint")
+  too_wide = Area { ..readme_whole, width: 61 }
+  expect cleaned.clean(readme_whole, "paint", 0.5) fails stains.TableError.unknown_substance(
+    "paint"
+  )
   expect cleaned.clean(too_wide, "rust", 0.5) fails stains.WallError.outside_wall(too_wide)
   expect cleaned.clean(too_wide, "paint", 0.5) fails stains.WallError.outside_wall(too_wide)
-  expect cleaned.clean(Area { ..facade, width: 0 }, "rust", 0.5) succeeds
+  expect cleaned.clean(Area { ..readme_whole, width: 0 }, "rust", 0.5) succeeds
   for age in [365, 730] {
     cleaned.age_to(age)
     untouched.age_to(age)
@@ -138,7 +113,7 @@ test "a cleaning that's refused, or has no cells, changes nothing" {
 }
 
 test "going back keeps each cleaning at the age when it was made" {
-  var weathering = aged(sooty_pair(), 20)
+  var weathering = aged(sooty_pair(), 20, drought)
   weathering.clean(corner, "soot", 0.5)
   weathering.clean(pair, "soot", 0.5)
   for (age, left, right) in [
@@ -158,9 +133,9 @@ test "going back keeps each cleaning at the age when it was made" {
 
 test "going back keeps a cleaning of a source that was put in at its age, even age 0" {
   age = each(Size(0), 3)
-  var wall = stone_wall(1)
+  var wall = wall_of(stone, 1, 1)
   wall.add_source("coat", corner, "soot", 80, at: age)
-  var weathering = aged(wall, age)
+  var weathering = aged(wall, age, drought)
   weathering.clean(corner, "soot", 0.5)
   for stop in [age + 2, age + 1, age] {
     weathering.age_to(stop)
@@ -169,7 +144,7 @@ test "going back keeps a cleaning of a source that was put in at its age, even a
 }
 
 test "after going back and cleaning, a later cleaning works on what's there by then" {
-  var weathering = aged(sooty_pair(), 20)
+  var weathering = aged(sooty_pair(), 20, drought)
   weathering.clean(corner, "soot", 0.5)
   weathering.age_to(8)
   weathering.clean(pair, "soot", 1.0)
@@ -178,7 +153,7 @@ test "after going back and cleaning, a later cleaning works on what's there by t
 }
 
 test "cleaning a copy leaves the original and its past alone" {
-  var original = aged(sooty_pair(), 20)
+  var original = aged(sooty_pair(), 20, drought)
   var trial = copy original
   trial.clean(pair, "soot", 1.0)
   expect trial.layer("soot").at_source == [0, 0]

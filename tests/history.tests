@@ -1,22 +1,9 @@
 // Small walls with dated entries, whose answers are known at each age.
 import stains { Area, Budget, Chemistry, Material, Origin, Rule, Wall, Weather, Weathering }
-
-const drought = Weather { rainy_days: 0.0 }
-const corner = Area { x: 0, y: 0 }
-
-fn stone_wall(width: stains.Length, height: stains.Length, rules: [Rule] = []) -> Wall {
-  chemistry = Chemistry(["iron", "rust", "soot"], [Material { name: "stone" }], rules)
-  Wall(chemistry, width, height, "stone")
-}
-
-fn aged(wall: Wall, days: Size, weather: Weather = drought) -> Weathering {
-  var weathering = Weathering(wall, weather)
-  weathering.age_to(days)
-  weathering
-}
+import ./helpers { aged, corner, drought, gutters_only, stone, wall_of }
 
 test "a later source shows at its age, after that day's changes" {
-  var wall = stone_wall(1, 1, [Rule.changes("iron", "rust", 0.5, dampness: 0)])
+  var wall = wall_of(stone, 1, 1, [Rule.changes("iron", "rust", 0.5, dampness: 0)])
   wall.add_source("bolt", corner, "iron", 64, at: 2)
   var weathering = Weathering(wall, drought)
   for (age, supplied, iron) in [(0, 0, 0), (1, 0, 0), (2, 64, 64), (3, 64, 32), (1, 0, 0)] {
@@ -27,24 +14,24 @@ test "a later source shows at its age, after that day's changes" {
 }
 
 test "a tie goes to the name that was given first, whatever its date" {
-  var wall = stone_wall(1, 1, [Rule.changes("iron", "rust", 1.0, dampness: 0)])
+  var wall = wall_of(stone, 1, 1, [Rule.changes("iron", "rust", 1.0, dampness: 0)])
   wall.add_source("late", corner, "iron", 3, at: 5)
   wall.add_source("early", corner, "iron", 4)
   wall.add_source("late", corner, "iron", 1, at: 2)
-  expect aged(wall, 5).source_of(corner, "rust") == "early"
-  expect aged(wall, 6).origins(corner, "rust")
+  expect aged(wall, 5, drought).source_of(corner, "rust") == "early"
+  expect aged(wall, 6, drought).origins(corner, "rust")
     == [Origin { source: "late", amount: 4 }, Origin { source: "early", amount: 4 }]
 }
 
 test "a later source counts toward the limit when it's added" {
-  var wall = stone_wall(1, 1)
+  var wall = wall_of(stone, 1, 1)
   wall.add_source("bolt", corner, "iron", 1 << 56, at: 1 << 56)
   expect wall.add_source("nail", corner, "iron", 1) fails stains.WallError.too_many_units
 }
 
 // Gets 5 soot a day on each of its four cells, from age 10 until 30.
 fn sooty_square() -> Wall {
-  var wall = stone_wall(2, 2)
+  var wall = wall_of(stone, 2, 2)
   wall.shelter(Area { ..corner, width: 2 })
   wall.add_fallout("air", Area { ..corner, width: 2, height: 2 }, "soot", 5, from: 10, until: 30)
   wall
@@ -69,7 +56,7 @@ test "fallout lands on each of its days, sheltered or not, and wets nothing" {
 
 test "an old wall is dirtier than a new one, and dirtiest under shelter" {
   set_time_limit(120s)
-  var wall = stone_wall(10, 40, [Rule.dissolves("soot", 0.004), Rule.settles("soot", 0.002)])
+  var wall = wall_of(stone, 10, 40, [Rule.dissolves("soot", 0.004), Rule.settles("soot", 0.002)])
   wall.shelter(Area { ..corner, width: 10, height: 5 })
   wall.add_fallout("air", Area { ..corner, width: 10, height: 40 }, "soot", 10)
   young = aged(wall, 365, Weather {}).layer("soot")
@@ -82,14 +69,14 @@ test "an old wall is dirtier than a new one, and dirtiest under shelter" {
 
 test "fallout with no dates lands from age 0 until 1,000,000" {
   set_time_limit(120s)
-  var wall = stone_wall(1, 1)
+  var wall = wall_of(stone, 1, 1)
   wall.add_fallout("air", corner, "soot", 1)
-  expect aged(wall, 1).budget("soot").supplied == 1
-  expect aged(wall, 1_000_001).budget("soot").supplied == 1_000_000
+  expect aged(wall, 1, drought).budget("soot").supplied == 1
+  expect aged(wall, 1_000_001, drought).budget("soot").supplied == 1_000_000
 }
 
 test "an end has to be after its start, and all the fallout that will land counts toward the limit" {
-  var wall = stone_wall(1, 1)
+  var wall = wall_of(stone, 1, 1)
   expect wall.add_fallout(
     "air",
     corner,
@@ -104,9 +91,9 @@ test "an end has to be after its start, and all the fallout that will land count
   )
   expect wall.add_fallout("air", corner, "soot", 1 << 37) fails stains.WallError.too_many_units
   wall.add_fallout("air", corner, "soot", 1 << 36)
-  expect aged(wall, 2).budget("soot").supplied == 1 << 37
+  expect aged(wall, 2, drought).budget("soot").supplied == 1 << 37
 
-  var other = stone_wall(1, 1)
+  var other = wall_of(stone, 1, 1)
   expect other.add_fallout("air", corner, "soot", 1 << 37, until: 100) succeeds
 }
 
@@ -131,10 +118,10 @@ test "a leak spills on just its days, and is still named once it's mended" {
 
 test "a gutter with no end given outlasts fallout" {
   set_time_limit(120s)
-  var wall = stone_wall(1, 1)
+  var wall = wall_of(stone, 1, 1)
   wall.add_gutter("gutter", corner, 1)
   wall.add_leak("leak", corner, 1, from: 1_000_000)
-  weathering = aged(wall, 1_000_002, Weather { rainy_days: 1.0, rainfall: 0.0, drop_size: 1 })
+  weathering = aged(wall, 1_000_002, Weather { ..gutters_only, drop_size: 1 })
   expect weathering.gutters_over(corner).map(each => each.amount) == [1_000_002, 2]
 }
 
@@ -142,10 +129,10 @@ test "a cleaning takes its share from its area, and that counts as carried off" 
   var wall = sooty_square()
   wall.add_cleaning(Area { ..corner, height: 2 }, "soot", 0.5, at: 20)
   for (age, left, right) in [(19, 45, 45), (20, 25, 50), (30, 75, 100)] {
-    expect aged(wall, age).layer("soot").at_source == [left, right, left, right]
+    expect aged(wall, age, drought).layer("soot").at_source == [left, right, left, right]
   }
 
-  weathering = aged(wall, 30)
+  weathering = aged(wall, 30, drought)
   expect weathering.wetting().all(cell => cell.has_stayed_dry())
   expect weathering.budget("soot") == Budget {
     supplied: 400,
@@ -158,19 +145,19 @@ test "a cleaning takes its share from its area, and that counts as carried off" 
 }
 
 test "a bolt can be replaced in a day, whatever the order of the entries" {
-  var wall = stone_wall(1, 1, [Rule.changes("iron", "rust", 0.5, dampness: 0)])
+  var wall = wall_of(stone, 1, 1, [Rule.changes("iron", "rust", 0.5, dampness: 0)])
   wall.add_source("old", corner, "iron", 1024)
   wall.add_source("new", corner, "iron", 64, at: 2)
   wall.add_cleaning(corner, "rust", 0.5, at: 3)
   wall.add_cleaning(corner, "iron", 1.0, at: 2)
   for (age, iron, rust) in [(1, 512, 512), (2, 64, 768), (3, 32, 400)] {
-    expect aged(wall, age).layer("iron").at_source == [iron]
-    expect aged(wall, age).layer("rust").deposited == [rust]
+    expect aged(wall, age, drought).layer("iron").at_source == [iron]
+    expect aged(wall, age, drought).layer("rust").deposited == [rust]
   }
 
-  expect aged(wall, 1).budget("iron").supplied == 1024
-  expect aged(wall, 2).origins(corner, "rust") == [Origin { source: "old", amount: 768 }]
-  expect aged(wall, 2).budget("iron") == Budget {
+  expect aged(wall, 1, drought).budget("iron").supplied == 1024
+  expect aged(wall, 2, drought).origins(corner, "rust") == [Origin { source: "old", amount: 768 }]
+  expect aged(wall, 2, drought).budget("iron") == Budget {
     supplied: 1088,
     made: 0,
     at_source: 64,
@@ -179,9 +166,9 @@ test "a bolt can be replaced in a day, whatever the order of the entries" {
     carried_off: 256,
   }
 
-  expect aged(wall, 3).origins(corner, "rust")
+  expect aged(wall, 3, drought).origins(corner, "rust")
     == [Origin { source: "old", amount: 384 }, Origin { source: "new", amount: 16 }]
-  expect aged(wall, 3).budget("rust") == Budget {
+  expect aged(wall, 3, drought).budget("rust") == Budget {
     supplied: 0,
     made: 800,
     at_source: 0,
@@ -192,24 +179,24 @@ test "a bolt can be replaced in a day, whatever the order of the entries" {
 }
 
 test "a cleaning at age 0 does nothing" {
-  var wall = stone_wall(1, 1)
+  var wall = wall_of(stone, 1, 1)
   wall.add_source("coat", corner, "soot", 9)
   wall.add_cleaning(corner, "soot", 1.0, at: 0)
-  expect aged(wall, each(0, 1, 2)).layer("soot").at_source == [9]
+  expect aged(wall, each(0, 1, 2), drought).layer("soot").at_source == [9]
 }
 
 test "a cleaning's share of less than a unit is right on average" {
-  var wall = stone_wall(50, 40)
+  var wall = wall_of(stone, 50, 40)
   whole = Area { ..corner, width: 50, height: 40 }
   wall.add_source("coat", whole, "soot", 1)
   wall.add_cleaning(whole, "soot", 0.25, at: 1)
-  expect 420 < aged(wall, 1).budget("soot").carried_off < 580
+  expect 420 < aged(wall, 1, drought).budget("soot").carried_off < 580
 }
 
 test "one age's cleanings happen in the order that they were given" (seed: Int) {
   // Only rounding shows the order. If a cell is wiped first, half of nothing takes no chance to
   // round, so the other cells come out as if that half hadn't been asked for.
-  var plain = stone_wall(20, 1)
+  var plain = wall_of(stone, 20, 1)
   row = Area { ..corner, width: 20 }
   plain.add_source("coat", row, "soot", 1)
   plain.add_cleaning(corner, "soot", 1.0, at: 1)

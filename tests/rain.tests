@@ -1,5 +1,6 @@
 // Checks that rain treats the two halves of an even wall alike.
-import stains { Area, Chemistry, Length, Material, Rule, Wall, Weather, Weathering }
+import stains { Area, Length, Rule, Wall, Weather }
+import ./helpers { aged, stone, wall_of }
 
 fn rusting_wall(width: Length, height: Length, iron: Area) -> Wall {
   rules = [
@@ -7,8 +8,7 @@ fn rusting_wall(width: Length, height: Length, iron: Area) -> Wall {
     Rule.dissolves("rust", 0.5),
     Rule.settles("rust", 0.5),
   ]
-  chemistry = Chemistry(["iron", "rust"], [Material { name: "stone" }], rules)
-  var wall = Wall(chemistry, width, height, "stone")
+  var wall = wall_of(stone, width, height, rules)
   wall.add_source("bolt", iron, "iron", 50_000)
   wall
 }
@@ -28,8 +28,7 @@ test "in heavy rain, a stain leans left for as many seeds as it leans right" {
   set_time_limit(120s)
   wall = rusting_wall(21, 30, Area { x: 9, y: 10, width: 3, height: 3 })
   rusts = List.filled_by(200, seed => {
-    var weathering = Weathering(wall, Weather { seed, rainfall: 1.0 })
-    weathering.age_to(60)
+    weathering = aged(wall, 60, Weather { seed, rainfall: 1.0 })
     halves(weathering.layer("rust").deposited, wall.width)
   })
 
@@ -57,9 +56,7 @@ test "however wide the wall and heavy the rain, neither side gets more rust or w
   wall = rusting_wall(width, 8, Area { x: (width - 1) / 2, y: 0, width: 2 - width % 2, height: 3 })
   var rusts = List<(Int, Int)>(), runoffs = List<(Int, Int)>()
   for seed in 0..200 {
-    var weathering =
-      Weathering(wall, Weather { seed, rainy_days: 1.0, rainfall: F64(rainfall) / 10.0 })
-    weathering.age_to(days)
+    weathering = aged(wall, days, Weather { seed, rainy_days: 1.0, rainfall: F64(rainfall) / 10.0 })
     rusts.push(halves(weathering.layer("rust").deposited, width))
     runoffs.push(halves(weathering.wetting().map(cell => cell.runoff), width))
   }

@@ -1,6 +1,7 @@
 // Tries the rules in NOTES.md on generated walls, tables and weather. The expected values are
 // worked out from the plan of the wall, with none of the package's code.
 import stains { Area, Chemistry, Fraction, Material, Rule, Wall, Weather, Weathering }
+import ./helpers
 
 const width = 5
 const height = 6
@@ -161,11 +162,7 @@ fn Plan.was_cleaned(self, at: Int, wanted: Substance, age: Days) -> Bool {
   })
 }
 
-fn Plan.aged(self, days: Days) -> Weathering {
-  var weathering = Weathering(@wall(), @weather)
-  weathering.age_to(days)
-  weathering
-}
+fn Plan.aged(self, days: Days) -> Weathering { helpers.aged(@wall(), days, @weather) }
 
 fn Plan.is_sheltered(self, at: Int) -> Bool {
   @steps.any(step => step is :shelter(patch) and patch.covers(at))

@@ -1,21 +1,12 @@
 // Small walls whose stains are known. These tests see only what a user of the package does.
 import stains { Area, Chemistry, Material, Origin, Rule, Wall, Weather, Weathering }
-
-const downpour = Weather { rainy_days: 1.0, rainfall: 0.1 }
-const smooth = Material { name: "stone", roughness: 0.0 }
-
-fn stone_wall(width: stains.Length, height: stains.Length, rules: [Rule]) -> Wall {
-  Wall(Chemistry(["iron", "rust", "soot", "moss"], [smooth], rules), width, height, "stone")
-}
-
-fn aged(wall: Wall, days: Size, weather: Weather = downpour) -> Weathering {
-  var weathering = Weathering(wall, weather)
-  weathering.age_to(days)
-  weathering
+import ./helpers {
+  aged, downpour, drought, gutters_only, readme_bolt, readme_wall, readme_weather, readme_whole,
+  smooth, wall_of,
 }
 
 test "a new wall has every unit at its source" {
-  var wall = stone_wall(3, 2, [])
+  var wall = wall_of(smooth, 3, 2)
   wall.add_source("bolt", Area { x: 1, y: 1, width: 2 }, "rust", 7)
   layers = Weathering(wall).layers()
   expect layers.keys() == ["iron", "rust", "soot", "moss"]
@@ -40,18 +31,18 @@ test "a drop leaves its load as it dries" {
 
 test "a streak runs down from a bolt, and fades" {
   var wall =
-    stone_wall(3, 40, [Rule.dissolves("rust", 0.001, up_to: 500), Rule.settles("rust", 0.1)])
+    wall_of(smooth, 3, 40, [Rule.dissolves("rust", 0.001, up_to: 500), Rule.settles("rust", 0.1)])
   wall.add_source("bolt", Area { x: 1, y: 5 }, "rust", 1_000_000)
-  rust = aged(wall, 50).layer("rust").deposited
+  rust = aged(wall, 50, downpour).layer("rust").deposited
   expect rust[wall.index_of(1, 6)] > 3 * rust[wall.index_of(1, 25)] > 0
   for at, units in rust { expect (units > 0) == (at % 3 == 1 and at / 3 > 5) }
 }
 
 test "rain washes the open wall, and leaves the soot under shelter" {
-  var wall = stone_wall(2, 10, [Rule.dissolves("soot", 0.2)])
+  var wall = wall_of(smooth, 2, 10, [Rule.dissolves("soot", 0.2)])
   wall.add_source("coat", Area { x: 0, y: 0, width: 2, height: 10 }, "soot", 100)
   wall.shelter(Area { x: 0, y: 0, height: 10 })
-  weathering = aged(wall, 1000)
+  weathering = aged(wall, 1000, downpour)
   for at, units in weathering.layer("soot").at_source {
     expect units == if at % 2 == 0 { 100 } else { 0 }
   }
@@ -67,7 +58,7 @@ test "rain washes the open wall, and leaves the soot under shelter" {
 }
 
 test "runoff wets the shelter below open wall, and not the shelter above it" {
-  var wall = stone_wall(1, 3, [])
+  var wall = wall_of(smooth, 1, 3)
   for y in [0, 2] { wall.shelter(Area { x: 0, y }) }
   var weathering = Weathering(wall, downpour), drops = 0
   for day in 1..=100 {
@@ -83,10 +74,11 @@ test "runoff wets the shelter below open wall, and not the shelter above it" {
 }
 
 test "iron rusts where it gets wet, and the rust runs" {
-  var wall = stone_wall(2, 10, [Rule.changes("iron", "rust", 0.1), Rule.dissolves("rust", 0.5)])
+  var wall =
+    wall_of(smooth, 2, 10, [Rule.changes("iron", "rust", 0.1), Rule.dissolves("rust", 0.5)])
   wall.add_source("bar", Area { x: 0, y: 4, width: 2 }, "iron", 100)
   wall.shelter(Area { x: 0, y: 0, height: 10 })
-  weathering = aged(wall, 1000)
+  weathering = aged(wall, 1000, downpour)
   expect weathering.layer("iron").at_source[8..10] == [100, 0]
   expect weathering.budget("iron") == stains.Budget {
     supplied: 200,
@@ -115,7 +107,7 @@ test "a change needs its dampness, and no more" {
     Wall(Chemistry(["iron", "rust"], [Material { ..smooth, dries: 1.0 }], rules), 1, 1, "stone")
   wall.add_source("bolt", Area { x: 0, y: 0 }, "iron", 5)
   wet = aged(wall, 9, Weather { rainy_days: 1.0, rainfall: 1.0 })
-  dry = aged(wall, 9, Weather { rainy_days: 0.0 })
+  dry = aged(wall, 9, drought)
   expect wet.layer("rust").deposited == [if dampness <= 6 { 5 } else { 0 }]
   expect dry.layer("rust").deposited == [if dampness == 0 { 5 } else { 0 }]
 }
@@ -135,13 +127,13 @@ fn iron_bar(units: Size, dampness: u16 = 1) -> Wall {
 
 test "bare metal rusts where a drop has crossed it, though nothing soaks in" {
   (days, rust) = each((1, 500), (2, 750))
-  weathering = aged(iron_bar(1000), days)
+  weathering = aged(iron_bar(1000), days, downpour)
   expect weathering.layer("rust").deposited == [0, rust, rust]
   expect weathering.wetting().all(cell => cell.dampness == 0)
 }
 
 test "a passing drop isn't enough for a change that needs a dampness of 2" {
-  expect aged(iron_bar(1000, dampness: 2), 100).layer("rust").deposited == [0, 0, 0]
+  expect aged(iron_bar(1000, dampness: 2), 100, downpour).layer("rust").deposited == [0, 0, 0]
 }
 
 test "bare metal rusts on just the days when water runs over it" (seed: Int) {
@@ -164,7 +156,7 @@ test "a drip rusts the bare metal that it lands on, and not what it falls past" 
   wall.add_gutter("leak", Area { x: 0, y: 0 }, 1)
 
   // The drop lands on top of the sill, and dries on the sill's face.
-  weather = Weather { rainy_days: 1.0, rainfall: 0.0, drop_size: 3, size_spread: 0.0, cling: 0.0 }
+  weather = Weather { ..gutters_only, drop_size: 3, size_spread: 0.0, cling: 0.0 }
   expect aged(wall, 1, weather).layer("rust").deposited == [500, 0, 500, 500, 0]
 }
 
@@ -174,11 +166,11 @@ test "a change that's listed for one material happens only there" {
   var wall = Wall(Chemistry(["soot", "moss"], materials, rules), 2, 1, "stone")
   wall.set_material(Area { x: 1, y: 0 }, "glass")
   wall.add_source("coat", Area { x: 0, y: 0, width: 2 }, "soot", 5)
-  expect aged(wall, 200).layer("moss").deposited == [5, 0]
+  expect aged(wall, 200, downpour).layer("moss").deposited == [5, 0]
 }
 
 test "moss grows in a damp corner, and not on the open wall" {
-  var wall = stone_wall(30, 20, [Rule.changes("soot", "moss", 0.01, dampness: 170)])
+  var wall = wall_of(smooth, 30, 20, [Rule.changes("soot", "moss", 0.01, dampness: 170)])
   wall.set_relief(Area { x: 0, y: 0, height: 20 }, 50)
   wall.set_relief(Area { x: 0, y: 19, width: 30 }, 50)
   wall.add_source("coat", Area { x: 0, y: 0, width: 30, height: 20 }, "soot", 1000)
@@ -191,9 +183,9 @@ test "rules that undo each other can convert more units than an Int holds" {
     Rule.changes("iron", "rust", 1.0, dampness: 0),
     Rule.changes("rust", "iron", 1.0, dampness: 0),
   ]
-  var wall = stone_wall(1, 1, rules)
+  var wall = wall_of(smooth, 1, 1, rules)
   wall.add_source("bolt", Area { x: 0, y: 0 }, "iron", 1 << 56)
-  budget = aged(wall, 1024).budget("iron")
+  budget = aged(wall, 1024, downpour).budget("iron")
   expect budget.converted == i128(1) << 66 and budget.deposited == 1 << 56
 }
 
@@ -203,11 +195,11 @@ test "each rust streak is traced to the bolt whose iron it was" {
     Rule.dissolves("rust", 0.1),
     Rule.settles("rust", 0.1),
   ]
-  var wall = stone_wall(3, 20, rules)
+  var wall = wall_of(smooth, 3, 20, rules)
   wall.add_source("left", Area { x: 0, y: 2 }, "iron", 10_000)
   wall.add_source("right", Area { x: 2, y: 2 }, "iron", 10_000)
   wall.add_source("big", Area { x: 2, y: 10 }, "iron", 1_000_000)
-  weathering = aged(wall, 50)
+  weathering = aged(wall, 50, downpour)
   expect weathering.source_of(Area { x: 0, y: 12 }, "rust") == "left"
   expect weathering.source_of(Area { x: 2, y: 5 }, "rust") == "right"
   expect weathering.origins(Area { x: 2, y: 12 }, "rust").map(each => each.source)
@@ -220,7 +212,8 @@ test "each rust streak is traced to the bolt whose iron it was" {
 }
 
 test "a streak from full drops is traced to the larger source, whichever was added first" {
-  var wall = stone_wall(1, 20, [Rule.dissolves("rust", 0.05, up_to: 20), Rule.settles("rust", 0.1)])
+  var wall =
+    wall_of(smooth, 1, 20, [Rule.dissolves("rust", 0.05, up_to: 20), Rule.settles("rust", 0.1)])
   for name in each(["film", "bolt"], ["bolt", "film"]) {
     wall.add_source(
       name,
@@ -230,35 +223,35 @@ test "a streak from full drops is traced to the larger source, whichever was add
     )
   }
 
-  expect aged(wall, 100).source_of(Area { x: 0, y: 6, height: 14 }, "rust") == "bolt"
+  expect aged(wall, 100, downpour).source_of(Area { x: 0, y: 6, height: 14 }, "rust") == "bolt"
 }
 
 test "a tie goes to the source that was added first" {
-  var wall = stone_wall(2, 1, [Rule.changes("iron", "rust", 1.0, dampness: 0)])
+  var wall = wall_of(smooth, 2, 1, [Rule.changes("iron", "rust", 1.0, dampness: 0)])
   wall.add_source("b", Area { x: 1, y: 0 }, "iron", 4)
   wall.add_source("a", Area { x: 0, y: 0 }, "iron", 4)
-  origins = aged(wall, 1).origins(Area { x: 0, y: 0, width: 2 }, "rust")
+  origins = aged(wall, 1, downpour).origins(Area { x: 0, y: 0, width: 2 }, "rust")
   expect origins == [Origin { source: "b", amount: 4 }, Origin { source: "a", amount: 4 }]
 }
 
 test "a tie goes to the gutter that was added first" {
-  var wall = stone_wall(2, 1, [])
+  var wall = wall_of(smooth, 2, 1)
   wall.add_gutter("b", Area { x: 1, y: 0 }, 4)
   wall.add_gutter("a", Area { x: 0, y: 0 }, 4)
-  gutters = aged(wall, 1).gutters_over(Area { x: 0, y: 0, width: 2 })
+  gutters = aged(wall, 1, downpour).gutters_over(Area { x: 0, y: 0, width: 2 })
   expect gutters == [Origin { source: "b", amount: 4 }, Origin { source: "a", amount: 4 }]
 }
 
 test "a gutter washes one streak and silts another, and both are traced to it" {
   rules = [Rule.dissolves("soot", 0.5), Rule.dissolves("rust", 0.001), Rule.settles("rust", 0.2)]
-  var wall = stone_wall(3, 10, rules)
+  var wall = wall_of(smooth, 3, 10, rules)
   whole = Area { x: 0, y: 0, width: 3, height: 10 }
   wall.shelter(whole)
   wall.add_source("coat", whole, "soot", 100)
   wall.add_gutter("left", Area { x: 0, y: 0 }, 3)
   wall.add_gutter("right", Area { x: 2, y: 0 }, 5)
   wall.add_source("right", Area { x: 2, y: 0 }, "rust", 100_000)
-  weathering = aged(wall, 20)
+  weathering = aged(wall, 20, downpour)
   expect weathering.layer("soot").at_source[15..18] == [0, 100, 0]
   expect weathering.source_of(Area { x: 2, y: 5 }, "rust") == "right"
   expect weathering.gutters_over(Area { x: 1, y: 5 }) == []
@@ -268,16 +261,16 @@ test "a gutter washes one streak and silts another, and both are traced to it" {
 }
 
 test "a gutter spills only on rainy days" {
-  var wall = stone_wall(1, 1, [])
+  var wall = wall_of(smooth, 1, 1)
   wall.add_gutter("leak", Area { x: 0, y: 0 }, 3)
-  expect aged(wall, 20, Weather { rainy_days: 0.0 }).wetting()[0].has_stayed_dry()
+  expect aged(wall, 20, drought).wetting()[0].has_stayed_dry()
 }
 
 test "a gutter spills evenly from all of its area, and from nowhere else" {
   // Each drop dries on the cell that it was spilled on.
-  var wall = stone_wall(6, 5, [])
+  var wall = wall_of(smooth, 6, 5)
   wall.add_gutter("leak", Area { x: 2, y: 1, width: 3, height: 2 }, 600)
-  weathering = aged(wall, 10, Weather { rainy_days: 1.0, rainfall: 0.0, drop_size: 1 })
+  weathering = aged(wall, 10, Weather { ..gutters_only, drop_size: 1 })
   expect weathering.wetting().sum(cell => cell.runoff) == 6000
   for at, cell in weathering.wetting() {
     is_in_gutter = 2 <= at % 6 < 5 and 1 <= at / 6 < 3
@@ -287,10 +280,9 @@ test "a gutter spills evenly from all of its area, and from nowhere else" {
 
 test "a gutter is named for each cell that its drop touches, down to the one where it dries" {
   // A drop of 21 loses 7 units on each cell.
-  var wall = stone_wall(1, 5, [])
+  var wall = wall_of(smooth, 1, 5)
   wall.add_gutter("leak", Area { x: 0, y: 1 }, 2)
-  weathering =
-    aged(wall, 1, Weather { rainy_days: 1.0, rainfall: 0.0, drop_size: 21, size_spread: 0.0 })
+  weathering = aged(wall, 1, Weather { ..gutters_only, drop_size: 21, size_spread: 0.0 })
   for y in 0..5 {
     expect weathering.gutters_over(Area { x: 0, y })
       == if 1 <= y <= 3 { [Origin { source: "leak", amount: 2 }] } else { [] }
@@ -298,7 +290,7 @@ test "a gutter is named for each cell that its drop touches, down to the one whe
 }
 
 test "each seed gives its own weather, and gives it every time" {
-  wall = stone_wall(8, 8, [])
+  wall = wall_of(smooth, 8, 8)
   seeds = [0, 1, 2, -1, 1 << 32, Int.min_value(), Int.max_value()]
   for first in seeds {
     for second in seeds {
@@ -307,24 +299,6 @@ test "each seed gives its own weather, and gives it every time" {
       expect (one.wetting() == other.wetting()) == (first == second)
     }
   }
-}
-
-const bolt = Area { x: 29, y: 20, width: 3, height: 3 }
-
-// The wall in README.md, with any more substances and rules.
-fn readme_wall(substances: [Text] = [], rules: [Rule] = []) -> Wall {
-  rusting = [
-    Rule.changes("iron", "rust", 0.01),
-    Rule.dissolves("rust", 0.05),
-    Rule.settles("rust", 0.1),
-  ]
-  concrete = Material { name: "concrete" }
-  chemistry = Chemistry(["iron", "rust"] + substances, [concrete], rusting + rules)
-  var wall = Wall(chemistry, 60, 80, "concrete")
-  wall.shelter(Area { x: 0, y: 0, width: 60, height: 5 })
-  wall.set_relief(bolt, 10)
-  wall.add_source("the old bolt", bolt, "iron", 50_000)
-  wall
 }
 
 // The days of a year on which a gutter spills on a cell.
@@ -363,22 +337,22 @@ test "two seeds have different rainy days" {
 test "a coat of soot doesn't move the water" {
   set_time_limit(120s)
   var sooty = readme_wall(["soot"], [Rule.dissolves("soot", 0.01)])
-  sooty.add_source("coat", Area { x: 0, y: 0, width: 60, height: 80 }, "soot", 1000)
-  weather = Weather { seed: 1 }
+  sooty.add_source("coat", readme_whole, "soot", 1000)
+  weather = readme_weather
   expect aged(sooty, 365, weather).wetting() == aged(readme_wall(), 365, weather).wetting()
 }
 
 test "what's dated 200 changes nothing before that, and only its gutter moves the water" {
   set_time_limit(120s)
-  whole = Area { x: 0, y: 0, width: 60, height: 80 }
+  whole = readme_whole
   var wall = readme_wall()
-  wall.add_source("the new bolt", Area { ..bolt, x: 10 }, "iron", 50_000, at: 200)
+  wall.add_source("the new bolt", Area { ..readme_bolt, x: 10 }, "iron", 50_000, at: 200)
   wall.add_fallout("dust", whole, "rust", 3, from: 200)
   wall.add_cleaning(whole, "rust", 1.0, at: 200)
   var leaky = copy wall
   leaky.add_leak("leak", Area { x: 30, y: 2 }, 5, from: 200)
 
-  weather = Weather { seed: 1 }
+  weather = readme_weather
   var plain = aged(readme_wall(), 199, weather)
   early = aged(leaky, 199, weather)
   expect early.layers() == plain.layers() and early.wetting() == plain.wetting()
@@ -394,7 +368,7 @@ test "what's dated 200 changes nothing before that, and only its gutter moves th
 
 test "it rains as often and as hard as the weather says, all over the wall" {
   // The gutter counts the rainy days.
-  var wall = stone_wall(2, 5, [])
+  var wall = wall_of(smooth, 2, 5)
   wall.add_gutter("leak", Area { x: 0, y: 0 }, 1)
   wetting = aged(wall, 4000, Weather { rainy_days: 0.25, rainfall: 0.5, drop_size: 1 })
     .wetting()
@@ -407,9 +381,8 @@ test "drops of different sizes dry at different heights" {
   // These hold 11 to 20 units, and lose one on each cell.
   var wall = Wall(Chemistry([], [Material { ..smooth, soaks: 0 }], []), 1, 21, "stone")
   wall.add_gutter("leak", Area { x: 0, y: 0 }, 200)
-  runoff = aged(wall, 1, Weather { rainy_days: 1.0, rainfall: 0.0, drop_size: 20 })
-    .wetting()
-    .map(cell => cell.runoff)
+  runoff =
+    aged(wall, 1, Weather { ..gutters_only, drop_size: 20 }).wetting().map(cell => cell.runoff)
   expect runoff[10] == 200 and runoff[20] == 0
   for y in 10..20 { expect runoff[y] > runoff[y + 1] }
 }
@@ -428,9 +401,7 @@ test "the damp around a bolt reaches out from its corners too" {
   var wall = Wall(Chemistry([], [Material { name: "stone" }], []), 61, 61, "stone")
   wall.set_relief(Area { x: 29, y: 29, width: 3, height: 3 }, 10)
   wall.add_leak("soak", Area { x: 0, y: 0, width: 61, height: 61 }, 500_000, until: 1)
-  damp = aged(wall, 6, Weather { rainy_days: 1.0, rainfall: 0.0 })
-    .wetting()
-    .map(cell => Int(cell.dampness))
+  damp = aged(wall, 6, gutters_only).wetting().map(cell => Int(cell.dampness))
 
   expect [(32, 31), (40, 31), (5, 5)].map(((x, y)) => damp[wall.index_of(x, y)]) == [135, 69, 32]
   corner = damp[wall.index_of(32, 32)]
