@@ -1,20 +1,69 @@
-// Spills a gutter on ledges of several shapes, and adds up the runoff of a hundred seeds.
-import stains { Area, Chemistry, Length, Material, Wall, Weather, Weathering }
+// Spills a gutter on ledges of several shapes, and reads from `wetting()` where its drops went.
+import stains { Area, Material, Wall, Weather }
+import ./helpers { aged, gutters_only, wall_of }
 
-fn glass_wall(width: Length, height: Length) -> Wall {
-  glass = Material { name: "glass", soaks: 0, roughness: 0.0 }
-  Wall(Chemistry([], [glass], []), width, height, "glass")
-}
+// Nothing but a ledge turns a drop on this, and nothing soaks in.
+const glass = Material { name: "glass", soaks: 0, roughness: 0.0 }
 
-fn runoff_map(wall: Wall, cling: stains.Fraction) -> List<Int> {
+const clinging = Weather { ..gutters_only, cling: 1.0 }
+const dripping = Weather { ..gutters_only, cling: 0.0 }
+
+// Adds up each cell's runoff after one day, over this many seeds.
+fn total_runoff(wall: Wall, weather: Weather, seeds: Int) -> List<Int> {
   var totals = List.filled(wall.width * wall.height, 0)
-  for seed in 0..100 {
-    var weathering = Weathering(wall, Weather { seed, rainy_days: 1.0, rainfall: 0.0, cling })
-    weathering.age_to(1)
-    for at, cell in weathering.wetting() { totals[at] += cell.runoff }
+  for seed in 0..seeds {
+    for at, cell in aged(wall, 1, Weather { ..weather, seed }).wetting() {
+      totals[at] += cell.runoff
+    }
   }
 
   totals
+}
+
+const band_width = 120
+const band_middle = 60
+const band_rows = 6
+
+// Spills 100,000 drops in the middle of a sheltered wall with a square band across it. `tops` has
+// the band's top row in each column. Returns each column's drops on the cell `depth` below that.
+fn crossings(tops: [Int], gutter_row: Int, depth: Int) -> List<Int> {
+  var wall = wall_of(glass, band_width, 270)
+  wall.shelter(Area { x: 0, y: 0, width: wall.width, height: wall.height })
+  for x, y in tops { wall.set_relief(Area { x, y, height: band_rows }, 50) }
+  wall.add_gutter("leak", Area { x: band_middle, y: gutter_row }, 500)
+
+  runoff = total_runoff(wall, Weather { rainy_days: 1.0, cling: 1.0 }, 200)
+  counts = List.filled_by(band_width, x => runoff[wall.index_of(x, tops[x] + depth)])
+  expect counts.sum() == 100_000
+  counts
+}
+
+fn percent(counts: [Int]) -> Int { 100 * counts.sum() / 100_000 }
+
+test "drops slide down the top of a sloping ledge" {
+  set_time_limit(120s)
+  (rows, columns) = each((1, 1), (1, 4), (2, 1))
+  over = crossings(List.filled_by(band_width, x => 5 + x * rows / columns), 0, 0)
+  expect percent(over[64..]) >= 50 and over[..60].sum() == 0
+}
+
+test "drops slide down a ledge that slopes to the left" {
+  set_time_limit(120s)
+  (rows, columns) = each((1, 1), (1, 4), (2, 1))
+  over = crossings(List.filled_by(band_width, x => 5 + (band_width - x) * rows / columns), 0, 0)
+  expect percent(over[..57]) >= 50 and over[61..].sum() == 0
+}
+
+test "drops slide down the lip of a sloping ledge" {
+  set_time_limit(120s)
+  under = crossings(List.filled_by(band_width, x => 5 + x), 67, band_rows)
+  expect percent(under[64..]) >= 30 and under[..60].sum() == 0
+}
+
+test "drops slide down both sides of a gable" {
+  set_time_limit(120s)
+  over = crossings(List.filled_by(band_width, x => 5 + (x - band_middle).abs()), 0, 0)
+  expect percent(over[64..]) >= 25 and percent(over[..57]) >= 25
 }
 
 // Each of these gives the relief at a distance below a band's middle line.
@@ -27,7 +76,7 @@ fn softened(rows: F64) -> F64 { (20.0 * (6.5 - rows.abs())).clamp(0.0, 20.0) }
 // Spills 10,000 drops in the middle column, and returns how many reach the bottom to its left and
 // to its right. The band falls to the right by `rows` in every `columns`.
 fn left_and_right(profile: fn(F64) -> F64, rows: Int, columns: Int, gutter_row: Int) -> (Int, Int) {
-  var wall = glass_wall(121, 200)
+  var wall = wall_of(glass, 121, 200)
   for y in 0..200 {
     for x in 0..121 {
       relief = profile(F64(y - 100) - F64((x - 60) * rows) / F64(columns))
@@ -36,7 +85,7 @@ fn left_and_right(profile: fn(F64) -> F64, rows: Int, columns: Int, gutter_row: 
   }
 
   wall.add_gutter("leak", Area { x: 60, y: gutter_row }, 100)
-  bottom = copy runoff_map(wall, 1.0)[wall.index_of(0, 199)..]
+  bottom = copy total_runoff(wall, clinging, 100)[wall.index_of(0, 199)..]
   (bottom[..60].sum(), bottom[61..].sum())
 }
 
@@ -65,7 +114,7 @@ const stud_column = 30
 
 // A gutter on a stud, over a band that starts on row 30 and falls by `slope` rows in each column.
 fn stud_over_band(stud_relief: i16, slope: Int) -> Wall {
-  var wall = glass_wall(61, 120)
+  var wall = wall_of(glass, 61, 120)
   wall.shelter(Area { x: 0, y: 0, width: 61, height: 120 })
   for x in 0..61 {
     wall.set_relief(Area { x, y: 30 + slope * x, height: 6 }, 50)
@@ -79,24 +128,24 @@ fn stud_over_band(stud_relief: i16, slope: Int) -> Wall {
 test "a sloping sill leads away the drips that land on it" {
   set_time_limit(120s)
   wall = stud_over_band(20, 1)
-  runoff = runoff_map(wall, 0.0)
-  crossings = List.filled_by(61, x => runoff[wall.index_of(x, 30 + x)])
-  expect crossings[..stud_column].sum() == 0
-  expect 85_000 <= crossings[stud_column + 1..].sum() <= 91_000
+  runoff = total_runoff(wall, dripping, 100)
+  over = List.filled_by(61, x => runoff[wall.index_of(x, 30 + x)])
+  expect over[..stud_column].sum() == 0
+  expect 85_000 <= over[stud_column + 1..].sum() <= 91_000
   for y in 5..=58 { expect runoff[wall.index_of(stud_column, y)] == 0 }
 }
 
 test "a level sill leads drips both ways" {
   set_time_limit(120s)
   wall = stud_over_band(20, 0)
-  runoff = runoff_map(wall, 0.0)
-  crossings = List.filled_by(61, x => runoff[wall.index_of(x, 30)])
-  expect 40_000 <= crossings[..stud_column].sum() <= 48_000
-  expect 40_000 <= crossings[stud_column + 1..].sum() <= 48_000
+  runoff = total_runoff(wall, dripping, 100)
+  over = List.filled_by(61, x => runoff[wall.index_of(x, 30)])
+  expect 40_000 <= over[..stud_column].sum() <= 48_000
+  expect 40_000 <= over[stud_column + 1..].sum() <= 48_000
 }
 
 test "drips from further out miss the sill" {
   set_time_limit(120s)
   wall = stud_over_band(58, 0)
-  expect runoff_map(wall, 0.0)[wall.index_of(0, 5)..].all(runoff => runoff == 0)
+  expect total_runoff(wall, dripping, 100)[wall.index_of(0, 5)..].all(runoff => runoff == 0)
 }
