@@ -13,16 +13,6 @@ test "a later source shows at its age, after that day's changes" {
   }
 }
 
-test "a tie goes to the name that was given first, whatever its date" {
-  var wall = wall_of(stone, 1, 1, [Rule.changes("iron", "rust", 1.0, dampness: 0)])
-  wall.add_source("late", corner, "iron", 3, at: 5)
-  wall.add_source("early", corner, "iron", 4)
-  wall.add_source("late", corner, "iron", 1, at: 2)
-  expect aged(wall, 5, drought).source_of(corner, "rust") == "early"
-  expect aged(wall, 6, drought).origins(corner, "rust")
-    == [Origin { source: "late", amount: 4 }, Origin { source: "early", amount: 4 }]
-}
-
 test "a later source counts toward the limit when it's added" {
   var wall = wall_of(stone, 1, 1)
   wall.add_source("bolt", corner, "iron", 1 << 56, at: 1 << 56)

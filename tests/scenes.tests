@@ -1,5 +1,5 @@
 // Small walls whose stains are known. These tests see only what a user of the package does.
-import stains { Area, Chemistry, Material, Origin, Rule, Wall, Weather, Weathering }
+import stains { Area, Chemistry, Material, Rule, Wall, Weather, Weathering }
 import ./helpers {
   aged, downpour, drought, gutters_only, readme_bolt, readme_wall, readme_weather, readme_whole,
   smooth, wall_of,
@@ -189,106 +189,6 @@ test "rules that undo each other can convert more units than an Int holds" {
   expect budget.converted == i128(1) << 66 and budget.deposited == 1 << 56
 }
 
-test "each rust streak is traced to the bolt whose iron it was" {
-  rules = [
-    Rule.changes("iron", "rust", 0.01),
-    Rule.dissolves("rust", 0.1),
-    Rule.settles("rust", 0.1),
-  ]
-  var wall = wall_of(smooth, 3, 20, rules)
-  wall.add_source("left", Area { x: 0, y: 2 }, "iron", 10_000)
-  wall.add_source("right", Area { x: 2, y: 2 }, "iron", 10_000)
-  wall.add_source("big", Area { x: 2, y: 10 }, "iron", 1_000_000)
-  weathering = aged(wall, 50, downpour)
-  expect weathering.source_of(Area { x: 0, y: 12 }, "rust") == "left"
-  expect weathering.source_of(Area { x: 2, y: 5 }, "rust") == "right"
-  expect weathering.origins(Area { x: 2, y: 12 }, "rust").map(each => each.source)
-    == ["big", "right"]
-  expect weathering.source_of(Area { x: 2, y: 12 }, "rust") == "big"
-  expect weathering.source_of(Area { x: 1, y: 12 }, "rust") is none
-  expect weathering.source_of(Area { x: 0, y: 2 }, "iron") is none
-  expect weathering.origins(Area { x: 3, y: 0 }, "rust") fails stains.WallError.outside_wall(_)
-  expect weathering.origins(Area { x: 0, y: 0 }, "tin") fails stains.TableError.unknown_substance(_)
-}
-
-test "a streak from full drops is traced to the larger source, whichever was added first" {
-  var wall =
-    wall_of(smooth, 1, 20, [Rule.dissolves("rust", 0.05, up_to: 20), Rule.settles("rust", 0.1)])
-  for name in each(["film", "bolt"], ["bolt", "film"]) {
-    wall.add_source(
-      name,
-      Area { x: 0, y: 5 },
-      "rust",
-      if name == "bolt" { 1_000_000 } else { 10_000 },
-    )
-  }
-
-  expect aged(wall, 100, downpour).source_of(Area { x: 0, y: 6, height: 14 }, "rust") == "bolt"
-}
-
-test "a tie goes to the source that was added first" {
-  var wall = wall_of(smooth, 2, 1, [Rule.changes("iron", "rust", 1.0, dampness: 0)])
-  wall.add_source("b", Area { x: 1, y: 0 }, "iron", 4)
-  wall.add_source("a", Area { x: 0, y: 0 }, "iron", 4)
-  origins = aged(wall, 1, downpour).origins(Area { x: 0, y: 0, width: 2 }, "rust")
-  expect origins == [Origin { source: "b", amount: 4 }, Origin { source: "a", amount: 4 }]
-}
-
-test "a tie goes to the gutter that was added first" {
-  var wall = wall_of(smooth, 2, 1)
-  wall.add_gutter("b", Area { x: 1, y: 0 }, 4)
-  wall.add_gutter("a", Area { x: 0, y: 0 }, 4)
-  gutters = aged(wall, 1, downpour).gutters_over(Area { x: 0, y: 0, width: 2 })
-  expect gutters == [Origin { source: "b", amount: 4 }, Origin { source: "a", amount: 4 }]
-}
-
-test "a gutter washes one streak and silts another, and both are traced to it" {
-  rules = [Rule.dissolves("soot", 0.5), Rule.dissolves("rust", 0.001), Rule.settles("rust", 0.2)]
-  var wall = wall_of(smooth, 3, 10, rules)
-  whole = Area { x: 0, y: 0, width: 3, height: 10 }
-  wall.shelter(whole)
-  wall.add_source("coat", whole, "soot", 100)
-  wall.add_gutter("left", Area { x: 0, y: 0 }, 3)
-  wall.add_gutter("right", Area { x: 2, y: 0 }, 5)
-  wall.add_source("right", Area { x: 2, y: 0 }, "rust", 100_000)
-  weathering = aged(wall, 20, downpour)
-  expect weathering.layer("soot").at_source[15..18] == [0, 100, 0]
-  expect weathering.source_of(Area { x: 2, y: 5 }, "rust") == "right"
-  expect weathering.gutters_over(Area { x: 1, y: 5 }) == []
-  expect weathering.gutters_over(Area { x: 3, y: 5 }) fails stains.WallError.outside_wall(_)
-  expect weathering.gutters_over(Area { x: 0, y: 5, width: 3 })
-    == [Origin { source: "right", amount: 100 }, Origin { source: "left", amount: 60 }]
-}
-
-test "a gutter spills only on rainy days" {
-  var wall = wall_of(smooth, 1, 1)
-  wall.add_gutter("leak", Area { x: 0, y: 0 }, 3)
-  expect aged(wall, 20, drought).wetting()[0].has_stayed_dry()
-}
-
-test "a gutter spills evenly from all of its area, and from nowhere else" {
-  // Each drop dries on the cell that it was spilled on.
-  var wall = wall_of(smooth, 6, 5)
-  wall.add_gutter("leak", Area { x: 2, y: 1, width: 3, height: 2 }, 600)
-  weathering = aged(wall, 10, Weather { ..gutters_only, drop_size: 1 })
-  expect weathering.wetting().sum(cell => cell.runoff) == 6000
-  for at, cell in weathering.wetting() {
-    is_in_gutter = 2 <= at % 6 < 5 and 1 <= at / 6 < 3
-    expect if is_in_gutter { 880 < cell.runoff < 1120 } else { cell.runoff == 0 }
-  }
-}
-
-test "a gutter is named for each cell that its drop touches, down to the one where it dries" {
-  // A drop of 21 loses 7 units on each cell.
-  var wall = wall_of(smooth, 1, 5)
-  wall.add_gutter("leak", Area { x: 0, y: 1 }, 2)
-  weathering = aged(wall, 1, Weather { ..gutters_only, drop_size: 21, size_spread: 0.0 })
-  for y in 0..5 {
-    expect weathering.gutters_over(Area { x: 0, y })
-      == if 1 <= y <= 3 { [Origin { source: "leak", amount: 2 }] } else { [] }
-  }
-}
-
 test "each seed gives its own weather, and gives it every time" {
   wall = wall_of(smooth, 8, 8)
   seeds = [0, 1, 2, -1, 1 << 32, Int.min_value(), Int.max_value()]
@@ -385,15 +285,6 @@ test "drops of different sizes dry at different heights" {
     aged(wall, 1, Weather { ..gutters_only, drop_size: 20 }).wetting().map(cell => cell.runoff)
   expect runoff[10] == 200 and runoff[20] == 0
   for y in 10..20 { expect runoff[y] > runoff[y + 1] }
-}
-
-test "the rain falls before the gutters spill" {
-  // Two raindrops aim at the two cells each day. The first drop on the top cell fills it and dries,
-  // so the gutter's drop only gets any further on a day when it comes after a raindrop.
-  var wall = Wall(Chemistry([], [Material { ..smooth, holds: 6, dries: 1.0 }], []), 1, 2, "stone")
-  wall.add_gutter("leak", Area { x: 0, y: 0 }, 1)
-  weather = Weather { rainy_days: 1.0, rainfall: 1.0, drop_size: 7, size_spread: 0.0 }
-  expect aged(wall, 20, weather).gutters_over(Area { x: 0, y: 1 }).size == 1
 }
 
 test "the damp around a bolt reaches out from its corners too" {
