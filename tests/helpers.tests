@@ -26,6 +26,19 @@ pub fn wall_of(material: Material, width: Length, height: Length, rules: [Rule] 
   Wall(Chemistry(["iron", "rust", "soot", "moss"], [material], rules), width, height, material.name)
 }
 
+pub const steel = Material { name: "steel", soaks: 0, holds: 0 }
+
+// Three sheltered cells of bare iron, with a gutter on the middle one.
+pub fn iron_bar(units: Size, dampness: u16 = 1) -> Wall {
+  rules = [Rule.changes("iron", "rust", 0.5, dampness)]
+  var wall = Wall(Chemistry(["iron", "rust"], [steel], rules), 1, 3, "steel")
+  whole = Area { x: 0, y: 0, height: 3 }
+  wall.shelter(whole)
+  wall.add_source("bar", whole, "iron", units)
+  wall.add_gutter("leak", Area { x: 0, y: 1 }, 1)
+  wall
+}
+
 pub const readme_whole = Area { x: 0, y: 0, width: 60, height: 80 }
 pub const readme_bolt = Area { x: 29, y: 20, width: 3, height: 3 }
 pub const readme_weather = Weather { seed: 1 }

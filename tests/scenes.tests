@@ -2,7 +2,7 @@
 import stains { Area, Chemistry, Material, Rule, Wall, Weather, Weathering }
 import ./helpers {
   aged, downpour, drought, gutters_only, readme_bolt, readme_wall, readme_weather, readme_whole,
-  smooth, wall_of,
+  iron_bar, smooth, steel, wall_of,
 }
 
 test "a new wall has every unit at its source" {
@@ -57,22 +57,6 @@ test "rain washes the open wall, and leaves the soot under shelter" {
   }
 }
 
-test "runoff wets the shelter below open wall, and not the shelter above it" {
-  var wall = wall_of(smooth, 1, 3)
-  for y in [0, 2] { wall.shelter(Area { x: 0, y }) }
-  var weathering = Weathering(wall, downpour), drops = 0
-  for day in 1..=100 {
-    weathering.age_to(day)
-    [above, open, below] = weathering.wetting() else panic("the wall has three cells")
-    expect above == stains.Wetting {} and open.runoff == 0
-    expect below.raindrops == 0 and below.runoff == open.raindrops
-    if open.raindrops > drops { expect below.dampness > 0 }
-    drops = open.raindrops
-  }
-
-  expect drops > 0
-}
-
 test "iron rusts where it gets wet, and the rust runs" {
   var wall =
     wall_of(smooth, 2, 10, [Rule.changes("iron", "rust", 0.1), Rule.dissolves("rust", 0.5)])
@@ -110,19 +94,6 @@ test "a change needs its dampness, and no more" {
   dry = aged(wall, 9, drought)
   expect wet.layer("rust").deposited == [if dampness <= 6 { 5 } else { 0 }]
   expect dry.layer("rust").deposited == [if dampness == 0 { 5 } else { 0 }]
-}
-
-const steel = Material { name: "steel", soaks: 0, holds: 0 }
-
-// Three sheltered cells of bare iron, with a gutter on the middle one.
-fn iron_bar(units: Size, dampness: u16 = 1) -> Wall {
-  rules = [Rule.changes("iron", "rust", 0.5, dampness)]
-  var wall = Wall(Chemistry(["iron", "rust"], [steel], rules), 1, 3, "steel")
-  whole = Area { x: 0, y: 0, height: 3 }
-  wall.shelter(whole)
-  wall.add_source("bar", whole, "iron", units)
-  wall.add_gutter("leak", Area { x: 0, y: 1 }, 1)
-  wall
 }
 
 test "bare metal rusts where a drop has crossed it, though nothing soaks in" {
@@ -169,15 +140,6 @@ test "a change that's listed for one material happens only there" {
   expect aged(wall, 200, downpour).layer("moss").deposited == [5, 0]
 }
 
-test "moss grows in a damp corner, and not on the open wall" {
-  var wall = wall_of(smooth, 30, 20, [Rule.changes("soot", "moss", 0.01, dampness: 170)])
-  wall.set_relief(Area { x: 0, y: 0, height: 20 }, 50)
-  wall.set_relief(Area { x: 0, y: 19, width: 30 }, 50)
-  wall.add_source("coat", Area { x: 0, y: 0, width: 30, height: 20 }, "soot", 1000)
-  moss = aged(wall, 300, Weather { rainfall: 0.1 }).layer("moss").deposited
-  expect moss[wall.index_of(1, 18)] > 300 and moss[wall.index_of(15, 8)] == 0
-}
-
 test "rules that undo each other can convert more units than an Int holds" {
   rules = [
     Rule.changes("iron", "rust", 1.0, dampness: 0),
@@ -187,59 +149,6 @@ test "rules that undo each other can convert more units than an Int holds" {
   wall.add_source("bolt", Area { x: 0, y: 0 }, "iron", 1 << 56)
   budget = aged(wall, 1024, downpour).budget("iron")
   expect budget.converted == i128(1) << 66 and budget.deposited == 1 << 56
-}
-
-test "each seed gives its own weather, and gives it every time" {
-  wall = wall_of(smooth, 8, 8)
-  seeds = [0, 1, 2, -1, 1 << 32, Int.min_value(), Int.max_value()]
-  for first in seeds {
-    for second in seeds {
-      one = aged(wall, 10, Weather { ..downpour, seed: first })
-      other = aged(wall, 10, Weather { ..downpour, seed: second })
-      expect (one.wetting() == other.wetting()) == (first == second)
-    }
-  }
-}
-
-// The days of a year on which a gutter spills on a cell.
-fn spilling_days(wall: Wall, gutter: Area, weather: Weather) -> List<Int> {
-  var weathering = Weathering(wall, weather), days = List<Int>()
-  for day in 1..=365 {
-    before = weathering.gutters_over(gutter)
-    weathering.age_to(day)
-    if weathering.gutters_over(gutter) != before { days.push(day) }
-  }
-
-  days
-}
-
-test "the gutters of two walls spill on the same days" {
-  set_time_limit(120s)
-  var wall = readme_wall()
-  leak = Area { x: 10, y: 2 }
-  wall.add_gutter("leak", leak, 5)
-  weather = Weather { seed: 1, rainy_days: 0.3 }
-  days = spilling_days(iron_bar(1000), Area { x: 0, y: 1 }, weather)
-  expect 80 < days.size < 140 and spilling_days(wall, leak, weather) == days
-}
-
-test "two seeds have different rainy days" {
-  (first, second) = each((1, 2), (0, 1), (1, -1), (0, 1 << 32))
-  [one, other] = [first, second].map(seed => {
-    spilling_days(iron_bar(1000), Area { x: 0, y: 1 }, Weather { seed, rainy_days: 0.5 })
-      .filter(day => day <= 100)
-  }) else panic("there are two seeds")
-
-  // Unrelated weather differs on about half of the days.
-  expect 30 < List.filled_by(100, at => at + 1).count(day => one.has(day) != other.has(day)) < 70
-}
-
-test "a coat of soot doesn't move the water" {
-  set_time_limit(120s)
-  var sooty = readme_wall(["soot"], [Rule.dissolves("soot", 0.01)])
-  sooty.add_source("coat", readme_whole, "soot", 1000)
-  weather = readme_weather
-  expect aged(sooty, 365, weather).wetting() == aged(readme_wall(), 365, weather).wetting()
 }
 
 test "what's dated 200 changes nothing before that, and only its gutter moves the water" {
@@ -264,48 +173,4 @@ test "what's dated 200 changes nothing before that, and only its gutter moves th
 
   plain.age_to(365)
   expect aged(wall, 365, weather).wetting() == plain.wetting()
-}
-
-test "it rains as often and as hard as the weather says, all over the wall" {
-  // The gutter counts the rainy days.
-  var wall = wall_of(smooth, 2, 5)
-  wall.add_gutter("leak", Area { x: 0, y: 0 }, 1)
-  wetting = aged(wall, 4000, Weather { rainy_days: 0.25, rainfall: 0.5, drop_size: 1 })
-    .wetting()
-    .map(cell => cell)
-  expect 900 < wetting[0].runoff < 1100
-  for cell in wetting { expect 400 < cell.raindrops < 600 }
-}
-
-test "drops of different sizes dry at different heights" {
-  // These hold 11 to 20 units, and lose one on each cell.
-  var wall = Wall(Chemistry([], [Material { ..smooth, soaks: 0 }], []), 1, 21, "stone")
-  wall.add_gutter("leak", Area { x: 0, y: 0 }, 200)
-  runoff =
-    aged(wall, 1, Weather { ..gutters_only, drop_size: 20 }).wetting().map(cell => cell.runoff)
-  expect runoff[10] == 200 and runoff[20] == 0
-  for y in 10..20 { expect runoff[y] > runoff[y + 1] }
-}
-
-test "the damp around a bolt reaches out from its corners too" {
-  set_time_limit(120s)
-  var wall = Wall(Chemistry([], [Material { name: "stone" }], []), 61, 61, "stone")
-  wall.set_relief(Area { x: 29, y: 29, width: 3, height: 3 }, 10)
-  wall.add_leak("soak", Area { x: 0, y: 0, width: 61, height: 61 }, 500_000, until: 1)
-  damp = aged(wall, 6, gutters_only).wetting().map(cell => Int(cell.dampness))
-
-  expect [(32, 31), (40, 31), (5, 5)].map(((x, y)) => damp[wall.index_of(x, y)]) == [135, 69, 32]
-  corner = damp[wall.index_of(32, 32)]
-  expect 114 <= corner <= 135 and damp[wall.index_of(28, 28)] == corner
-  for y in 21..=39 {
-    for x in 21..=39 {
-      expect wall.relief_at(x, y) == 10 or damp[wall.index_of(x, y)] > 32
-    }
-  }
-
-  for (right, down) in [(1, 1), (1, -1), (-1, 1), (-1, -1)] {
-    inward =
-      List.filled_by(19, at => damp[wall.index_of(30 + right * (20 - at), 30 + down * (20 - at))])
-    expect inward.is_sorted()
-  }
 }
