@@ -1,7 +1,56 @@
-// Cleans walls that are already aged, and checks the answers at that age and at others.
-import stains { Area, Budget, Origin, Rule, Wall, Weathering }
+// Cleans walls on a date and then by hand, and checks the answers at that age and at others.
+import stains { Area, Budget, Origin, Rule, Wall, Weather, Weathering }
 import ./helpers {
-  aged, corner, drought, readme_wall, readme_weather, readme_whole, stone, wall_of,
+  aged, corner, drought, readme_wall, readme_weather, readme_whole, sooty_square, stone, wall_of,
+}
+
+test "a cleaning takes its share from its area, and that counts as carried off" {
+  var wall = sooty_square()
+  wall.add_cleaning(Area { ..corner, height: 2 }, "soot", 0.5, at: 20)
+  for (age, left, right) in [(19, 45, 45), (20, 25, 50), (30, 75, 100)] {
+    expect aged(wall, age, drought).layer("soot").at_source == [left, right, left, right]
+  }
+
+  weathering = aged(wall, 30, drought)
+  expect weathering.wetting().all(cell => cell.has_stayed_dry())
+  expect weathering.budget("soot") == Budget {
+    supplied: 400,
+    made: 0,
+    at_source: 350,
+    deposited: 0,
+    converted: 0,
+    carried_off: 50,
+  }
+}
+
+test "a cleaning at age 0 does nothing" {
+  var wall = wall_of(stone, 1, 1)
+  wall.add_source("coat", corner, "soot", 9)
+  wall.add_cleaning(corner, "soot", 1.0, at: 0)
+  expect aged(wall, each(0, 1, 2), drought).layer("soot").at_source == [9]
+}
+
+test "a cleaning's share of less than a unit is right on average" {
+  var wall = wall_of(stone, 50, 40)
+  whole = Area { ..corner, width: 50, height: 40 }
+  wall.add_source("coat", whole, "soot", 1)
+  wall.add_cleaning(whole, "soot", 0.25, at: 1)
+  expect 420 < aged(wall, 1, drought).budget("soot").carried_off < 580
+}
+
+test "one age's cleanings happen in the order that they were given" (seed: Int) {
+  // Only rounding shows the order. If a cell is wiped first, half of nothing takes no chance to
+  // round, so the other cells come out as if that half hadn't been asked for.
+  var plain = wall_of(stone, 20, 1)
+  row = Area { ..corner, width: 20 }
+  plain.add_source("coat", row, "soot", 1)
+  plain.add_cleaning(corner, "soot", 1.0, at: 1)
+  var wall = copy plain
+  wall.add_cleaning(corner, "soot", 0.5, at: 1)
+  wall.add_cleaning(row, "soot", 0.5, at: 1)
+  plain.add_cleaning(row, "soot", 0.5, at: 1)
+  weather = Weather { ..drought, seed }
+  expect aged(wall, 1, weather).layers() == aged(plain, 1, weather).layers()
 }
 
 const pair = Area { ..corner, width: 2 }

@@ -39,6 +39,14 @@ pub fn iron_bar(units: Size, dampness: u16 = 1) -> Wall {
   wall
 }
 
+// Gets 5 soot a day on each of its four cells, from age 10 until 30.
+pub fn sooty_square() -> Wall {
+  var wall = wall_of(stone, 2, 2)
+  wall.shelter(Area { ..corner, width: 2 })
+  wall.add_fallout("air", Area { ..corner, width: 2, height: 2 }, "soot", 5, from: 10, until: 30)
+  wall
+}
+
 pub const readme_whole = Area { x: 0, y: 0, width: 60, height: 80 }
 pub const readme_bolt = Area { x: 29, y: 20, width: 3, height: 3 }
 pub const readme_weather = Weather { seed: 1 }

@@ -1,6 +1,9 @@
 // Small walls with dated entries, whose answers are known at each age.
 import stains { Area, Budget, Chemistry, Material, Origin, Rule, Wall, Weather, Weathering }
-import ./helpers { aged, corner, drought, gutters_only, stone, wall_of }
+import ./helpers {
+  aged, corner, drought, gutters_only, readme_bolt, readme_wall, readme_weather, readme_whole,
+  sooty_square, stone, wall_of,
+}
 
 test "a later source shows at its age, after that day's changes" {
   var wall = wall_of(stone, 1, 1, [Rule.changes("iron", "rust", 0.5, dampness: 0)])
@@ -17,14 +20,6 @@ test "a later source counts toward the limit when it's added" {
   var wall = wall_of(stone, 1, 1)
   wall.add_source("bolt", corner, "iron", 1 << 56, at: 1 << 56)
   expect wall.add_source("nail", corner, "iron", 1) fails stains.WallError.too_many_units
-}
-
-// Gets 5 soot a day on each of its four cells, from age 10 until 30.
-fn sooty_square() -> Wall {
-  var wall = wall_of(stone, 2, 2)
-  wall.shelter(Area { ..corner, width: 2 })
-  wall.add_fallout("air", Area { ..corner, width: 2, height: 2 }, "soot", 5, from: 10, until: 30)
-  wall
 }
 
 test "fallout lands on each of its days, sheltered or not, and wets nothing" {
@@ -115,25 +110,6 @@ test "a gutter with no end given outlasts fallout" {
   expect weathering.gutters_over(corner).map(each => each.amount) == [1_000_002, 2]
 }
 
-test "a cleaning takes its share from its area, and that counts as carried off" {
-  var wall = sooty_square()
-  wall.add_cleaning(Area { ..corner, height: 2 }, "soot", 0.5, at: 20)
-  for (age, left, right) in [(19, 45, 45), (20, 25, 50), (30, 75, 100)] {
-    expect aged(wall, age, drought).layer("soot").at_source == [left, right, left, right]
-  }
-
-  weathering = aged(wall, 30, drought)
-  expect weathering.wetting().all(cell => cell.has_stayed_dry())
-  expect weathering.budget("soot") == Budget {
-    supplied: 400,
-    made: 0,
-    at_source: 350,
-    deposited: 0,
-    converted: 0,
-    carried_off: 50,
-  }
-}
-
 test "a bolt can be replaced in a day, whatever the order of the entries" {
   var wall = wall_of(stone, 1, 1, [Rule.changes("iron", "rust", 0.5, dampness: 0)])
   wall.add_source("old", corner, "iron", 1024)
@@ -168,32 +144,26 @@ test "a bolt can be replaced in a day, whatever the order of the entries" {
   }
 }
 
-test "a cleaning at age 0 does nothing" {
-  var wall = wall_of(stone, 1, 1)
-  wall.add_source("coat", corner, "soot", 9)
-  wall.add_cleaning(corner, "soot", 1.0, at: 0)
-  expect aged(wall, each(0, 1, 2), drought).layer("soot").at_source == [9]
-}
+test "what's dated 200 changes nothing before that, and only its gutter moves the water" {
+  set_time_limit(120s)
+  whole = readme_whole
+  var wall = readme_wall()
+  wall.add_source("the new bolt", Area { ..readme_bolt, x: 10 }, "iron", 50_000, at: 200)
+  wall.add_fallout("dust", whole, "rust", 3, from: 200)
+  wall.add_cleaning(whole, "rust", 1.0, at: 200)
+  var leaky = copy wall
+  leaky.add_leak("leak", Area { x: 30, y: 2 }, 5, from: 200)
 
-test "a cleaning's share of less than a unit is right on average" {
-  var wall = wall_of(stone, 50, 40)
-  whole = Area { ..corner, width: 50, height: 40 }
-  wall.add_source("coat", whole, "soot", 1)
-  wall.add_cleaning(whole, "soot", 0.25, at: 1)
-  expect 420 < aged(wall, 1, drought).budget("soot").carried_off < 580
-}
+  weather = readme_weather
+  var plain = aged(readme_wall(), 199, weather)
+  early = aged(leaky, 199, weather)
+  expect early.layers() == plain.layers() and early.wetting() == plain.wetting()
+  expect early.gutters_over(whole) == []
+  for substance in ["iron", "rust"] {
+    expect early.budget(substance) == plain.budget(substance)
+    expect early.origins(whole, substance) == plain.origins(whole, substance)
+  }
 
-test "one age's cleanings happen in the order that they were given" (seed: Int) {
-  // Only rounding shows the order. If a cell is wiped first, half of nothing takes no chance to
-  // round, so the other cells come out as if that half hadn't been asked for.
-  var plain = wall_of(stone, 20, 1)
-  row = Area { ..corner, width: 20 }
-  plain.add_source("coat", row, "soot", 1)
-  plain.add_cleaning(corner, "soot", 1.0, at: 1)
-  var wall = copy plain
-  wall.add_cleaning(corner, "soot", 0.5, at: 1)
-  wall.add_cleaning(row, "soot", 0.5, at: 1)
-  plain.add_cleaning(row, "soot", 0.5, at: 1)
-  weather = Weather { ..drought, seed }
-  expect aged(wall, 1, weather).layers() == aged(plain, 1, weather).layers()
+  plain.age_to(365)
+  expect aged(wall, 365, weather).wetting() == plain.wetting()
 }
