@@ -1,6 +1,7 @@
 // Checks that cleaning an aged wall is quick, however old or large the wall is and however often
 // it's been cleaned. It's a script because tests simulate time.
 import stains { Area, Chemistry, Length, Material, Wall, Weathering }
+import ./timing { best_of, seconds_for }
 
 const strokes = 1000
 const brush = 8
@@ -20,20 +21,16 @@ fn sooty(side: Length, age: Size) -> Weathering {
 // Brushes a row of patches at a time, and starts again at the top if it runs out.
 fn seconds_to_clean(edit weathering: Weathering) -> F64 {
   across = weathering.wall.width / brush
-  start = Clock.monotonic()
-  for stroke in 0..strokes {
-    (x, y) = (stroke % across * brush, stroke / across % across * brush)
-    weathering.clean(Area { x, y, width: brush, height: brush }, "soot", 0.001)
-  }
-
-  (Clock.monotonic() - start).float_seconds()
+  seconds_for(() => {
+    for stroke in 0..strokes {
+      (x, y) = (stroke % across * brush, stroke / across % across * brush)
+      weathering.clean(Area { x, y, width: brush, height: brush }, "soot", 0.001)
+    }
+  })
 }
 
-// Takes the best of five tries, since other programs may be running.
 fn best_seconds(take weathering: Weathering) -> F64 {
-  var best = F64.infinity()
-  for _ in 0..5 { best = min(best, seconds_to_clean(edit weathering)) }
-  best
+  best_of(5, () => seconds_to_clean(edit weathering))
 }
 
 fn main() -> u8 {

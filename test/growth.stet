@@ -1,6 +1,7 @@
 // Checks that time grows in step with a job's size. Each job is run once at a large size, and many
 // times at a small one, so that both do the same work. It's a script because tests simulate time.
 import stains { Area, Chemistry, Length, Material, Rule, Wall, Weather, Weathering }
+import ./timing { best_of, seconds_for }
 
 const pieces = 64
 
@@ -30,7 +31,7 @@ fn bare_wall(width: Length, height: Length) -> Wall {
 
 fn whole(wall: Wall) -> Area { Area { x: 0, y: 0, width: wall.width, height: wall.height } }
 
-fn aged(wall: Wall, days: Size) -> Weathering {
+fn rained_on(wall: Wall, days: Size) -> Weathering {
   var weathering = Weathering(wall, Weather { rainy_days: 1.0, rainfall: 0.5, drop_size: 100 })
   weathering.age_to(days)
   weathering
@@ -46,7 +47,7 @@ fn age_and_read(take wall: Wall, drops: Size, days: Size) {
   }
 
   wall.add_gutter("leak", cells[0], drops)
-  weathering = aged(wall, days)
+  weathering = rained_on(wall, days)
   var traced = 0, crossings = 0
   for cell in cells {
     traced += weathering.origins(cell, "rust").sum(origin => origin.amount)
@@ -67,7 +68,7 @@ fn Job.run(self, size: Length) {
     :coats => {
       var wall = bare_wall(1, 8)
       for coat in 0..size { wall.add_source("{coat}", whole(wall), "iron", 1000) }
-      require_all(aged(wall, 20).origins(whole(wall), "rust"), size)
+      require_all(rained_on(wall, 20).origins(whole(wall), "rust"), size)
     }
     :sources => {
       var wall = bare_wall(size, 1)
@@ -76,7 +77,7 @@ fn Job.run(self, size: Length) {
     :gutters => {
       var wall = bare_wall(size, 8)
       for x in 0..size { wall.add_gutter("{x}", Area { x, y: 0 }, 1) }
-      require_all(aged(wall, 1).gutters_over(whole(wall)), size)
+      require_all(rained_on(wall, 1).gutters_over(whole(wall)), size)
     }
     :history => {
       // Something starts and ends on each day, and the latest is given first.
@@ -88,7 +89,7 @@ fn Job.run(self, size: Length) {
         wall.add_cleaning(whole(wall), "rust", 0.5, at: day)
       }
 
-      require_all(aged(wall, size).gutters_over(whole(wall)), 1)
+      require_all(rained_on(wall, size).gutters_over(whole(wall)), 1)
     }
     :names => {
       // Each cell has its own entry of every kind, and gets every call that takes an area.
@@ -102,7 +103,7 @@ fn Job.run(self, size: Length) {
         wall.add_cleaning(cell, "iron", 0.5, at: 1)
       }
 
-      var weathering = aged(wall, 1)
+      var weathering = rained_on(wall, 1)
       for cell in cells {
         require_all(weathering.origins(cell, "rust"), 2)
         require_all(weathering.gutters_over(cell), 2)
@@ -118,25 +119,15 @@ fn require_all(origins: [stains.Origin], count: Int) {
 }
 
 fn Job.seconds(self, size: Length, runs: Int) -> F64 {
-  start = Clock.monotonic()
-  for _ in 0..runs { @run(size) }
-  (Clock.monotonic() - start).float_seconds()
-}
-
-// Takes the best of three tries, since other programs may be running.
-fn Job.slowdown(self) -> F64 {
-  var best = F64.infinity()
-  for _ in 0..3 {
-    best = min(best, @seconds(@size, 1) / @seconds(@size / pieces, pieces))
-  }
-
-  best
+  seconds_for(() => {
+    for _ in 0..runs { @run(size) }
+  })
 }
 
 fn main() -> u8 {
   var status: u8 = 0
   for job in Job.all {
-    slowdown = job.slowdown()
+    slowdown = best_of(3, () => job.seconds(job.size, 1) / job.seconds(job.size / pieces, pieces))
     Console.print(
       "{job.name}: one large run took {slowdown.to_fixed(1)} times as long as the small ones"
     )

@@ -1,6 +1,7 @@
 // Checks that ten thousand dated entries don't slow the days when none of them acts, either before
 // their dates or after. It's a script because tests simulate time.
 import stains { Area, Chemistry, Material, Rule, Wall, Weather, Weathering }
+import ./timing { best_of, seconds_for }
 
 const entries = 10_000
 const quiet_days = 20_000
@@ -33,19 +34,11 @@ fn Kind.wall(self, count: Size, start: Size) -> Wall {
   wall
 }
 
-// Times the days that come after an age. Takes the best of five tries, since other programs may be
-// running.
+// Times the days that come after an age.
 fn seconds_after(wall: Wall, age: Size) -> F64 {
   var weathering = Weathering(wall, Weather { rainy_days: 0.5, rainfall: 0.5 })
   weathering.age_to(age)
-  var best = F64.infinity()
-  for _ in 0..5 {
-    start = Clock.monotonic()
-    weathering.age_to(weathering.age + quiet_days)
-    best = min(best, (Clock.monotonic() - start).float_seconds())
-  }
-
-  best
+  best_of(5, () => seconds_for(() => weathering.age_to(weathering.age + quiet_days)))
 }
 
 fn main() -> u8 {
