@@ -53,6 +53,15 @@ test "one age's cleanings happen in the order that they were given" (seed: Int) 
   expect aged(wall, 1, weather).layers() == aged(plain, 1, weather).layers()
 }
 
+test "a cleaning makes no room under the limit on units" {
+  var wall = wall_of(stone, 1, 1, [Rule.changes("iron", "rust", 1.0, dampness: 0)])
+  wall.add_source("bolt", corner, "iron", 1 << 56)
+  wall.add_cleaning(corner, "rust", 1.0, at: 1)
+  expect wall.add_source("nail", corner, "iron", 1, at: 2) fails stains.WallError.too_many_units
+  expect "{stains.WallError.too_many_units}"
+    == "the wall's sources would hold more than 2^56 units in all"
+}
+
 const pair = Area { ..corner, width: 2 }
 
 // Gets 5 soot a day on each of its two cells.

@@ -33,3 +33,16 @@ test "moss grows in a damp corner, and not on the open wall" {
   moss = aged(wall, 300, Weather { rainfall: 0.1 }).layer("moss").deposited
   expect moss[wall.index_of(1, 18)] > 300 and moss[wall.index_of(15, 8)] == 0
 }
+
+test "a second bolt slows a cell's drying from the opposite quarter, and not from the next one" {
+  var wall = wall_of(Material { name: "stone", soaks: 64, dries: 0.5 }, 9, 7)
+  wall.add_leak("leak", Area { x: 4, y: 3 }, 1, from: 0, until: 1)
+  wall.set_relief(Area { x: 3, y: 4 }, 8)
+  (second_row, left) = each((none, 50), (some(4), 50), (some(2), 55))
+  if second_row is some(y) { wall.set_relief(Area { x: 6, y }, 8) }
+
+  weather = Weather { ..gutters_only, lee_reach: 4 }
+  at = wall.index_of(4, 3)
+  expect aged(wall, 1, weather).wetting()[at].dampness == 64
+  expect Int(aged(wall, 2, weather).wetting()[at].dampness) == left
+}

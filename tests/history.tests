@@ -82,6 +82,22 @@ test "an end has to be after its start, and all the fallout that will land count
   expect other.add_fallout("air", corner, "soot", 1 << 37, until: 100) succeeds
 }
 
+test "an entry is refused for its dates first, then for its area, and then for its substance" {
+  var wall = wall_of(stone, 1, 1)
+  outside = Area { x: 1, y: 0 }
+  no_days = stains.DateError.empty_period(5, 5)
+  expect wall.add_leak("leak", outside, 1, 5, 5) fails stains.DateError.empty_period(5, 5)
+  expect wall.add_fallout("air", outside, "tin", 1, 5, 5) fails stains.DateError.empty_period(5, 5)
+  expect "{no_days}" == "the end, at age 5, isn't after the start, at age 5"
+
+  no_place = stains.WallError.outside_wall(outside)
+  expect wall.add_leak("leak", outside, 1, 5, 6) fails stains.WallError.outside_wall(outside)
+  expect wall.add_fallout("air", outside, "tin", 1, 5, 6) fails stains.WallError.outside_wall(
+    outside
+  )
+  expect "{no_place}" == "the 1 by 1 area at (1, 0) isn't inside the wall"
+}
+
 test "a leak spills on just its days, and is still named once it's mended" {
   chemistry =
     Chemistry(["soot"], [Material { name: "tile", soaks: 0 }], [Rule.dissolves("soot", 1.0)])

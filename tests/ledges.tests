@@ -149,3 +149,43 @@ test "drips from further out miss the sill" {
   wall = stud_over_band(58, 0)
   expect total_runoff(wall, dripping, 100)[wall.index_of(0, 5)..].all(runoff => runoff == 0)
 }
+
+test "a drip goes on from the cell that catches it, or from above the step that leads out to it" (
+  seed: Int,
+) {
+  // Row 15 catches the drip. The relief only comes out at every row down to it if the sill slants.
+  (slant, first_wet_row) = each((0, 14), (1, 9))
+  var wall = wall_of(glass, 1, 20)
+  wall.set_relief(Area { x: 0, y: 0 }, 40)
+  for y in 10..15 {
+    wall.set_relief(Area { x: 0, y }, i16(20 + slant * (y - 10)))
+  }
+
+  wall.set_relief(Area { x: 0, y: 15, height: 5 }, 40)
+  wall.add_gutter("leak", Area { x: 0, y: 0 }, 1)
+  for y, cell in aged(wall, 1, Weather { ..dripping, seed }).wetting() {
+    expect if y == 0 or y >= first_wet_row { cell.runoff == 1 } else { cell.has_stayed_dry() }
+  }
+}
+
+// Spills 1,000 drops on a stud that's on a sloping ledge's face. The ledge's top is on row 15
+// there. Returns the runoff to the left and the right of the gutter.
+fn beside_stud(stud_row: Int) -> (Int, Int) {
+  var wall = wall_of(glass, 21, 40)
+  for x in 0..21 { wall.set_relief(Area { x, y: 5 + x, height: 35 - x }, 50) }
+  wall.set_relief(Area { x: 10, y: stud_row }, 70)
+  y = stud_row - 1
+  wall.add_gutter("leak", Area { x: 10, y }, 1000)
+  runoff = total_runoff(wall, gutters_only, 1)
+  (runoff[wall.index_of(9, y)], runoff[wall.index_of(11, y)])
+}
+
+test "a stud takes the slope of an edge that's up to four rows above it" {
+  (left, right) = beside_stud(19)
+  expect left == 0 and right > 800
+}
+
+test "a stud that's any further below a sloping edge is level" {
+  (left, right) = beside_stud(20)
+  expect 380 <= left <= 500 and 380 <= right <= 500
+}

@@ -57,6 +57,16 @@ test "a tie goes to the name that was given first, whatever its date" {
     == [Origin { source: "late", amount: 4 }, Origin { source: "early", amount: 4 }]
 }
 
+test "in a tie, a source counts as added when a gutter of its name was" {
+  var wall = wall_of(stone, 1, 1, [Rule.changes("iron", "rust", 1.0, dampness: 0)])
+  wall.add_gutter("b", corner, 1)
+  for name in ["a", "b"] { wall.add_source(name, corner, "iron", 4) }
+  weathering = aged(wall, 1, drought)
+  expect weathering.origins(corner, "rust")
+    == [Origin { source: "b", amount: 4 }, Origin { source: "a", amount: 4 }]
+  expect weathering.source_of(corner, "rust") == "b"
+}
+
 test "a tie goes to the gutter that was added first" {
   var wall = wall_of(smooth, 2, 1)
   wall.add_gutter("b", Area { x: 1, y: 0 }, 4)
