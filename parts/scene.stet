@@ -3,7 +3,8 @@ import random { Rng }
 import ./agenda { Agenda }
 import ./exchange
 import ./ledger { Ledger, needs_no_water }
-import ./terrain { Spot, Terrain }
+import ./relief { Spot }
+import ./terrain { Terrain }
 import ./wall { Cleaning, Hour, Wall }
 import ./water { Arrival, Water }
 import ./weather { Weather, shuffled_columns }
@@ -29,7 +30,7 @@ pub type Scene {
   claim @ledger.converts_by(@ledger.wall.chemistry.changes)
   claim is_fed_from_above(@water, @ledger.wall, @ledger.age)
   claim is_clean_where_dry(@water, @ledger)
-  claim @terrain.width == @ledger.wall.width
+  claim @terrain.relief.width == @ledger.wall.width
   claim is_spilled_from_above(@spills, @ledger.wall, @ledger.age)
   claim every method {
     identical(@ledger.wall, old @ledger.wall) and identical(@weather, old @weather)
@@ -212,7 +213,7 @@ fn Scene.run_drop(edit self, wall: Wall, start: Size, gutter: Size?) {
       return
     }
 
-    at = @terrain.index_of(spot)
+    at = @terrain.relief.index_of(spot)
     arrival = :runoff
   }
 

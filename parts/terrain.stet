@@ -1,8 +1,9 @@
 // Decides where a drop goes next: down the face, along a ledge, or through the air.
 import random { Rng }
 import ./chemistry { Fraction }
-import ./wall { Length, Wall }
-import ./weather { Depth, Weather }
+import ./relief { Contour, Edge, Relief, Spot, tallest_riser }
+import ./wall { Wall }
+import ./weather { Weather }
 
 // Drops mostly follow the wall's grain and not their own luck. That gathers them into streaks.
 const follows_grain = 0.7
@@ -16,35 +17,20 @@ const drip_points = 0.12
 const lets_go = 0.08
 
 // On a grid, a sloping ledge is a flight of steps. It counts as a slope where its treads are at
-// most this many columns wide, and its risers at most this many rows high.
+// most this many columns wide.
 const widest_tread = 4
-const tallest_riser = 2
 
 // A rounded edge is spread over several rows, its flank. This many count on each side of a step.
 const flank_rows = 4
 
-// `heading` is -1 or 1 while the drop slides left or right along a ledge, and otherwise 0.
-// `is_on_riser` says that it's partway down from one tread to the next.
-pub data Spot { x: Int, y: Int, heading: Int = 0, is_on_riser: Bool = false }
-  where -1 <= heading <= 1
-
-// The two places where a drop slides: on top of a ledge, and at the lip of an overhang.
-type Edge = top | lip
-
-// A line along an edge, as on a map, where `across` reaches a level. Whatever a straight ledge's
-// profile, each of its contours is a flight of steps with the ledge's own slope.
-data Contour { edge: Edge, level: Int }
-
 type Lean = i8 where -1 <= it <= 1
 
-type Patch { relief: i16, lean: Lean, is_drip_point: Bool, roughness: F32 }
+type Patch { lean: Lean, is_drip_point: Bool, roughness: F32 }
 
 pub type Terrain {
-  pub readonly width: Length,
-  height: Length,
+  pub readonly relief: Relief,
   patches: List<Patch>,
   downhills: List<Lean> = [],  // What `find_downhill` says of each cell.
-  ledge_depth: Depth,
   cling: Fraction,
 }
 
@@ -53,22 +39,10 @@ pub fn Terrain.new(wall: Wall, weather: Weather, edit rng: Rng) -> Terrain {
   for cell in wall.cells {
     roughness = F32(wall.chemistry.surfaces[cell.material].material.roughness)
     lean = i8(stray(roughness, edit rng))
-    patches.push(Patch {
-      relief: cell.relief,
-      lean,
-      is_drip_point: rng.chance(drip_points),
-      roughness,
-    })
+    patches.push(Patch { lean, is_drip_point: rng.chance(drip_points), roughness })
   }
 
-  var terrain = Terrain {
-    width: wall.width,
-    height: wall.height,
-    patches,
-    ledge_depth: weather.ledge_depth,
-    cling: weather.cling,
-  }
-
+  var terrain = Terrain { relief: Relief(wall, weather.ledge_depth), patches, cling: weather.cling }
   terrain.downhills = List.filled_by(wall.cells.size, at => {
     i8(terrain.find_downhill(Spot { x: at % wall.width, y: at / wall.width }))
   })
@@ -76,36 +50,26 @@ pub fn Terrain.new(wall: Wall, weather: Weather, edit rng: Rng) -> Terrain {
   terrain
 }
 
-pub fn Terrain.index_of(self, spot: Spot) -> Size { spot.y * @width + spot.x }
-
-spec fn Terrain.is_overhang(self, spot: Spot) -> Bool {
-  @patches.get(spot.y * @width + spot.x) is some(lip)
-    and @patches.get((spot.y + 1) * @width + spot.x) is some(under)
-    and lip.relief - under.relief >= @ledge_depth
-}
-
-spec fn Terrain.is_ledge_top(self, x: Int, y: Int) -> Bool {
-  @patches.get(y * @width + x) is some(above)
-    and @patches.get((y + 1) * @width + x) is some(ledge)
-    and ledge.relief - above.relief >= @ledge_depth
-}
-
 // Returns the next cell that a drop touches, or none if it leaves the wall.
 pub fn Terrain.next(self, spot: Spot, edit rng: Rng) -> Spot? {
-  require 0 <= spot.x < @width, 0 <= spot.y < @height
+  require 0 <= spot.x < @relief.width, 0 <= spot.y < @relief.height
 
   // A drop never climbs, and never steps off the side.
-  claim if result is some(next) { 0 <= next.x < @width and spot.y <= next.y < @height }
+  claim if result is some(next) {
+    0 <= next.x < @relief.width and spot.y <= next.y < @relief.height
+  }
 
   // It moves to a neighbor, or drips straight down from an overhang. So does one that leaves.
   claim if result is some(next) {
     (next.x != spot.x or next.y != spot.y)
       and (next.x - spot.x).abs() <= 1
-      and (next.y <= spot.y + 1 or (next.x == spot.x and @is_overhang(spot)))
+      and (next.y <= spot.y + 1 or (next.x == spot.x and @relief.is_overhang(spot)))
   }
 
   // No drip gets over a ledge's top without being on it, where it may slide.
-  claim if result is some(next) and next.y > spot.y + 1 { not @is_ledge_top(next.x, next.y - 1) }
+  claim if result is some(next) and next.y > spot.y + 1 {
+    not @relief.is_ledge_top(next.x, next.y - 1)
+  }
 
   // A sliding drop never turns back, so it can't swing to and fro at the bottom of a V.
   claim if result is some(next) and next.y == spot.y { next.heading == next.x - spot.x }
@@ -113,51 +77,49 @@ pub fn Terrain.next(self, spot: Spot, edit rng: Rng) -> Spot? {
     next.heading == spot.heading and next.x - spot.x != -spot.heading
   }
 
-  claim if result is none { spot.y == @height - 1 or @is_overhang(spot) }
+  claim if result is none { spot.y == @relief.height - 1 or @relief.is_overhang(spot) }
 
-  below = Spot { x: spot.x, y: spot.y + 1 }
-  if below.y == @height { return none }
+  if spot.y == @relief.height - 1 { return none }
 
-  rise = @relief(below) - @relief(spot)
-  if rise >= @ledge_depth {
-    if rng.chance(spills) { below } else { @slide(spot, :top, edit rng) else below }
-  } else if rise <= -@ledge_depth {
-    @leave_overhang(spot, edit rng)
-  } else if spot.is_on_riser {
-    Spot { ..below, heading: spot.heading }
-  } else {
-    @run_down(spot, edit rng)
+  match @relief.edge_at(spot) {
+    some(:top) => @meet_top(spot, edit rng)
+    some(:lip) => @leave_overhang(spot, edit rng)
+    none if spot.is_on_riser => Spot { ..spot.below(), heading: spot.heading }
+    none => @run_down(spot, edit rng)
   }
 }
 
-fn Terrain.edge_at(self, spot: Spot) -> Edge? {
-  if spot.y == @height - 1 { return none }
-  rise = @relief(Spot { x: spot.x, y: spot.y + 1 }) - @relief(spot)
-  if rise >= @ledge_depth { :top } else if rise <= -@ledge_depth { :lip } else { none }
-}
-
 inline fn Terrain.run_down(self, spot: Spot, edit rng: Rng) -> Spot {
-  patch = @patches[@index_of(spot)]
-  below = Spot { x: spot.x, y: spot.y + 1 }
+  patch = @patches[@relief.index_of(spot)]
+  below = spot.below()
   lean = if rng.chance(follows_grain) { Int(patch.lean) } else { stray(patch.roughness, edit rng) }
   aside = Spot { ..below, x: spot.x + lean }
 
   // It strays into a groove, but not out of one.
-  if @is_level_with(spot, aside) and @relief(aside) <= @relief(below) { aside } else { below }
+  if @relief.is_level_with(spot, aside) and @relief.at(aside) <= @relief.at(below) {
+    aside
+  } else {
+    below
+  }
+}
+
+// A drop slides along the top of a ledge, until it goes over the front or can get no further.
+inline fn Terrain.meet_top(self, spot: Spot, edit rng: Rng) -> Spot {
+  if rng.chance(spills) { spot.below() } else { @slide(spot, :top, edit rng) else spot.below() }
 }
 
 // A drop creeps along the lip, and then either curls back to the wall or drips.
 fn Terrain.leave_overhang(self, spot: Spot, edit rng: Rng) -> Spot? {
-  holds_on = not @patches[@index_of(spot)].is_drip_point and not rng.chance(lets_go)
+  holds_on = not @patches[@relief.index_of(spot)].is_drip_point and not rng.chance(lets_go)
   if holds_on and @slide(spot, :lip, edit rng) is some(side) { return side }
-  if rng.chance(@cling) { Spot { x: spot.x, y: spot.y + 1 } } else { @landing(spot) }
+  if rng.chance(@cling) { spot.below() } else { @landing(spot) }
 }
 
 // Returns where a drip goes on from. The first cell that sticks out far enough catches it.
 fn Terrain.landing(self, spot: Spot) -> Spot? {
-  for y in spot.y + 1..@height {
+  for y in spot.y + 1..@relief.height {
     under = Spot { x: spot.x, y }
-    if @relief(spot) - @relief(under) < @ledge_depth { return @top_of(under, spot) }
+    if @relief.at(spot) - @relief.at(under) < @relief.ledge_depth { return @top_of(under, spot) }
   }
 
   none
@@ -168,13 +130,13 @@ fn Terrain.landing(self, spot: Spot) -> Spot? {
 fn Terrain.top_of(self, catcher: Spot, lip: Spot) -> Spot {
   claim result == Spot { ..catcher, y: result.y }
   claim if lip.y < catcher.y { lip.y < result.y <= catcher.y }
-  claim if result.y > lip.y + 1 { not @is_ledge_top(result.x, result.y - 1) }
+  claim if result.y > lip.y + 1 { not @relief.is_ledge_top(result.x, result.y - 1) }
 
   var top = copy catcher
   for y in reverse lip.y + 1..catcher.y {
-    rise = @relief(Spot { x: catcher.x, y: y + 1 }) - @relief(Spot { x: catcher.x, y })
-    if rise <= 0 { break }
-    if rise >= @ledge_depth { top.y = y }
+    above = Spot { x: catcher.x, y }
+    if @relief.step_below(above) <= 0 { break }
+    if @relief.edge_at(above) == :top { top.y = y }
   }
 
   top
@@ -191,46 +153,50 @@ inline fn Terrain.slide(self, spot: Spot, edge: Edge, edit rng: Rng) -> Spot? {
   if heading == -downhill { return none }
 
   // It follows the contour that's halfway across its step, or as near to that as its leeway allows.
-  leeway = if downhill == 0 { @ledge_depth } else { @leeway_on_slope(spot) }
-  half_step = (@relief(Spot { x: spot.x, y: spot.y + 1 }) - @relief(spot)).abs() / 2
-  contour = Contour { edge, level: @across(spot, edge) + half_step.clamp(@ledge_depth, leeway) }
+  leeway = if downhill == 0 { @relief.ledge_depth } else { @leeway_on_slope(spot) }
+  half_step = @relief.step_below(spot).abs() / 2
+  contour = Contour {
+    edge,
+    level: @relief.across(spot, edge) + half_step.clamp(@relief.ledge_depth, leeway),
+  }
 
   // A step between two level ledges isn't a slope, so there the drop just runs off the end.
-  if @onward(spot, heading, contour) is some(along) and (downhill != 0 or @downhill(along) != 0) {
+  if @relief.onward(spot, heading, contour) is some(along)
+      and (downhill != 0 or @downhill(along) != 0) {
     y = if along.y > spot.y { spot.y + 1 } else { spot.y }
     next = Spot { x: spot.x + heading, y, heading, is_on_riser: along.y > y }
-    if (@relief(next) - @relief(spot)).abs() < leeway { return next }
+    if (@relief.at(next) - @relief.at(spot)).abs() < leeway { return next }
   }
 
   side = Spot { x: spot.x + heading, y: spot.y, heading }
-  if @is_level_with(spot, side) { side } else { none }
+  if @relief.is_level_with(spot, side) { side } else { none }
 }
 
 // A drop doesn't cross the side of a ledge. But where a rounded edge slopes, each column meets it
 // at another part of its curve. So the relief may also change by as much as it does in one row.
 fn Terrain.leeway_on_slope(self, spot: Spot) -> Int {
   above = Spot { x: spot.x, y: max(spot.y - 1, 0) }
-  @ledge_depth + (@relief(spot) - @relief(above)).abs()
+  @relief.ledge_depth + (@relief.at(spot) - @relief.at(above)).abs()
 }
 
-fn Terrain.downhill(self, spot: Spot) -> Int { @downhills[@index_of(spot)] }
+fn Terrain.downhill(self, spot: Spot) -> Int { @downhills[@relief.index_of(spot)] }
 
 // Returns -1 or 1 if a ledge slopes down to the left or the right here. It's 0 on a level ledge, at
 // a peak, at the bottom of a V and on the open wall.
 fn Terrain.find_downhill(self, spot: Spot) -> Int {
-  edge = @edge_at(spot) else return 0
-  own = Contour { edge, level: @across(spot, edge) + @ledge_depth }
+  edge = @relief.edge_at(spot) else return 0
+  own = Contour { edge, level: @relief.across(spot, edge) + @relief.ledge_depth }
   if @downhill_along(spot, own) is some(downhill) { return downhill }
 
   // Near a sharp crest or the back of a groove, a contour breaks into pieces that show no slope.
   // One at the other end of the flank is whole. The margin keeps it clear of the wall's texture.
   first = @flank_end(spot, edge, -1)
-  last = @flank_end(Spot { x: spot.x, y: spot.y + 1 }, edge, 1)
-  margin = @ledge_depth.ceil_div(2)
-  for level in [@across(first, edge) + margin, @across(last, edge) + 1 - margin] {
+  last = @flank_end(spot.below(), edge, 1)
+  margin = @relief.ledge_depth.ceil_div(2)
+  for level in [@relief.across(first, edge) + margin, @relief.across(last, edge) + 1 - margin] {
     contour = Contour { edge, level }
     var start = copy first
-    while not @is_on(start, contour) { start.y += 1 }
+    while not @relief.is_on(start, contour) { start.y += 1 }
     if @downhill_along(start, contour) is some(downhill) { return downhill }
   }
 
@@ -251,7 +217,7 @@ fn Terrain.tread_end(self, spot: Spot, heading: Int, contour: Contour) -> Spot {
   var end = spot
   for _ in 0..widest_tread {
     next = Spot { x: end.x + heading, y: end.y }
-    if not @is_on(next, contour) { break }
+    if not @relief.is_on(next, contour) { break }
     end = next
   }
 
@@ -260,33 +226,15 @@ fn Terrain.tread_end(self, spot: Spot, heading: Int, contour: Contour) -> Spot {
 
 // Returns 1 if the ledge steps down from this end of a tread, -1 if it steps up, and otherwise 0.
 fn Terrain.fall_beyond(self, end: Spot, heading: Int, contour: Contour) -> Int {
-  if @onward(end, heading, contour) is not none { return 1 }
+  if @relief.onward(end, heading, contour) is not none { return 1 }
   for y in max(end.y - tallest_riser, 0)..end.y {
     upper = Spot { x: end.x + heading, y }
-    if @is_on(upper, contour) and @onward(upper, -heading, contour)?.y == end.y { return -1 }
+    if @relief.is_on(upper, contour) and @relief.onward(upper, -heading, contour)?.y == end.y {
+      return -1
+    }
   }
 
   0
-}
-
-// Returns where a contour is in the next column, if it's level or one step down.
-fn Terrain.onward(self, spot: Spot, heading: Int, contour: Contour) -> Spot? {
-  x = spot.x + heading
-  if not (0 <= x < @width) { return none }
-
-  side = Spot { x, y: spot.y }
-  if @is_on(side, contour) { return side }
-
-  // Water can't squeeze between two raised cells that meet at a corner.
-  if contour.edge == :top and @is_past(side, contour) { return none }
-  for y in spot.y + 1..min(spot.y + 1 + tallest_riser, @height) {
-    // The riser has to join the two treads, or they're separate ledges.
-    lower = Spot { x, y }
-    if @is_past(lower, contour) or not @is_past(Spot { x: spot.x, y }, contour) { break }
-    if @is_on(lower, contour) { return lower }
-  }
-
-  none
 }
 
 // Follows an edge's flank up a column (-1) or down it (1), and stops if the relief turns back.
@@ -294,36 +242,16 @@ fn Terrain.flank_end(self, spot: Spot, edge: Edge, way: Int) -> Spot {
   var end = spot
   for _ in 0..flank_rows {
     next = Spot { x: spot.x, y: end.y + way }
-    if not (0 <= next.y < @height) or (@across(next, edge) - @across(end, edge)) * way < 0 { break }
+    if not (0 <= next.y < @relief.height)
+        or (@relief.across(next, edge) - @relief.across(end, edge)) * way < 0 {
+      break
+    }
+
     end = next
   }
 
   end
 }
-
-// Says whether a contour runs along the bottom of a cell.
-fn Terrain.is_on(self, spot: Spot, contour: Contour) -> Bool {
-  below = Spot { x: spot.x, y: spot.y + 1 }
-  0 <= spot.x < @width
-    and below.y < @height
-    and not @is_past(spot, contour)
-    and @is_past(below, contour)
-}
-
-fn Terrain.is_past(self, spot: Spot, contour: Contour) -> Bool {
-  @across(spot, contour.edge) >= contour.level
-}
-
-// The relief, with the sign that makes it grow as a drop goes down across this kind of edge.
-fn Terrain.across(self, spot: Spot, edge: Edge) -> Int {
-  if edge == :top { @relief(spot) } else { -@relief(spot) }
-}
-
-fn Terrain.is_level_with(self, spot: Spot, other: Spot) -> Bool {
-  0 <= other.x < @width and (@relief(other) - @relief(spot)).abs() < @ledge_depth
-}
-
-fn Terrain.relief(self, spot: Spot) -> Int { @patches[@index_of(spot)].relief }
 
 fn stray(roughness: F32, edit rng: Rng) -> Int {
   if rng.chance(roughness) { either_side(edit rng) } else { 0 }

@@ -1,6 +1,6 @@
 import math { pi }
 import ./chemistry { Chemistry, Material }
-import ./wall { Area }
+import ./wall { Area, Length }
 
 fn flat_wall(roughness: Fraction) -> Wall {
   Wall(Chemistry([], [Material { name: "stone", roughness }], []), 9, 12, "stone")
