@@ -1,7 +1,8 @@
 // Decides where a drop goes next: down the face, along a ledge, or through the air.
 import random { Rng }
 import ./chemistry { Fraction }
-import ./relief { Contour, Edge, Relief, Spot, tallest_riser }
+import ./relief { Contour, Edge, Relief, Spot }
+import ./slopes { Downhill, downhill_at }
 import ./wall { Wall }
 import ./weather { Weather }
 
@@ -16,38 +17,26 @@ const spills = 0.12
 const drip_points = 0.12
 const lets_go = 0.08
 
-// On a grid, a sloping ledge is a flight of steps. It counts as a slope where its treads are at
-// most this many columns wide.
-const widest_tread = 4
+// The way that the wall's fine grain leads a drop from a cell: left (-1), right (1) or straight
+// down.
+type Grain = i8 where -1 <= it <= 1
 
-// A rounded edge is spread over several rows, its flank. This many count on each side of a step.
-const flank_rows = 4
+// What a drop needs to know of one cell.
+type Patch { grain: Grain, downhill: Downhill, is_drip_point: Bool, roughness: F32 }
 
-type Lean = i8 where -1 <= it <= 1
-
-type Patch { lean: Lean, is_drip_point: Bool, roughness: F32 }
-
-pub type Terrain {
-  pub readonly relief: Relief,
-  patches: List<Patch>,
-  downhills: List<Lean> = [],  // What `find_downhill` says of each cell.
-  cling: Fraction,
-}
+pub type Terrain { pub readonly relief: Relief, patches: List<Patch>, cling: Fraction }
 
 pub fn Terrain.new(wall: Wall, weather: Weather, edit rng: Rng) -> Terrain {
+  relief = Relief(wall, weather.ledge_depth)
   var patches = List<Patch>()
-  for cell in wall.cells {
+  for at, cell in wall.cells {
     roughness = F32(wall.chemistry.surfaces[cell.material].material.roughness)
-    lean = i8(stray(roughness, edit rng))
-    patches.push(Patch { lean, is_drip_point: rng.chance(drip_points), roughness })
+    grain = i8(stray(roughness, edit rng))
+    downhill = downhill_at(relief, Spot { x: at % wall.width, y: at / wall.width })
+    patches.push(Patch { grain, downhill, is_drip_point: rng.chance(drip_points), roughness })
   }
 
-  var terrain = Terrain { relief: Relief(wall, weather.ledge_depth), patches, cling: weather.cling }
-  terrain.downhills = List.filled_by(wall.cells.size, at => {
-    i8(terrain.find_downhill(Spot { x: at % wall.width, y: at / wall.width }))
-  })
-
-  terrain
+  Terrain { relief, patches, cling: weather.cling }
 }
 
 // Returns the next cell that a drop touches, or none if it leaves the wall.
@@ -90,10 +79,10 @@ pub fn Terrain.next(self, spot: Spot, edit rng: Rng) -> Spot? {
 }
 
 inline fn Terrain.run_down(self, spot: Spot, edit rng: Rng) -> Spot {
-  patch = @patches[@relief.index_of(spot)]
+  patch = @patch(spot)
   below = spot.below()
-  lean = if rng.chance(follows_grain) { Int(patch.lean) } else { stray(patch.roughness, edit rng) }
-  aside = Spot { ..below, x: spot.x + lean }
+  way = if rng.chance(follows_grain) { Int(patch.grain) } else { stray(patch.roughness, edit rng) }
+  aside = Spot { ..below, x: spot.x + way }
 
   // It strays into a groove, but not out of one.
   if @relief.is_level_with(spot, aside) and @relief.at(aside) <= @relief.at(below) {
@@ -110,7 +99,7 @@ inline fn Terrain.meet_top(self, spot: Spot, edit rng: Rng) -> Spot {
 
 // A drop creeps along the lip, and then either curls back to the wall or drips.
 fn Terrain.leave_overhang(self, spot: Spot, edit rng: Rng) -> Spot? {
-  holds_on = not @patches[@relief.index_of(spot)].is_drip_point and not rng.chance(lets_go)
+  holds_on = not @patch(spot).is_drip_point and not rng.chance(lets_go)
   if holds_on and @slide(spot, :lip, edit rng) is some(side) { return side }
   if rng.chance(@cling) { spot.below() } else { @landing(spot) }
 }
@@ -179,79 +168,9 @@ fn Terrain.leeway_on_slope(self, spot: Spot) -> Int {
   @relief.ledge_depth + (@relief.at(spot) - @relief.at(above)).abs()
 }
 
-fn Terrain.downhill(self, spot: Spot) -> Int { @downhills[@relief.index_of(spot)] }
+fn Terrain.patch(self, spot: Spot) -> Patch { @patches[@relief.index_of(spot)] }
 
-// Returns -1 or 1 if a ledge slopes down to the left or the right here. It's 0 on a level ledge, at
-// a peak, at the bottom of a V and on the open wall.
-fn Terrain.find_downhill(self, spot: Spot) -> Int {
-  edge = @relief.edge_at(spot) else return 0
-  own = Contour { edge, level: @relief.across(spot, edge) + @relief.ledge_depth }
-  if @downhill_along(spot, own) is some(downhill) { return downhill }
-
-  // Near a sharp crest or the back of a groove, a contour breaks into pieces that show no slope.
-  // One at the other end of the flank is whole. The margin keeps it clear of the wall's texture.
-  first = @flank_end(spot, edge, -1)
-  last = @flank_end(spot.below(), edge, 1)
-  margin = @relief.ledge_depth.ceil_div(2)
-  for level in [@relief.across(first, edge) + margin, @relief.across(last, edge) + 1 - margin] {
-    contour = Contour { edge, level }
-    var start = copy first
-    while not @relief.is_on(start, contour) { start.y += 1 }
-    if @downhill_along(start, contour) is some(downhill) { return downhill }
-  }
-
-  0
-}
-
-// Reads the slope from the tread that a spot is on, or returns none if that's short and joins no
-// other.
-fn Terrain.downhill_along(self, spot: Spot, contour: Contour) -> Int? {
-  (left, right) = (@tread_end(spot, -1, contour), @tread_end(spot, 1, contour))
-  if right.x - left.x >= widest_tread { return 0 }
-  (to_left, to_right) = (@fall_beyond(left, -1, contour), @fall_beyond(right, 1, contour))
-  if to_left == 0 and to_right == 0 { none } else { (to_right - to_left).sign() }
-}
-
-// Follows a ledge for as long as it's level, or far enough to know that it's too wide for a tread.
-fn Terrain.tread_end(self, spot: Spot, heading: Int, contour: Contour) -> Spot {
-  var end = spot
-  for _ in 0..widest_tread {
-    next = Spot { x: end.x + heading, y: end.y }
-    if not @relief.is_on(next, contour) { break }
-    end = next
-  }
-
-  end
-}
-
-// Returns 1 if the ledge steps down from this end of a tread, -1 if it steps up, and otherwise 0.
-fn Terrain.fall_beyond(self, end: Spot, heading: Int, contour: Contour) -> Int {
-  if @relief.onward(end, heading, contour) is not none { return 1 }
-  for y in max(end.y - tallest_riser, 0)..end.y {
-    upper = Spot { x: end.x + heading, y }
-    if @relief.is_on(upper, contour) and @relief.onward(upper, -heading, contour)?.y == end.y {
-      return -1
-    }
-  }
-
-  0
-}
-
-// Follows an edge's flank up a column (-1) or down it (1), and stops if the relief turns back.
-fn Terrain.flank_end(self, spot: Spot, edge: Edge, way: Int) -> Spot {
-  var end = spot
-  for _ in 0..flank_rows {
-    next = Spot { x: spot.x, y: end.y + way }
-    if not (0 <= next.y < @relief.height)
-        or (@relief.across(next, edge) - @relief.across(end, edge)) * way < 0 {
-      break
-    }
-
-    end = next
-  }
-
-  end
-}
+fn Terrain.downhill(self, spot: Spot) -> Int { @patch(spot).downhill }
 
 fn stray(roughness: F32, edit rng: Rng) -> Int {
   if rng.chance(roughness) { either_side(edit rng) } else { 0 }
