@@ -70,6 +70,11 @@ pub fn Relief.across(self, spot: Spot, edge: Edge) -> Int {
   if edge == :top { @at(spot) } else { -@at(spot) }
 }
 
+// The contour that's a ledge's depth across an edge from a cell.
+pub fn Relief.contour_at(self, spot: Spot, edge: Edge) -> Contour {
+  Contour { edge, level: @across(spot, edge) + @ledge_depth }
+}
+
 // Says whether a contour runs along the bottom of a cell.
 pub fn Relief.is_on(self, spot: Spot, contour: Contour) -> Bool {
   0 <= spot.x < @width

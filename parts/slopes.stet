@@ -13,7 +13,7 @@ pub type Downhill = i8 where -1 <= it <= 1
 
 pub fn downhill_at(relief: Relief, spot: Spot) -> Downhill {
   edge = relief.edge_at(spot) else return 0
-  own = Contour { edge, level: relief.across(spot, edge) + relief.ledge_depth }
+  own = relief.contour_at(spot, edge)
   downhill_along(relief, spot, own) else downhill_of_flank(relief, spot, edge) else 0
 }
 

@@ -17,8 +17,7 @@ const spills = 0.12
 const drip_points = 0.12
 const lets_go = 0.08
 
-// The way that the wall's fine grain leads a drop from a cell: left (-1), right (1) or straight
-// down.
+// Where the wall's fine grain leads a drop from a cell: left (-1), right (1) or straight down.
 type Grain = i8 where -1 <= it <= 1
 
 // What a drop needs to know of one cell.
@@ -134,29 +133,52 @@ fn Terrain.top_of(self, catcher: Spot, lip: Spot) -> Spot {
 // Returns the next cell along a ledge, or none at a corner or where the ledge starts to climb.
 inline fn Terrain.slide(self, spot: Spot, edge: Edge, edit rng: Rng) -> Spot? {
   downhill = @downhill(spot)
-  var heading = spot.heading
-  if heading == 0 {
-    heading = if downhill == 0 { either_side(edit rng) } else { downhill }
+  if downhill == 0 {
+    heading = if spot.heading == 0 { either_side(edit rng) } else { spot.heading }
+    @slide_on_level(spot, edge, heading)
+  } else if spot.heading == -downhill {
+    none
+  } else {
+    @slide_down_slope(spot, edge, downhill)
+  }
+}
+
+// On a level ledge, a drop goes straight along its row. The one exception is at the ledge's end, if
+// a slope goes on down from there. A step down to another level ledge isn't a slope.
+inline fn Terrain.slide_on_level(self, spot: Spot, edge: Edge, heading: Int) -> Spot? {
+  if @relief.onward(spot, heading, @relief.contour_at(spot, edge)) is some(tread)
+      and tread.y > spot.y
+      and @downhill(tread) != 0 {
+    onto_slope = step_toward(tread, spot, heading)
+    if @relief.is_level_with(spot, onto_slope) { return onto_slope }
   }
 
-  if heading == -downhill { return none }
+  @along_row(spot, heading)
+}
 
-  // It follows the contour that's halfway across its step, or as near to that as its leeway allows.
-  leeway = if downhill == 0 { @relief.ledge_depth } else { @leeway_on_slope(spot) }
-  half_step = @relief.step_below(spot).abs() / 2
-  contour = Contour {
-    edge,
-    level: @relief.across(spot, edge) + half_step.clamp(@relief.ledge_depth, leeway),
-  }
-
-  // A step between two level ledges isn't a slope, so there the drop just runs off the end.
-  if @relief.onward(spot, heading, contour) is some(along)
-      and (downhill != 0 or @downhill(along) != 0) {
-    y = if along.y > spot.y { spot.y + 1 } else { spot.y }
-    next = Spot { x: spot.x + heading, y, heading, is_on_riser: along.y > y }
+// On a slope, a drop follows a contour from one tread to the next. That's the contour halfway
+// across its step, or as near to that as its leeway allows. Where it can't, it runs off along its
+// row.
+inline fn Terrain.slide_down_slope(self, spot: Spot, edge: Edge, heading: Int) -> Spot? {
+  leeway = @leeway_on_slope(spot)
+  halfway = (@relief.step_below(spot).abs() / 2).clamp(@relief.ledge_depth, leeway)
+  contour = Contour { edge, level: @relief.across(spot, edge) + halfway }
+  if @relief.onward(spot, heading, contour) is some(tread) {
+    next = step_toward(tread, spot, heading)
     if (@relief.at(next) - @relief.at(spot)).abs() < leeway { return next }
   }
 
+  @along_row(spot, heading)
+}
+
+// Moves a drop into the next column, and no more than one row down, so it may stop on a riser.
+fn step_toward(tread: Spot, from: Spot, heading: Int) -> Spot {
+  y = if tread.y > from.y { from.y + 1 } else { from.y }
+  Spot { x: from.x + heading, y, heading, is_on_riser: tread.y > y }
+}
+
+// Returns the cell beside a drop, unless the side of a ledge or of the wall is in the way.
+inline fn Terrain.along_row(self, spot: Spot, heading: Int) -> Spot? {
   side = Spot { x: spot.x + heading, y: spot.y, heading }
   if @relief.is_level_with(spot, side) { side } else { none }
 }
