@@ -11,8 +11,8 @@ const flank_rows = 4
 // peak, at the bottom of a V and on the open wall.
 pub type Downhill = i8 where -1 <= it <= 1
 
-pub fn downhill_at(relief: Relief, spot: Spot) -> Downhill {
-  edge = relief.edge_at(spot) else return 0
+// Reads the slope of the edge that's at the bottom of a cell.
+pub fn downhill_at(relief: Relief, spot: Spot, edge: Edge) -> Downhill {
   own = relief.contour_at(spot, edge)
   downhill_along(relief, spot, own) else downhill_of_flank(relief, spot, edge) else 0
 }

@@ -20,7 +20,7 @@ fn relief_of(bumps: [Bump], ledge_depth: Depth, column_of: fn(Int) -> Int) -> Re
   Relief(wall, ledge_depth)
 }
 
-test "on any height map, only a ledge has a slope, and a mirror reverses it" (
+test "on any height map, a mirror reverses each slope" (
   bumps: [Bump; width * height],
   drawn: Depth,
 ) {
@@ -29,8 +29,8 @@ test "on any height map, only a ledge has a slope, and a mirror reverses it" (
   mirrored = relief_of(bumps, ledge_depth, x => width - 1 - x)
   for at in 0..width * height {
     spot = Spot { x: at % width, y: at / width }
-    downhill = downhill_at(relief, spot)
-    expect downhill == 0 or relief.edge_at(spot) is not none
-    expect downhill_at(mirrored, Spot { ..spot, x: width - 1 - spot.x }) == -downhill
+    edge = relief.edge_at(spot) else continue
+    expect downhill_at(mirrored, Spot { ..spot, x: width - 1 - spot.x }, edge)
+      == -downhill_at(relief, spot, edge)
   }
 }

@@ -20,20 +20,22 @@ const lets_go = 0.08
 // Where the wall's fine grain leads a drop from a cell: left (-1), right (1) or straight down.
 type Grain = i8 where -1 <= it <= 1
 
-// What a drop needs to know of one cell.
-type Patch { grain: Grain, downhill: Downhill, is_drip_point: Bool, roughness: F32 }
+// What a drop needs to know of one cell. It has the edge so that most steps don't read the relief,
+// which is a second place in memory. Reading both made a large wall 15% slower to age.
+type Patch { edge: Edge?, downhill: Downhill, grain: Grain, is_drip_point: Bool, roughness: F32 }
 
 pub type Terrain { pub readonly relief: Relief, patches: List<Patch>, cling: Fraction }
 
 pub fn Terrain.new(wall: Wall, weather: Weather, edit rng: Rng) -> Terrain {
   relief = Relief(wall, weather.ledge_depth)
-  var patches = List<Patch>()
-  for at, cell in wall.cells {
-    roughness = F32(wall.chemistry.surfaces[cell.material].material.roughness)
+  patches = List.filled_by(wall.cells.size, at => {
+    spot = Spot { x: at % wall.width, y: at / wall.width }
+    edge = relief.edge_at(spot)
+    downhill = if edge is some(ledge) { downhill_at(relief, spot, ledge) } else { 0 }
+    roughness = F32(wall.chemistry.surfaces[wall.cells[at].material].material.roughness)
     grain = i8(stray(roughness, edit rng))
-    downhill = downhill_at(relief, Spot { x: at % wall.width, y: at / wall.width })
-    patches.push(Patch { grain, downhill, is_drip_point: rng.chance(drip_points), roughness })
-  }
+    Patch { edge, downhill, grain, is_drip_point: rng.chance(drip_points), roughness }
+  })
 
   Terrain { relief, patches, cling: weather.cling }
 }
@@ -69,7 +71,7 @@ pub fn Terrain.next(self, spot: Spot, edit rng: Rng) -> Spot? {
 
   if spot.y == @relief.height - 1 { return none }
 
-  match @relief.edge_at(spot) {
+  match @patch(spot).edge {
     some(:top) => @meet_top(spot, edit rng)
     some(:lip) => @leave_overhang(spot, edit rng)
     none if spot.is_on_riser => Spot { ..spot.below(), heading: spot.heading }
@@ -81,9 +83,10 @@ inline fn Terrain.run_down(self, spot: Spot, edit rng: Rng) -> Spot {
   patch = @patch(spot)
   below = spot.below()
   way = if rng.chance(follows_grain) { Int(patch.grain) } else { stray(patch.roughness, edit rng) }
-  aside = Spot { ..below, x: spot.x + way }
+  if way == 0 { return below }
 
   // It strays into a groove, but not out of one.
+  aside = Spot { ..below, x: spot.x + way }
   if @relief.is_level_with(spot, aside) and @relief.at(aside) <= @relief.at(below) {
     aside
   } else {
