@@ -37,6 +37,7 @@ pub type Scene {
   }
   claim every method except [start_day] { @ledger.age == old @ledger.age }
   claim every method except [receive] { @ledger.receipts == old @ledger.receipts }
+  claim every method except [dry] { @water.at_dawn == old @water.at_dawn }
 
 pub spec fn Scene.is_of(self, wall: Wall) -> Bool { identical(@ledger.wall, wall) }
 
@@ -122,36 +123,30 @@ pub fn Scene.clean(edit self, wall: Wall, cleaning: Cleaning) {
   }
 }
 
-// Dries the wall, runs the day's drops, and then lets the changes happen.
-pub fn Scene.weather_a_day(edit self, wall: Wall, day: Size, edit gutters: Agenda) {
-  proved require @is_of(wall) and gutters.periods == wall.gutters.map(gutter => gutter.days)
-  proved require day + 1 == @ledger.age
-
-  // The cells that count as touched today are just those that have had a drop since yesterday.
-  claim every at, cell in old @water.cells {
-    @water.touched_today[at] == (@water.cells[at].drops() > cell.drops())
-  }
+pub fn Scene.dry(edit self) {
+  claim @water.at_dawn == old @water.cells
 
   @water.dry_for_a_day()
-  if @weather.is_rainy(day) {
-    @rain(wall)
-    gutters.turn_to(day)
-    for entry in gutters.due { @spill(wall, entry) }
-  }
+}
+
+// Gives each cell a day of the table's changes.
+pub fn Scene.react(edit self, wall: Wall) {
+  proved require @is_of(wall)
+
+  claim identical(@water, old @water)
 
   for at in 0..wall.cells.size {
-    // The changes see today's touches, and not yesterday's.
-    invariant @water.at_dawn == old @water.cells
-
     rules = wall.chemistry.surfaces[wall.cells[at].material].changes
     exchange.react(edit @ledger, at, rules, @water, edit @rounding_rng)
   }
+}
 
+pub fn Scene.sweep_if_due(edit self, day: Size) {
   if (day + 1) % days_between_sweeps == 0 { @ledger.sweep() }
 }
 
 // Drops are aimed at the whole wall, and shelter stops those that it's in the way of.
-fn Scene.rain(edit self, wall: Wall) {
+pub fn Scene.rain(edit self, wall: Wall) {
   proved require @is_of(wall)
 
   for x in shuffled_columns(wall.width, edit @flow_rng) {
@@ -163,7 +158,8 @@ fn Scene.rain(edit self, wall: Wall) {
   }
 }
 
-fn Scene.spill(edit self, wall: Wall, entry: Size) {
+// Runs the drops of one of the wall's gutters.
+pub fn Scene.spill(edit self, wall: Wall, entry: Size) {
   proved require @is_of(wall) and entry < wall.gutters.size
   proved require wall.gutters[entry].days.has(@ledger.age - 1)
 

@@ -17,16 +17,17 @@ pub type Weathering {
   pub readonly age: Size,  // In days.
   pub readonly wall: Wall,
   scene: Scene,
-  supplies: Agenda,
-  gutters: Agenda,
-  cleanings: Agenda,
+  // Each agenda says which of the wall's entries of that kind act on a day.
+  supply_agenda: Agenda,
+  gutter_agenda: Agenda,
+  cleaning_agenda: Agenda,
   hand_cleanings: HandCleanings = Map(),
 }
   claim @scene.is_of(@wall)
   claim @scene.ledger.age == @age and @scene.ledger.is_supplied_to(@age)
-  claim @supplies.periods == @wall.supplies.map(supply => supply.timing.days())
-  claim @gutters.periods == @wall.gutters.map(gutter => gutter.days)
-  claim @cleanings.periods == @wall.cleanings.map(cleaning => day_before(cleaning.at))
+  claim @supply_agenda.periods == @wall.supplies.map(supply => supply.timing.days())
+  claim @gutter_agenda.periods == @wall.gutters.map(gutter => gutter.days)
+  claim @cleaning_agenda.periods == @wall.cleanings.map(cleaning => day_before(cleaning.at))
   claim are_inside(@hand_cleanings, @wall)
   claim every method {
     identical(@wall, old @wall) and identical(@scene.weather, old @scene.weather)
@@ -45,10 +46,10 @@ pub fn Weathering.new(take wall: Wall, weather: Weather = Weather {}) -> Weather
     and result.age == 0
 
   scene = Scene(wall, weather)
-  supplies = Agenda(wall.supplies.map(supply => supply.timing.days()))
-  gutters = Agenda(wall.gutters.map(gutter => gutter.days))
-  cleanings = Agenda(wall.cleanings.map(cleaning => day_before(cleaning.at)))
-  Weathering { age: 0, wall, scene, supplies, gutters, cleanings }
+  supply_agenda = Agenda(wall.supplies.map(supply => supply.timing.days()))
+  gutter_agenda = Agenda(wall.gutters.map(gutter => gutter.days))
+  cleaning_agenda = Agenda(wall.cleanings.map(cleaning => day_before(cleaning.at)))
+  Weathering { age: 0, wall, scene, supply_agenda, gutter_agenda, cleaning_agenda }
 }
 
 // Makes the wall this many days old. Going back costs as much as starting again. It undoes no call
@@ -193,18 +194,38 @@ pub fn Weathering.wetting(self) -> [Wetting] {
   @scene.water.cells
 }
 
+// Takes the wall through all of a day's steps, in order, up to the new age's cleanings by hand.
 fn Weathering.pass_a_day(edit self) {
   require @age < 1 << 56
 
   claim @age == old @age + 1
 
-  @scene.start_day(@age)
-  @supplies.turn_to(@age)
-  @scene.receive(@wall, @supplies, :dawn)
-  @scene.weather_a_day(@wall, @age, edit @gutters)
-  @cleanings.turn_to(@age)
-  for entry in @cleanings.due { @scene.clean(@wall, @wall.cleanings[entry]) }
-  @scene.receive(@wall, @supplies, :dusk)
+  // The cells that count as touched today are just those that have had a drop since yesterday.
+  claim every at, cell in old @scene.water.cells {
+    @scene.water.touched_today[at] == (@scene.water.cells[at].drops() > cell.drops())
+  }
+
+  day = @age
+  @scene.start_day(day)
+  @supply_agenda.turn_to(day)
+  @scene.receive(@wall, @supply_agenda, :dawn)
+  @scene.dry()
+
+  // The gutters' agenda skips the dry days, so that gutters cost nothing on them.
+  if @scene.weather.is_rainy(day) {
+    @scene.rain(@wall)
+    @gutter_agenda.turn_to(day)
+    for entry in @gutter_agenda.due { @scene.spill(@wall, entry) }
+  }
+
+  // The changes see today's touches, and not yesterday's.
+  prove @scene.water.at_dawn == old @scene.water.cells
+  @scene.react(@wall)
+  @scene.sweep_if_due(day)
+
+  @cleaning_agenda.turn_to(day)
+  for entry in @cleaning_agenda.due { @scene.clean(@wall, @wall.cleanings[entry]) }
+  @scene.receive(@wall, @supply_agenda, :dusk)
   @age += 1
 }
 
