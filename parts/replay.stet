@@ -4,25 +4,25 @@ part of weathering
 // Says that this is what a new wall becomes after `age` days, one after another, if it's cleaned by
 // hand at the ages when this one was.
 spec fn Weathering.is_replay(self) -> Bool {
-  Weathering { ..self, hand_cleanings: Map() }.is_replay_with(@hand_cleanings)
+  Weathering { ..self, strokes_by_age: Map() }.is_replay_with(@strokes_by_age)
 }
 
-spec fn Weathering.is_replay_with(self, by_hand: HandCleanings) -> Bool {
-  replay(@wall, @scene.weather, by_hand, @age) is some(replayed) and identical(replayed, self)
+spec fn Weathering.is_replay_with(self, strokes: StrokesByAge) -> Bool {
+  replay(@wall, @scene.weather, strokes, @age) is some(replayed) and identical(replayed, self)
 }
 
-spec fn replay(wall: Wall, weather: Weather, by_hand: HandCleanings, days: Int) -> Weathering? {
+spec fn replay(wall: Wall, weather: Weather, strokes: StrokesByAge, days: Int) -> Weathering? {
   reached = try if days <= 0 {
     first_day(wall, weather)
   } else {
-    (try replay(wall, weather, by_hand, days - 1)).next_day()
+    (try replay(wall, weather, strokes, days - 1)).next_day()
   }
 
-  reached.after(made_at(by_hand, days))
+  reached.after(strokes_at(strokes, days))
 }
 
-spec fn made_at(by_hand: HandCleanings, age: Int) -> [Cleaning] {
-  if Size.of(age) is some(key) and by_hand.get(key) is some(cleanings) { cleanings } else { [] }
+spec fn strokes_at(strokes: StrokesByAge, age: Int) -> [Cleaning] {
+  if Size.of(age) is some(key) and strokes.get(key) is some(cleanings) { cleanings } else { [] }
 }
 
 spec fn Weathering.after(self, cleanings: [Cleaning]) -> Weathering? {
@@ -48,16 +48,16 @@ fn Weathering.cleaned(self, cleaning: Cleaning) -> Weathering? {
   next
 }
 
-spec fn agree_up_to(one: HandCleanings, other: HandCleanings, days: Int) -> Bool {
-  every age in 0..=days { identical(made_at(one, age), made_at(other, age)) }
+spec fn agree_up_to(one: StrokesByAge, other: StrokesByAge, days: Int) -> Bool {
+  every age in 0..=days { identical(strokes_at(one, age), strokes_at(other, age)) }
 }
 
 // A cleaning by hand never changes an earlier age.
 proof fn later_ones_are_ignored(
   wall: Wall,
   weather: Weather,
-  one: HandCleanings,
-  other: HandCleanings,
+  one: StrokesByAge,
+  other: StrokesByAge,
   days: Int,
 ) {
   require agree_up_to(one, other, days)
@@ -73,14 +73,14 @@ type Step = age_to(Size) | clean(Area, Text, Fraction)
 fn aged_by_way_of(wall: Wall, weather: Weather, steps: [Step], days: Size) -> Weathering {
   claim result.is_replay() and result.age == days
   claim identical(result.wall, wall) and identical(result.scene.weather, weather)
-  claim if every step in steps { step is :age_to(_) } { identical(result.hand_cleanings, Map()) }
+  claim if every step in steps { step is :age_to(_) } { identical(result.strokes_by_age, Map()) }
 
   var weathering = Weathering(wall, weather)
   for done, step in steps {
     // Each step leaves the wall as if it had come straight there.
     invariant weathering.is_replay()
     invariant if every each in steps[..done] { each is :age_to(_) } {
-      identical(weathering.hand_cleanings, Map())
+      identical(weathering.strokes_by_age, Map())
     }
 
     match step {
@@ -103,15 +103,15 @@ pub proof fn route_is_ignored(
 ) {
   claim if aged_by_way_of(wall, weather, route, days) returns one {
     if aged_by_way_of(wall, weather, other_route, days) returns other {
-      if agree_up_to(one.hand_cleanings, other.hand_cleanings, days) {
-        identical(Weathering { ..one, hand_cleanings: other.hand_cleanings }, other)
+      if agree_up_to(one.strokes_by_age, other.strokes_by_age, days) {
+        identical(Weathering { ..one, strokes_by_age: other.strokes_by_age }, other)
       }
     }
   }
 
   if aged_by_way_of(wall, weather, route, days) returns one
       and aged_by_way_of(wall, weather, other_route, days) returns other
-      and agree_up_to(one.hand_cleanings, other.hand_cleanings, days) {
-    later_ones_are_ignored(wall, weather, one.hand_cleanings, other.hand_cleanings, days)
+      and agree_up_to(one.strokes_by_age, other.strokes_by_age, days) {
+    later_ones_are_ignored(wall, weather, one.strokes_by_age, other.strokes_by_age, days)
   }
 }

@@ -80,7 +80,9 @@ pub spec fn supplied_of(supplies: [Supply], substance: Int, age: Int) -> Int {
 
 pub data Gutter { source: Size, area: Area, drops: Size, days: Period }
 
-pub data Cleaning { substance: Size, area: Area, share: Fraction, at: Size }
+pub data Cleaning { substance: Size, area: Area, share: Fraction }
+
+pub data DatedCleaning { cleaning: Cleaning, at: Size }
 
 // No wall can be older than this.
 const last_age: Size = 1 << 56
@@ -93,7 +95,7 @@ pub type Wall {
   internal readonly source_names: List<Text> = [],
   internal readonly supplies: List<Supply> = [],
   internal readonly gutters: List<Gutter> = [],
-  internal readonly cleanings: List<Cleaning> = [],
+  internal readonly cleanings: List<DatedCleaning> = [],
   source_by_name: Map<Text, Size> = Map(),
   total_units: Size = 0,
 }
@@ -110,8 +112,8 @@ pub type Wall {
       and gutter.area.width > 0
       and gutter.area.height > 0
   }
-  claim every cleaning in @cleanings {
-    @holds(cleaning.area) and cleaning.substance < @chemistry.substances.size
+  claim every dated in @cleanings {
+    @holds(dated.cleaning.area) and dated.cleaning.substance < @chemistry.substances.size
   }
   claim every at, name in @source_names {
     every earlier in 0..at { @source_names[earlier] != name }
@@ -355,18 +357,12 @@ pub fn Wall.add_cleaning(edit self, area: Area, substance: Str, share: Fraction,
   claim succeeds == (@holds(area) and @chemistry.substances.has(substance))
   claim if fails { identical(self, old self) }
 
-  @cleanings.push(@checked_cleaning(area, substance, share, at))
+  @cleanings.push(DatedCleaning { cleaning: @checked_cleaning(area, substance, share), at })
 }
 
-internal fn Wall.checked_cleaning(
-  self,
-  area: Area,
-  substance: Str,
-  share: Fraction,
-  at: Size,
-) -> Cleaning {
+internal fn Wall.checked_cleaning(self, area: Area, substance: Str, share: Fraction) -> Cleaning {
   @check_inside(area)
-  Cleaning { substance: @chemistry.find_substance(substance), area, share, at }
+  Cleaning { substance: @chemistry.find_substance(substance), area, share }
 }
 
 pub fn Wall.relief_at(self, x: Int, y: Int) -> i16 fails WallError {

@@ -9,8 +9,9 @@ import ./wall { Area, Cleaning, Wall, WallError, supplied_of }
 import ./water { Wetting }
 import ./weather { Weather }
 
-// By age, the calls of `clean`. They're kept so that going back doesn't change the wall's past.
-type HandCleanings = Map<Size, List<Cleaning>>
+// A stroke is a cleaning by hand, which is one call of `clean`. Each is kept under the age when it
+// was made, so that going back doesn't change the wall's past.
+type StrokesByAge = Map<Size, List<Cleaning>>
 
 // A wall at some age. It has its own copy of the Wall, so later edits to that don't affect it.
 pub type Weathering {
@@ -21,20 +22,20 @@ pub type Weathering {
   supply_agenda: Agenda,
   gutter_agenda: Agenda,
   cleaning_agenda: Agenda,
-  hand_cleanings: HandCleanings = Map(),
+  strokes_by_age: StrokesByAge = Map(),
 }
   claim @scene.is_of(@wall)
   claim @scene.ledger.age == @age and @scene.ledger.is_supplied_to(@age)
   claim @supply_agenda.periods == @wall.supplies.map(supply => supply.timing.days())
   claim @gutter_agenda.periods == @wall.gutters.map(gutter => gutter.days)
-  claim @cleaning_agenda.periods == @wall.cleanings.map(cleaning => day_before(cleaning.at))
-  claim are_inside(@hand_cleanings, @wall)
+  claim @cleaning_agenda.periods == @wall.cleanings.map(dated => day_before(dated.at))
+  claim are_inside(@strokes_by_age, @wall)
   claim every method {
     identical(@wall, old @wall) and identical(@scene.weather, old @scene.weather)
   }
 
-spec fn are_inside(by_hand: HandCleanings, wall: Wall) -> Bool {
-  every _, cleanings in by_hand {
+spec fn are_inside(strokes: StrokesByAge, wall: Wall) -> Bool {
+  every _, cleanings in strokes {
     every cleaning in cleanings { wall.holds(cleaning.area) }
   }
 }
@@ -48,35 +49,35 @@ pub fn Weathering.new(take wall: Wall, weather: Weather = Weather {}) -> Weather
   scene = Scene(wall, weather)
   supply_agenda = Agenda(wall.supplies.map(supply => supply.timing.days()))
   gutter_agenda = Agenda(wall.gutters.map(gutter => gutter.days))
-  cleaning_agenda = Agenda(wall.cleanings.map(cleaning => day_before(cleaning.at)))
+  cleaning_agenda = Agenda(wall.cleanings.map(dated => day_before(dated.at)))
   Weathering { age: 0, wall, scene, supply_agenda, gutter_agenda, cleaning_agenda }
 }
 
 // Makes the wall this many days old. Going back costs as much as starting again. It undoes no call
 // of `clean`, so each happens again when the wall reaches the age that it was made at.
 pub fn Weathering.age_to(edit self, days: Size) {
-  claim @age == days and identical(@hand_cleanings, old @hand_cleanings)
+  claim @age == days and identical(@strokes_by_age, old @strokes_by_age)
   claim if (old self).is_replay() { @is_replay() }
 
   // Setting these aside keeps them through a new start, and shows that no day depends on them.
-  by_hand = replace(edit @hand_cleanings, Map())
-  prove if (old self).is_replay() { @is_replay_with(by_hand) }
+  strokes = replace(edit @strokes_by_age, Map())
+  prove if (old self).is_replay() { @is_replay_with(strokes) }
   if days < @age {
     self = Weathering(@wall, @scene.weather)
     prove first_day(@wall, @scene.weather) is some(first) and identical(first, self)
-    @repeat_cleanings(by_hand)
-    prove @is_replay_with(by_hand)
+    @repeat_strokes(strokes)
+    prove @is_replay_with(strokes)
   }
 
   while @age < days {
-    invariant identical(@hand_cleanings, Map())
-    invariant if (old self).is_replay() { @is_replay_with(by_hand) }
+    invariant identical(@strokes_by_age, Map())
+    invariant if (old self).is_replay() { @is_replay_with(strokes) }
 
     @pass_a_day()
-    @repeat_cleanings(by_hand)
+    @repeat_strokes(strokes)
   }
 
-  @hand_cleanings = by_hand
+  @strokes_by_age = strokes
 }
 
 // Removes a share of a substance from each cell of an area, now. It works on all that the maps
@@ -88,34 +89,27 @@ pub fn Weathering.clean(edit self, area: Area, substance: Str, share: Fraction)
   claim @age == old @age and @wetting() == (old self).wetting()
   claim if (old self).is_replay() { @is_replay() }
 
-  // It's recorded after the others of this age, and no other age's cleanings change.
+  // It's recorded after the others of this age, and no other age's strokes change.
   claim if succeeds {
     every age: Size {
-      made_at(@hand_cleanings, age)
-        == made_at(old @hand_cleanings, age)
+      strokes_at(@strokes_by_age, age)
+        == strokes_at(old @strokes_by_age, age)
           + if age == @age {
-            [
-              Cleaning {
-                substance: @wall.chemistry.find_substance(substance),
-                area,
-                share,
-                at: age,
-              },
-            ]
+            [Cleaning { substance: @wall.chemistry.find_substance(substance), area, share }]
           } else {
             []
           }
     }
   }
 
-  cleaning = @wall.checked_cleaning(area, substance, share, @age)
+  cleaning = @wall.checked_cleaning(area, substance, share)
   @scene.clean(@wall, cleaning)
-  @hand_cleanings.get_or_insert(@age, []).push(cleaning)
+  @strokes_by_age.get_or_insert(@age, []).push(cleaning)
   proof later_ones_are_ignored(
     @wall,
     @scene.weather,
-    old @hand_cleanings,
-    @hand_cleanings,
+    old @strokes_by_age,
+    @strokes_by_age,
     @age - 1,
   )
 }
@@ -194,7 +188,7 @@ pub fn Weathering.wetting(self) -> [Wetting] {
   @scene.water.cells
 }
 
-// Takes the wall through all of a day's steps, in order, up to the new age's cleanings by hand.
+// Takes the wall through all of a day's steps, in order, except for the new age's strokes.
 fn Weathering.pass_a_day(edit self) {
   require @age < 1 << 56
 
@@ -224,19 +218,19 @@ fn Weathering.pass_a_day(edit self) {
   @scene.sweep_if_due(day)
 
   @cleaning_agenda.turn_to(day)
-  for entry in @cleaning_agenda.due { @scene.clean(@wall, @wall.cleanings[entry]) }
+  for entry in @cleaning_agenda.due { @scene.clean(@wall, @wall.cleanings[entry].cleaning) }
   @scene.receive(@wall, @supply_agenda, :dusk)
   @age += 1
 }
 
-// Makes the cleanings that were made by hand when the wall was this old before.
-fn Weathering.repeat_cleanings(edit self, by_hand: HandCleanings) {
-  proved require are_inside(by_hand, @wall)
+// Repeats the strokes that were made when the wall was this old before.
+fn Weathering.repeat_strokes(edit self, strokes: StrokesByAge) {
+  proved require are_inside(strokes, @wall)
 
   claim identical(self, Weathering { ..old self, scene: @scene })
-  claim (old self).after(made_at(by_hand, @age)) is some(cleaned) and identical(cleaned, self)
+  claim (old self).after(strokes_at(strokes, @age)) is some(cleaned) and identical(cleaned, self)
 
-  cleanings = by_hand.get(@age) else return
+  cleanings = strokes.get(@age) else return
   for done, cleaning in cleanings {
     invariant (old self).after(cleanings[..done]) is some(cleaned) and identical(cleaned, self)
 
