@@ -47,7 +47,7 @@ pub fn dissolve(edit ledger: Ledger, cell: Size, contacts: [Contact], edit rng: 
       owed = i128(units) * pile.units + carry
       given = Size(owed / present)
       carry = owed % present
-      if given > 0 { ledger.dissolve(cell, at, given) }
+      if given > 0 { ledger.pick_up(cell, at, given) }
     }
   }
 }
@@ -99,7 +99,7 @@ pub fn clean(edit ledger: Ledger, cell: Size, substance: Size, rate: F64, edit r
     pile = ledger.cells[cell][at]
     if pile.substance != substance { continue }
     units = share(pile.units, rate, edit rng)
-    if units > 0 { ledger.dissolve(cell, at, units) }
+    if units > 0 { ledger.pick_up(cell, at, units) }
   }
 
   ledger.carry_off()

@@ -1,7 +1,7 @@
 // Keeps track of where every unit is. Other modules decide how much should move, and only this one
 // can move it, so no slip in the physics can make or lose a unit.
 import ./chemistry { Change }
-import ./wall { Supply, Wall }
+import ./wall { Supply, Wall, last_age }
 import ./water { Water }
 
 // Units of one substance that came from one source. They keep that label wherever they go.
@@ -231,7 +231,7 @@ pub fn Ledger.new(wall: Wall) -> Ledger {
 
 // Only proofs need to know the day, so that they can leave out the sources that are still to come.
 pub fn Ledger.start_day(edit self, day: Size) {
-  proved require day == @age and day < 1 << 56
+  proved require day == @age and day < last_age
 
   claim @age == day + 1
 
@@ -283,8 +283,8 @@ pub fn Ledger.receive(edit self, wall: Wall, entry: Size) {
   )
 }
 
-// Moves units from one of a cell's piles into the drop.
-pub fn Ledger.dissolve(edit self, cell: Size, pile: Size, units: Size) {
+// Moves units from one of a cell's piles into the load, for a drop or a cleaning.
+pub fn Ledger.pick_up(edit self, cell: Size, pile: Size, units: Size) {
   spec moved = [Pile { ..old @cells[cell][pile], units }]
 
   claim holds_same(@cells[cell] + moved, old @cells[cell]) and holds_same(@load, old @load + moved)

@@ -12,8 +12,8 @@ fn rust(source: Size, units: Size) -> Pile { Pile { source, substance: 1, units 
 
 test "units keep their source as they move" {
   var ledger = two_bolts()
-  ledger.dissolve(0, 0, 4)
-  ledger.dissolve(0, 1, 5)
+  ledger.pick_up(0, 0, 4)
+  ledger.pick_up(0, 1, 5)
   ledger.deposit(1, 1, 2)
   expect ledger.cells[1] == [rust(1, 2)]
 
@@ -25,7 +25,7 @@ test "units keep their source as they move" {
 
 test "a unit that's put back where it began counts as deposited" {
   var ledger = two_bolts()
-  ledger.dissolve(0, 0, 4)
+  ledger.pick_up(0, 0, 4)
   ledger.deposit_all(0)
   expect ledger.cells[0][0] == Pile { ..rust(0, 6), is_at_source: true }
   expect ledger.cells[0][1] == rust(0, 4)
@@ -33,16 +33,16 @@ test "a unit that's put back where it began counts as deposited" {
 
 test "what a drop carries off is counted" {
   var ledger = two_bolts()
-  ledger.dissolve(0, 0, 4)
-  ledger.dissolve(0, 1, 5)
+  ledger.pick_up(0, 0, 4)
+  ledger.pick_up(0, 1, 5)
   ledger.carry_off()
   expect ledger.carried_off == [0, 9] and ledger.load.is_empty()
 }
 
 test "a sweep forgets just the empty piles" {
   var ledger = two_bolts()
-  ledger.dissolve(0, 0, 10)
-  ledger.dissolve(0, 1, 9)
+  ledger.pick_up(0, 0, 10)
+  ledger.pick_up(0, 1, 9)
   ledger.deposit_all(1)
   ledger.sweep()
   expect ledger.cells == [[Pile { ..rust(1, 1), is_at_source: true }], [rust(0, 10), rust(1, 9)]]
@@ -60,7 +60,7 @@ test "a cell has one pile for each label, in order of source, however many there
 
   var ledger = Ledger(wall)
   for bolt in order + List.filled_by(40, at => Bolt(39 - at)) + order {
-    ledger.dissolve(0, bolt, 1)
+    ledger.pick_up(0, bolt, 1)
     ledger.deposit_all(1)
   }
 

@@ -5,7 +5,7 @@ import ./exchange
 import ./ledger { Ledger, needs_no_water }
 import ./relief { Spot }
 import ./terrain { Terrain }
-import ./wall { Cleaning, Hour, Wall }
+import ./wall { Cleaning, Hour, Wall, last_age }
 import ./water { Arrival, Water }
 import ./weather { Weather, shuffled_columns }
 
@@ -19,7 +19,7 @@ pub type Scene {
   pub readonly water: Water,
   pub readonly ledger: Ledger,
   // By cell and source, the drops from a gutter that have crossed it.
-  pub readonly spills: Map<Size, Map<Size, Int>>,
+  pub readonly gutter_crossings: Map<Size, Map<Size, Int>>,
   // These are apart so that substances, rules and sources can't affect where the water goes.
   flow_rng: Rng,      // For the wall's grain, and the drops' places, sizes and paths.
   rounding_rng: Rng,  // For rounding a share of a substance to whole units.
@@ -31,7 +31,7 @@ pub type Scene {
   claim is_fed_from_above(@water, @ledger.wall, @ledger.age)
   claim is_clean_where_dry(@water, @ledger)
   claim @terrain.relief.width == @ledger.wall.width
-  claim is_spilled_from_above(@spills, @ledger.wall, @ledger.age)
+  claim is_spilled_from_above(@gutter_crossings, @ledger.wall, @ledger.age)
   claim every method {
     identical(@ledger.wall, old @ledger.wall) and identical(@weather, old @weather)
   }
@@ -48,8 +48,12 @@ spec fn is_fed_from_above(water: Water, wall: Wall, age: Int) -> Bool {
   }
 }
 
-spec fn is_spilled_from_above(spills: Map<Size, Map<Size, Int>>, wall: Wall, age: Int) -> Bool {
-  every at, by_source in spills {
+spec fn is_spilled_from_above(
+  gutter_crossings: Map<Size, Map<Size, Int>>,
+  wall: Wall,
+  age: Int,
+) -> Bool {
+  every at, by_source in gutter_crossings {
     every source, drops in by_source {
       drops > 0 and wall.has_gutter_above(source, wall.row_of(at), age)
     }
@@ -70,11 +74,11 @@ pub fn Scene.new(wall: Wall, weather: Weather) -> Scene {
   water = Water(wall, weather)
   ledger = Ledger(wall)
   rounding_rng = weather.rounding_rng()
-  Scene { weather, terrain, water, ledger, spills: Map(), flow_rng, rounding_rng }
+  Scene { weather, terrain, water, ledger, gutter_crossings: Map(), flow_rng, rounding_rng }
 }
 
 pub fn Scene.start_day(edit self, day: Size) {
-  proved require day == @ledger.age and day < 1 << 56
+  proved require day == @ledger.age and day < last_age
 
   claim @ledger.age == day + 1
 
@@ -192,11 +196,11 @@ fn Scene.run_drop(edit self, wall: Wall, start: Size, gutter: Size?) {
     invariant water > 0 or @ledger.load.is_empty()
     invariant is_clean_where_dry(@water, @ledger)
     invariant is_fed_from_above(@water, wall, @ledger.age)
-    invariant is_spilled_from_above(@spills, wall, @ledger.age)
+    invariant is_spilled_from_above(@gutter_crossings, wall, @ledger.age)
 
     // Besides what soaks in, one unit is lost to the air.
     lost = @water.wet(at, arrival, water - 1) + 1
-    if gutter is some(source) { @spills.get_or_insert(at, Map()).increment(source) }
+    if gutter is some(source) { @gutter_crossings.get_or_insert(at, Map()).increment(source) }
     if lost == water { break }
 
     contacts = wall.chemistry.surfaces[wall.cells[at].material].contacts

@@ -10,7 +10,7 @@ import ./weather { Weather }
 const follows_grain = 0.7
 
 // The chance that a drop on top of a ledge goes over its front, at each cell.
-const spills = 0.12
+const goes_over = 0.12
 
 // The share of an overhang's cells that drops collect at, and the chance that one lets go
 // elsewhere.
@@ -96,7 +96,7 @@ inline fn Terrain.run_down(self, spot: Spot, edit rng: Rng) -> Spot {
 
 // A drop slides along the top of a ledge, until it goes over the front or can get no further.
 inline fn Terrain.meet_top(self, spot: Spot, edit rng: Rng) -> Spot {
-  if rng.chance(spills) { spot.below() } else { @slide(spot, :top, edit rng) else spot.below() }
+  if rng.chance(goes_over) { spot.below() } else { @slide(spot, :top, edit rng) else spot.below() }
 }
 
 // A drop creeps along the lip, and then either curls back to the wall or drips.

@@ -60,7 +60,7 @@ pub fn Weathering.gutters_over(self, area: Area) -> List<Origin> fails WallError
   @wall.check_inside(area)
   var amounts = Map<Size, Int>()
   for at in @wall.cells_in(area) {
-    by_source = @scene.spills.get(at) else continue
+    by_source = @scene.gutter_crossings.get(at) else continue
     for source, drops in by_source {
       invariant every each, amount in amounts {
         amount > 0 and @wall.has_gutter_above(each, area.y + area.height - 1, @age)

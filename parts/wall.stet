@@ -85,7 +85,10 @@ pub data Cleaning { substance: Size, area: Area, share: Fraction }
 pub data DatedCleaning { cleaning: Cleaning, at: Size }
 
 // No wall can be older than this.
-const last_age: Size = 1 << 56
+pub const last_age: Size = 1 << 56
+
+// The most units that a wall's sources may bring in all. WallError's message gives this number.
+const most_units: Size = 1 << 56
 
 pub type Wall {
   pub readonly width: Length,
@@ -288,7 +291,7 @@ fn Wall.add_supply(edit self, name: Str, area: Area, substance: Str, units: Size
   }
 
   // A batch is tested by itself first, since all of them together could overflow even an i128.
-  room = (1 << 56) - @total_units
+  room = most_units - @total_units
   batch = i128(units) * (area.width * area.height)
   if batch > room or batch * batches > room { fail WallError.too_many_units }
 

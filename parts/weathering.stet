@@ -5,7 +5,7 @@ import ./agenda { Agenda, day_before }
 import ./chemistry { Fraction, TableError }
 import ./ledger { Budget, Layer, converted, deposits_in, made }
 import ./scene { Scene }
-import ./wall { Area, Cleaning, Wall, WallError, supplied_of }
+import ./wall { Area, Cleaning, Wall, WallError, last_age, supplied_of }
 import ./water { Wetting }
 import ./weather { Weather }
 
@@ -190,7 +190,7 @@ pub fn Weathering.wetting(self) -> [Wetting] {
 
 // Takes the wall through all of a day's steps, in order, except for the new age's strokes.
 fn Weathering.pass_a_day(edit self) {
-  require @age < 1 << 56
+  require @age < last_age
 
   claim @age == old @age + 1
 
