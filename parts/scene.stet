@@ -1,13 +1,14 @@
 // The water and the substances on a wall, at any moment of a day.
 import random { Rng }
 import ./agenda { Agenda }
+import ./chance
 import ./exchange
 import ./ledger { Ledger, needs_no_water }
 import ./relief { Spot }
 import ./terrain { Terrain }
 import ./wall { Cleaning, Hour, Wall, last_age }
 import ./water { Arrival, Water }
-import ./weather { Weather, shuffled_columns }
+import ./weather { Weather }
 
 // Empty piles are swept up this often, which is seldom enough to add no time to speak of.
 const days_between_sweeps = 64
@@ -69,11 +70,11 @@ spec fn is_clean_where_dry(water: Water, ledger: Ledger) -> Bool {
 pub fn Scene.new(wall: Wall, weather: Weather) -> Scene {
   claim result.is_of(wall) and identical(result.weather, weather) and result.ledger.age == 0
 
-  var flow_rng = weather.flow_rng()
+  var flow_rng = chance.flow_rng(weather)
   terrain = Terrain(wall, weather, edit flow_rng)
   water = Water(wall, weather)
   ledger = Ledger(wall)
-  rounding_rng = weather.rounding_rng()
+  rounding_rng = chance.rounding_rng(weather)
   Scene { weather, terrain, water, ledger, gutter_crossings: Map(), flow_rng, rounding_rng }
 }
 
@@ -153,7 +154,7 @@ pub fn Scene.sweep_if_due(edit self, day: Size) {
 pub fn Scene.rain(edit self, wall: Wall) {
   proved require @is_of(wall)
 
-  for x in shuffled_columns(wall.width, edit @flow_rng) {
+  for x in chance.shuffled_columns(wall.width, edit @flow_rng) {
     drops = exchange.share(wall.height, @weather.rainfall, edit @flow_rng)
     for _ in 0..drops {
       at = @flow_rng.below(wall.height) * wall.width + x
@@ -188,7 +189,7 @@ fn Scene.run_drop(edit self, wall: Wall, start: Size, gutter: Size?) {
 
   var spot = Spot { x: start % wall.width, y: start / wall.width }
   var arrival: Arrival = if gutter is none { :rain } else { :runoff }
-  var at = start, water = @weather.pick_drop_size(edit @flow_rng)
+  var at = start, water = chance.pick_drop_size(@weather, edit @flow_rng)
   while water > 0 {
     decreases water
     invariant wall.row_of(start) <= wall.row_of(at) == spot.y

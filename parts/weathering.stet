@@ -2,6 +2,7 @@
 part replay, tracing
 
 import ./agenda { Agenda, day_before }
+import ./chance { is_rainy }
 import ./chemistry { Fraction, TableError }
 import ./ledger { Budget, Layer, converted, deposits_in, made }
 import ./scene { Scene }
@@ -206,7 +207,7 @@ fn Weathering.pass_a_day(edit self) {
   @scene.dry()
 
   // The gutters' agenda skips the dry days, so that gutters cost nothing on them.
-  if @scene.weather.is_rainy(day) {
+  if is_rainy(@scene.weather, day) {
     @scene.rain(@wall)
     @gutter_agenda.turn_to(day)
     for entry in @gutter_agenda.due { @scene.spill(@wall, entry) }
