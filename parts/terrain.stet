@@ -119,6 +119,8 @@ fn Terrain.landing(self, spot: Spot) -> Spot? {
 // If the cell that caught a drip is on a ledge's top, returns where a drop running down from the
 // lip would first meet that top. On a rounded ledge, that may be several rows up.
 fn Terrain.top_of(self, catcher: Spot, lip: Spot) -> Spot {
+  proved require catcher.y < @relief.height
+
   claim result == Spot { ..catcher, y: result.y }
   claim if lip.y < catcher.y { lip.y < result.y <= catcher.y }
   claim if result.y > lip.y + 1 { not @relief.is_ledge_top(result.x, result.y - 1) }
