@@ -140,7 +140,10 @@ pub fn Scene.react(edit self, wall: Wall) {
 
   claim identical(@water, old @water)
 
+  // Most cells are too dry for any change, and it's quicker to see that before finding their rules.
+  least = wall.chemistry.changes.min_by(change => change.dampness)?.dampness else return
   for at in 0..wall.cells.size {
+    if not @water.is_wet_enough(at, least) { continue }
     rules = wall.chemistry.surfaces[wall.cells[at].material].changes
     exchange.react(edit @ledger, at, rules, @water, edit @rounding_rng)
   }
