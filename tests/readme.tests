@@ -1,5 +1,5 @@
 // Checks that README.md's examples print what it says.
-import stains { Area, Weathering }
+import stains { Area, Origin, Weathering }
 import ./helpers { aged, readme_bolt, readme_wall, readme_weather, readme_whole }
 
 fn printed(weathering: Weathering) -> Text {
@@ -11,6 +11,13 @@ fn printed(weathering: Weathering) -> Text {
 test "the first example traces its streak to the old bolt" {
   set_time_limit(120s)
   expect printed(aged(readme_wall(), 365, readme_weather)) == "202 units of rust, from the old bolt"
+}
+
+test "with the lines that trace a streak, all its rust is the old bolt's" {
+  set_time_limit(120s)
+  below_bolt = Area { x: 25, y: 23, width: 10, height: 30 }
+  expect aged(readme_wall(), 365, readme_weather).origins(below_bolt, "rust")
+    == [Origin { source: "the old bolt", amount: 39_274 }]
 }
 
 test "with the lines of a history, the streak is mostly the foundry's" {
